@@ -1,0 +1,22 @@
+# Notes
+
+## Open questions
+SPEC.md is a short brief, so these were decided here.
+
+- **What is a parameter?** A 32-bit key with a 64-bit value. A float is stored as its bits.
+- **How large is the table?** The program chooses when it's built, and the table never grows.
+- **Does "any stored bit" include the table's own counters?** Yes. The patrol's position and the
+  report are kept in a checked group too, so the table has no unprotected bit.
+- **How long does uncertainty last?** Nothing can say which key a lost slot held. So a key that it
+  could have held is uncertain whenever it isn't in the table, until the program says that it has
+  stored all of its parameters again.
+
+## Rules that must always hold
+1. Any single flipped bit in a slot group is repaired exactly.
+2. A slot that fails its check is never treated as empty, and its value is never returned.
+3. If damage beyond repair could hide a key, a lookup says "uncertain" and never "absent", however
+   the table is used afterward.
+4. A lookup that finds a key gives the value that was last stored for it. A removed key doesn't come
+   back.
+5. No repair or loss goes unreported, and the patrol reaches every slot.
+6. Whatever is in the table's memory, no call crashes, hangs or uses the heap.
