@@ -1,0 +1,78 @@
+// A checked slot: 128 bits that hold one parameter, and show whether they've been damaged.
+//
+// A slot has no "occupied" bit for a flip to clear. Its check word is the checksum of its key and
+// value, XORed with one of four codes, and which code it is gives the slot's state. Any other
+// result means damage. Two intact slots differ in at least six bits, whatever their states.
+
+pub const slot_bits = 128
+
+pub type SlotBit = Int where 0 <= it < slot_bits
+
+pub data Slot { value: u64, key: u32, check: u32 }
+
+// A slot is doubted if a key whose probe starts there may have been lost. A probe only ends at a
+// slot that's neither used nor doubted.
+pub type State = empty | used | doubted_vacant | doubted_used | damaged
+
+// The four codes XOR to zero, so the XOR of an odd number of intact slots is intact too. That is
+// what gives a parity slot its check. They were found by a search, like the checksum's rotations,
+// and the tests confirm the distance of six bits.
+const empty_code: u32 = 0x95e7_61d1
+const used_code: u32 = 0x7981_c656
+const doubted_vacant_code: u32 = 0xe1e4_85e1
+const doubted_used_code: u32 = 0x0d82_2266
+
+pub fn Slot.vacant(is_doubted: Bool) -> Slot {
+  sealed(0, 0, if is_doubted { doubted_vacant_code } else { empty_code })
+}
+
+pub fn Slot.holding(key: u32, value: u64, is_doubted: Bool) -> Slot {
+  sealed(key, value, if is_doubted { doubted_used_code } else { used_code })
+}
+
+fn sealed(key: u32, value: u64, code: u32) -> Slot {
+  Slot { value, key, check: checksum(key, value) ^ code }
+}
+
+pub fn Slot.state(self) -> State {
+  match @check ^ checksum(@key, @value) {
+    slot.used_code => :used
+    slot.empty_code => :empty
+    slot.doubted_used_code => :doubted_used
+    slot.doubted_vacant_code => :doubted_vacant
+    else => :damaged
+  }
+}
+
+pub fn Slot.is_intact(self) -> Bool { @state() is not :damaged }
+
+pub fn State.is_used(self) -> Bool { self is :used | :doubted_used }
+
+pub fn State.is_doubted(self) -> Bool { self is :doubted_vacant | :doubted_used }
+
+pub fn Slot.xor(self, other: Slot) -> Slot {
+  Slot { value: @value ^ other.value, key: @key ^ other.key, check: @check ^ other.check }
+}
+
+// Bits 0 to 63 are the value, 64 to 95 the key, and 96 to 127 the check.
+pub fn Slot.flipped(self, bit: SlotBit) -> Slot {
+  if bit < 64 {
+    Slot { ..self, value: @value ^ (u64(1) << bit) }
+  } else if bit < 96 {
+    Slot { ..self, key: @key ^ (u32(1) << (bit - 64)) }
+  } else {
+    Slot { ..self, check: @check ^ (u32(1) << (bit - 96)) }
+  }
+}
+
+// A linear checksum, in which each bit of the input changes nine bits of the result. It's several
+// times as fast as a CRC of the same bytes, and has no lookup table that could itself be damaged.
+fn checksum(key: u32, value: u64) -> u32 {
+  low = u32.wrap(value)
+  high = u32.wrap(value >> 32)
+  spread(spread(key, 7, 12) ^ spread(low, 4, 18) ^ spread(high, 3, 23), 2, 19)
+}
+
+inline fn spread(word: u32, first: Int, second: Int) -> u32 {
+  word ^ word.rotate_left(first) ^ word.rotate_left(second)
+}

@@ -1,0 +1,63 @@
+test "a new slot is in the state that it was given" (key: u32, value: u64) {
+  expect Slot.vacant(false).state() == :empty
+  expect Slot.vacant(true).state() == :doubted_vacant
+  expect Slot.holding(key, value, false).state() == :used
+  expect Slot.holding(key, value, true).state() == :doubted_used
+}
+
+test "one flipped bit fails the check" (key: u32, value: u64, is_doubted: Bool) {
+  for bit in 0..slot_bits {
+    expect Slot.holding(key, value, is_doubted).flipped(bit).state() == :damaged
+    expect Slot.vacant(is_doubted).flipped(bit).state() == :damaged
+  }
+}
+
+test "memory that's wiped or filled with one byte fails the check" {
+  for byte in 0..256 {
+    word = u32(byte) * 0x0101_0101
+    expect Slot { value: u64(word) * 0x1_0000_0001, key: word, check: word }.state() == :damaged
+  }
+}
+
+fn Slot.syndrome(self) -> u32 { @check ^ checksum(@key, @value) }
+
+test "the checksum is linear" (a: Slot, b: Slot) {
+  expect a.xor(b).syndrome() == a.syndrome() ^ b.syndrome()
+}
+
+// By linearity, flips go unnoticed just if their syndromes XOR to the difference of two codes. Five
+// flips are two and three, so this meets in the middle, and covers all 275 million cases.
+test "no five flipped bits or fewer pass the check" {
+  singles = List.filled_by(slot_bits, bit => {
+    Slot { value: 0, key: 0, check: 0 }.flipped(bit).syndrome()
+  })
+
+  var up_to_two = Set.of(singles)
+  up_to_two.add(0)
+  for a in 0..slot_bits {
+    for b in 0..a { up_to_two.add(singles[a] ^ singles[b]) }
+  }
+
+  // No two of these sets of flips cancel out.
+  expect up_to_two.size == 1 + slot_bits + slot_bits * (slot_bits - 1) / 2
+
+  changes = [used_code, doubted_vacant_code, doubted_used_code].map(code => code ^ empty_code)
+  expect changes[0] ^ changes[1] == changes[2]
+  for syndrome in up_to_two {
+    expect not changes.any(change => up_to_two.has(syndrome ^ change))
+  }
+
+  var unnoticed = 0
+  for a in 0..slot_bits {
+    for b in 0..a {
+      for c in 0..b {
+        three = singles[a] ^ singles[b] ^ singles[c]
+        if up_to_two.has(three) or changes.any(change => up_to_two.has(three ^ change)) {
+          unnoticed += 1
+        }
+      }
+    }
+  }
+
+  expect unnoticed == 0
+}
