@@ -1,0 +1,61 @@
+// The table's own state, such as its counts of repairs and losses. That's as exposed as the
+// parameters are, so it's kept in the checked slots of one more group.
+
+import ./group { DataIndex, Group, GroupBit, Outcome }
+import ./slot { Slot }
+
+// `repairs` counts the slots that were rebuilt exactly, and `losses` those that were beyond repair.
+// A lost slot may have been empty, or one of the table's own. If the counts were themselves lost,
+// they started again from that loss, and `is_partial` is true.
+pub data Report { repairs: u64 = 0, losses: u64 = 0, is_partial: Bool = false }
+
+pub type Ledger { group: Group }
+
+// Where each number is kept. A vacant slot reads as 0.
+const repairs_slot = 0
+const losses_slot = 1
+
+pub fn Ledger.new() -> Ledger { Ledger { group: Group.new() } }
+
+// Counts what came of mending a group.
+pub fn Ledger.record(edit self, outcome: Outcome) {
+  if outcome is :sound { return }
+  @mend()
+  @count(outcome)
+}
+
+pub fn Ledger.take_report(edit self) -> Report {
+  @mend()
+  repairs = @group.slots[repairs_slot]
+  losses = @group.slots[losses_slot]
+  @group.write(repairs_slot, Slot.vacant(false))
+  @group.write(losses_slot, Slot.vacant(false))
+  Report {
+    repairs: repairs.value,
+    losses: losses.value,
+    is_partial: repairs.state().is_doubted() or losses.state().is_doubted(),
+  }
+}
+
+pub fn Ledger.flip(edit self, bit: GroupBit) { @group.flip(bit) }
+
+fn Ledger.mend(edit self) {
+  outcome = @group.mend()
+  @count(outcome)
+}
+
+fn Ledger.count(edit self, outcome: Outcome) {
+  match outcome {
+    :sound => {}
+    :repaired => @add(repairs_slot, 1)
+    :lost(lost) => @add(losses_slot, u64(lost.count(is_lost => is_lost)))
+  }
+}
+
+// Counting never reaches 2^64, but damage that passed its check could leave any number here, and
+// that mustn't crash the satellite.
+fn Ledger.add(edit self, index: DataIndex, amount: u64) {
+  counter = @group.slots[index]
+  total = counter.value.saturating_add(amount)
+  @group.write(index, Slot.holding(0, total, counter.state().is_doubted()))
+}
