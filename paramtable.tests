@@ -1,0 +1,105 @@
+// The first few keys whose probes start at one position, so that they collide.
+fn keys_at_home(home: Size, capacity: Size, count: Size) -> List<u32> {
+  var keys = List<u32>(), key: u32 = 0
+  while keys.size < count {
+    if probe.home_of(key, capacity) == home { keys.push(key) }
+    key += 1
+  }
+
+  keys
+}
+
+fn value_for(key: u32) -> u64 { u64(key) *% 0x0123_4567_89ab_cdef +% 1 }
+
+fn table_with(keys: [u32]) -> ParamTable<21> {
+  var params = ParamTable<21>.new()
+  for key in keys {
+    params.put(key, value_for(key)) catch _ { panic("the keys should fit") }
+  }
+
+  params
+}
+
+// Flips a bit in a key's slot, and one in its group's parity, which is beyond repair.
+fn ParamTable.destroy<n>(edit self, key: u32) {
+  bit = @first_bit_of(key) else panic("the key should be stored")
+  @flip_bit(bit)
+  @flip_bit(bit - bit % group_bits + 7 * slot_bits)
+}
+
+test "it stores and replaces parameters, including zeros and the largest" {
+  var params = ParamTable<10>.new()
+  expect params.capacity() == 14 and params.get(0) == :absent
+  params.put(0, 0)
+  params.put(u32.max_value(), 1)
+  params.put(u32.max_value(), u64.max_value())
+  expect params.get(0) == :found(0)
+  expect params.get(u32.max_value()) == :found(u64.max_value())
+  expect params.get(1) == :absent
+  expect params.take_report() == Report {}
+}
+
+test "a full table refuses a new key, and still answers" {
+  var params = ParamTable<1>.new()
+  for key in 0..7 { params.put(u32(key), 1) }
+  before = copy params
+  expect params.put(7, 1) fails Full {}
+  expect params == before
+  params.put(3, 2)
+  expect params.get(3) == :found(2) and params.get(7) == :absent
+}
+
+test "no single flip hides a key, or changes an answer" {
+  // This run wraps around the table, and crosses two groups. The last key isn't stored.
+  keys = keys_at_home(18, 21, 13)
+  original = table_with(keys[..12])
+  for bit in 0..original.bit_count() {
+    var params = copy original
+    params.flip_bit(bit)
+    for key in reverse keys[..12] { expect params.get(key) == :found(value_for(key)) }
+    expect params.get(keys[12]) == :absent
+  }
+}
+
+test "a lookup repairs the slots that it passes" {
+  keys = keys_at_home(5, 21, 4)
+  var params = table_with(keys)
+  for key in [keys[0], keys[2]] {
+    params.flip_bit(params.first_bit_of(key) else panic("stored"))
+  }
+
+  expect params.get(keys[3]) == :found(value_for(keys[3]))
+  expect params == ParamTable { ..table_with(keys), ledger: params.ledger }
+  expect params.take_report() == Report { repairs: 2 }
+}
+
+test "a lost key is uncertain, and the keys beyond it are still found" {
+  keys = keys_at_home(5, 21, 4)
+  var params = table_with(keys)
+  params.destroy(keys[1])
+  expect params.get(keys[3]) == :found(value_for(keys[3]))
+  expect params.get(keys[0]) == :found(value_for(keys[0]))
+  expect params.get(keys[1]) == :uncertain
+  expect params.take_report() == Report { losses: 1 }
+
+  // A key that starts before the run, or after the loss, can't have been there.
+  expect params.get(keys_at_home(each(4, 7), 21, 1)[0]) == :absent
+}
+
+test "a lost key stays uncertain when another takes its slot" {
+  keys = keys_at_home(5, 21, 3)
+  var params = table_with(keys[..2])
+  bit = params.first_bit_of(keys[0])
+  params.destroy(keys[0])
+  params.put(keys[2], 9)
+  expect params.first_bit_of(keys[2]) == bit
+  expect params.get(keys[0]) == :uncertain
+}
+
+test "a full table has room to store what it lost" {
+  var params = table_with(List.filled_by(21, key => u32(key)))
+  params.destroy(8)
+  expect params.get(8) == :uncertain
+  params.put(8, 80)
+  expect params.get(8) == :found(80)
+}
