@@ -1,4 +1,4 @@
-// The table's own state, such as its counts of repairs and losses. That's as exposed as the
+// The table's own state, which is its counts and the patrol's position. That's as exposed as the
 // parameters are, so it's kept in the checked slots of one more group.
 
 import ./group { DataIndex, Group, GroupBit, Outcome }
@@ -14,6 +14,7 @@ pub type Ledger { group: Group }
 // Where each number is kept. A vacant slot reads as 0.
 const repairs_slot = 0
 const losses_slot = 1
+const patrol_slot = 2
 
 pub fn Ledger.new() -> Ledger { Ledger { group: Group.new() } }
 
@@ -35,6 +36,16 @@ pub fn Ledger.take_report(edit self) -> Report {
     losses: losses.value,
     is_partial: repairs.state().is_doubted() or losses.state().is_doubted(),
   }
+}
+
+// Returns the group whose turn it is, and moves on. If the position was lost, it starts over at 0.
+pub fn Ledger.next_to_patrol(edit self, group_count: Size) -> Size {
+  require group_count > 0
+
+  @mend()
+  index = @group.slots[patrol_slot].value % u64(group_count)
+  @group.write(patrol_slot, Slot.holding(0, index + 1, false))
+  Size(index)
 }
 
 pub fn Ledger.flip(edit self, bit: GroupBit) { @group.flip(bit) }

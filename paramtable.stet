@@ -5,6 +5,7 @@ pub module
 
 import ./group { Group, data_slots }
 import ./ledger { Ledger }
+import ./memory
 import ./probe
 import ./slot
 
@@ -39,6 +40,16 @@ pub fn ParamTable.get<n>(edit self, key: u32) -> Lookup {
 // Stores a parameter, or replaces its value. A slot that was lost can be used again.
 pub fn ParamTable.put<n>(edit self, key: u32, value: u64) fails Full {
   probe.put(edit @groups, edit @ledger, key, value)
+}
+
+// How many calls of patrol it takes to check every slot.
+pub fn ParamTable.patrol_steps<n>(self) -> Size { @groups.size }
+
+// One background step. It checks and mends the next group of eight slots, and the table's own
+// state, so that damage which no lookup meets is repaired before more can join it.
+pub fn ParamTable.patrol<n>(edit self) {
+  index = @ledger.next_to_patrol(@groups.size)
+  memory.mend(edit @groups, edit @ledger, index)
 }
 
 // Returns the repairs and losses since the last report, and starts the counts again.

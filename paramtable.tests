@@ -103,3 +103,43 @@ test "a full table has room to store what it lost" {
   params.put(8, 80)
   expect params.get(8) == :found(80)
 }
+
+fn ParamTable.patrol_all<n>(edit self) {
+  for _ in 0..@patrol_steps() { @patrol() }
+}
+
+test "one round of the patrol repairs any stored bit exactly, and reports it" {
+  var original = table_with(keys_at_home(18, 21, 12))
+  original.patrol()
+  _ = original.take_report()
+  for bit in 0..original.bit_count() {
+    var params = copy original
+    params.flip_bit(bit)
+    expect params != original
+    params.patrol_all()
+    expect params.take_report() == Report { repairs: 1 }
+    expect params == original
+  }
+}
+
+test "each step of the patrol mends one more group" {
+  var params = table_with([1, 2, 3])
+  for index in 0..3 { params.flip_bit(index * group_bits + 500) }
+  for repairs in [u64(1), 1, 1, 0] {
+    params.patrol()
+    expect params.take_report() == Report { repairs }
+  }
+}
+
+test "a loss that the patrol finds is uncertain too, and the group is protected again" {
+  keys = keys_at_home(0, 21, 3)
+  var params = table_with(keys)
+  params.destroy(keys[1])
+  params.patrol_all()
+  expect params.take_report() == Report { losses: 1 }
+  expect params.get(keys[1]) == :uncertain
+
+  params.flip_bit(each(0..group_bits))
+  expect params.get(keys[2]) == :found(value_for(keys[2]))
+  expect params.get(keys[1]) == :uncertain
+}
