@@ -42,6 +42,11 @@ pub fn ParamTable.put<n>(edit self, key: u32, value: u64) fails Full {
   probe.put(edit @groups, edit @ledger, key, value)
 }
 
+// Removes a parameter, and returns what get would have.
+pub fn ParamTable.remove<n>(edit self, key: u32) -> Lookup {
+  probe.remove(edit @groups, edit @ledger, key)
+}
+
 // How many calls of patrol it takes to check every slot.
 pub fn ParamTable.patrol_steps<n>(self) -> Size { @groups.size }
 

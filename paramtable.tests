@@ -143,3 +143,37 @@ test "a loss that the patrol finds is uncertain too, and the group is protected 
   expect params.get(keys[2]) == :found(value_for(keys[2]))
   expect params.get(keys[1]) == :uncertain
 }
+
+test "removing any key of a run keeps the others, even in a full table" {
+  keys = keys_at_home(18, 21, each(5, 21))
+  for gone in keys {
+    var params = table_with(keys)
+    expect params.remove(gone) == :found(value_for(gone))
+    expect params.remove(gone) == :absent
+    expect params == table_with(keys.filter(key => key != gone))
+  }
+}
+
+test "a removal doesn't cut off a loss that nothing has met yet" {
+  keys = keys_at_home(4, 21, 6)
+  var params = table_with(keys)
+  params.destroy(keys[4])
+  for key in keys[..4] { expect params.remove(key) == :found(value_for(key)) }
+  expect params.get(keys[4]) == :uncertain and params.remove(keys[4]) == :uncertain
+  expect params.get(keys[5]) == :found(value_for(keys[5]))
+}
+
+test "doubt doesn't spread as keys come and go" {
+  [lost] = keys_at_home(10, 21, 1) else panic("one key")
+  var params = table_with([lost])
+  params.destroy(lost)
+  expect params.get(lost) == :uncertain
+  for key in 1000..1500 {
+    params.put(u32(key), 1)
+    _ = params.remove(u32(key - 15))
+  }
+
+  for home in 0..21 {
+    expect params.get(keys_at_home(home, 21, 1)[0]) == if home == 10 { :uncertain } else { :absent }
+  }
+}

@@ -79,7 +79,55 @@ pub fn put(edit groups: [Group], edit ledger: Ledger, key: u32, value: u64) fail
     :miss(vacancy) => vacancy else fail Full {}
   }
 
-  // The doubt belongs to the position, so it stays whatever is stored there.
+  store(edit groups, edit ledger, at, key, value)
+}
+
+// The doubt belongs to the position, so it stays whatever is stored there.
+fn store(edit groups: [Group], edit ledger: Ledger, at: Size, key: u32, value: u64) {
+  require at < groups.size * data_slots
+
   (_, state) = read_checked(edit groups, edit ledger, at)
   write(edit groups, at, Slot.holding(key, value, state.is_doubted()))
+}
+
+pub fn remove(edit groups: [Group], edit ledger: Ledger, key: u32) -> Lookup {
+  require groups.size > 0
+
+  match search(edit groups, edit ledger, key) {
+    :hit(at, slot) => {
+      vacate(edit groups, edit ledger, at)
+      :found(slot.value)
+    }
+    :miss(_) => verdict_on_missing(edit groups, edit ledger, key)
+  }
+}
+
+// Frees a slot, and moves later entries back so that no probe has to cross the gap. This leaves no
+// tombstone, so probes don't get longer as a mission goes on.
+fn vacate(edit groups: [Group], edit ledger: Ledger, start: Size) {
+  require start < groups.size * data_slots
+
+  // The gap is only cleared at the end. A loss that's met before then must see the run unbroken,
+  // or its doubt would stop short. The loop ends since each move brings an entry nearer its home.
+  capacity = groups.size * data_slots
+  var gap = start, at = next_position(start, capacity)
+  while at != gap {
+    (slot, state) = read_checked(edit groups, edit ledger, at)
+    if state is :empty { break }
+    home = home_of(slot.key, capacity)
+    if state.is_used() and distance(home, gap, capacity) < distance(home, at, capacity) {
+      store(edit groups, edit ledger, gap, slot.key, slot.value)
+      gap = at
+    }
+
+    at = next_position(at, capacity)
+  }
+
+  (_, state) = read_checked(edit groups, edit ledger, gap)
+  write(edit groups, gap, Slot.vacant(state.is_doubted()))
+}
+
+// How many steps a probe takes from one position to another.
+fn distance(from: Size, to: Size, capacity: Size) -> Int {
+  if from <= to { to - from } else { capacity - from + to }
 }
