@@ -14,8 +14,8 @@ SPEC.md is a short brief, so these were decided here.
 ## Rules that must always hold
 1. Any single flipped bit in a slot group is repaired exactly.
 2. A slot that fails its check is never treated as empty, and its value is never returned.
-3. If damage beyond repair could hide a key, a lookup says "uncertain" and never "absent", however
-   the table is used afterward.
+3. If damage beyond repair could hide a key, a lookup says "uncertain" and never "absent", until the
+   program forgets the loss. A loss that hasn't been reported can't be forgotten.
 4. A lookup that finds a key gives the value that was last stored for it. A removed key doesn't come
    back.
 5. No repair or loss goes unreported, and the patrol reaches every slot.

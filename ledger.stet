@@ -38,6 +38,11 @@ pub fn Ledger.take_report(edit self) -> Report {
   }
 }
 
+pub fn Ledger.has_unreported_losses(edit self) -> Bool {
+  @mend()
+  @group.slots[losses_slot].value > 0
+}
+
 // Returns the group whose turn it is, and moves on. If the position was lost, it starts over at 0.
 pub fn Ledger.next_to_patrol(edit self, group_count: Size) -> Size {
   require group_count > 0

@@ -13,6 +13,13 @@ pub type Lookup = probe.Lookup
 pub type Full = probe.Full
 pub type Report = ledger.Report
 
+// There's a loss that take_report hasn't returned yet, so it's too soon to forget it.
+pub data UnreportedLoss {}
+
+UnreportedLoss is Shown {
+  fn text(self) -> Text { "the parameter table has a loss that hasn't been reported" }
+}
+
 // How the stored bits are laid out, for tests that aim their flips. A group is seven data slots and
 // then their parity. A slot is 64 bits of value, 32 of key and 32 of check.
 pub const slot_bits = slot.slot_bits
@@ -59,6 +66,15 @@ pub fn ParamTable.patrol<n>(edit self) {
 
 // Returns the repairs and losses since the last report, and starts the counts again.
 pub fn ParamTable.take_report<n>(edit self) -> Report { @ledger.take_report() }
+
+// Ends all uncertainty, so that a key which isn't in the table is absent again. Call it once you've
+// stored every parameter again, after the last report that had a loss. It first checks the whole
+// table, and forgets nothing if there's been a loss since the last report.
+pub fn ParamTable.forget_losses<n>(edit self) fails UnreportedLoss {
+  for index in 0..@groups.size { memory.mend(edit @groups, edit @ledger, index) }
+  if @ledger.has_unreported_losses() { fail UnreportedLoss {} }
+  probe.clear_doubts(edit @groups, edit @ledger)
+}
 
 // How many bits the table stores. The last group has its own state, and no parameters.
 pub fn ParamTable.bit_count<n>(self) -> Size { (@groups.size + 1) * group_bits }

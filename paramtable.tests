@@ -177,3 +177,25 @@ test "doubt doesn't spread as keys come and go" {
     expect params.get(keys_at_home(home, 21, 1)[0]) == if home == 10 { :uncertain } else { :absent }
   }
 }
+
+test "forgetting a loss ends the uncertainty, and hides no key" {
+  keys = keys_at_home(18, 21, each(6, 21))
+  var params = table_with(keys)
+  params.destroy(keys[1])
+  params.destroy(keys[4])
+  params.patrol_all()
+  expect params.take_report() == Report { losses: 2 }
+  params.forget_losses()
+  expect params.groups == table_with(keys.filter(key => key != keys[1] and key != keys[4])).groups
+  expect params.get(keys[1]) == :absent
+}
+
+test "a loss can't be forgotten until it's been reported" {
+  var params = table_with([1, 2, 3])
+  params.destroy(2)
+  expect params.forget_losses() fails UnreportedLoss {}
+  expect params.forget_losses() fails UnreportedLoss {}
+  expect params.get(2) == :uncertain
+  expect params.take_report() == Report { losses: 1 }
+  expect params.forget_losses() succeeds
+}

@@ -127,6 +127,19 @@ fn vacate(edit groups: [Group], edit ledger: Ledger, start: Size) {
   write(edit groups, gap, Slot.vacant(state.is_doubted()))
 }
 
+// Clears every doubt. A vacant slot then ends a probe, so it has to be closed like any other gap.
+pub fn clear_doubts(edit groups: [Group], edit ledger: Ledger) {
+  for at in 0..groups.size * data_slots {
+    (slot, state) = read_checked(edit groups, edit ledger, at)
+    if state is :doubted_used {
+      write(edit groups, at, Slot.holding(slot.key, slot.value, false))
+    } else if state is :doubted_vacant {
+      write(edit groups, at, Slot.vacant(false))
+      vacate(edit groups, edit ledger, at)
+    }
+  }
+}
+
 // How many steps a probe takes from one position to another.
 fn distance(from: Size, to: Size, capacity: Size) -> Int {
   if from <= to { to - from } else { capacity - from + to }
