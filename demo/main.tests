@@ -1,0 +1,20 @@
+import system { FakeLog, FakeStdout }
+
+test "the radio's frequency is repaired, lost and restored" {
+  var stdout = FakeStdout.new()
+  code = with Console = edit stdout, Log = FakeLog.new() { main() }
+  expect code == 0
+  printed = stdout.out.utf8_lossy()
+  expect printed.lines().filter_map(line => line.strip_prefix("  ")) == [
+    "radio_hz is 437425000",
+    "repairs: 1, losses: 0",
+    "repairs: 9, losses: 0",
+    "beacon_seconds is 30",
+    "heater_on_mv is 1850",
+    "battery_low_mv is 6400",
+    "radio_hz is uncertain",
+    "a key that was never stored is absent",
+    "repairs: 0, losses: 1",
+    "radio_hz is 437425000",
+  ]
+}
