@@ -199,3 +199,14 @@ test "a loss can't be forgotten until it's been reported" {
   expect params.take_report() == Report { losses: 1 }
   expect params.forget_losses() succeeds
 }
+
+// This would run out of time if any of these calls took quadratic time.
+test "a large, full table recovers from the loss of every slot" {
+  var params = Box.of(ParamTable<70_000>.new())
+  for key in 0..70_000 { params.put(u32(key), 1) }
+  for bit in 0..10_000 * group_bits by slot_bits { params.flip_bit(bit) }
+  expect params.get(5) == :uncertain
+  expect params.take_report() == Report { losses: 70_000 }
+  params.forget_losses()
+  expect params.get(5) == :absent and params.first_bit_of(5) is none
+}

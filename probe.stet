@@ -129,7 +129,9 @@ fn vacate(edit groups: [Group], edit ledger: Ledger, start: Size) {
 
 // Clears every doubt. A vacant slot then ends a probe, so it has to be closed like any other gap.
 pub fn clear_doubts(edit groups: [Group], edit ledger: Ledger) {
-  for at in 0..groups.size * data_slots {
+  // Going backward, each gap soon meets one that was just closed. Going forward through a badly
+  // damaged table, each would search all the rest for an empty slot.
+  for at in reverse 0..groups.size * data_slots {
     (slot, state) = read_checked(edit groups, edit ledger, at)
     if state is :doubted_used {
       write(edit groups, at, Slot.holding(slot.key, slot.value, false))
