@@ -1,6 +1,8 @@
 // A group of seven checked slots and their parity, which is an eighth slot that holds their XOR.
 
-import ./slot { Slot, slot_bits }
+import ./slot { Slot, slot_bits, xor_of_three_is_intact }
+
+part proofs/group
 
 pub const data_slots = 7
 pub const group_slots = 8
@@ -17,11 +19,30 @@ pub data Group { slots: [Slot; group_slots] }
 pub type Outcome = sound | repaired | lost([Bool; data_slots])
 
 // Seven equal slots XOR to that same slot, so the parity is an empty slot too.
-pub fn Group.new() -> Group { Group { slots: [Slot.vacant(false); group_slots] } }
+pub fn Group.new() -> Group {
+  claim result.is_sound()
+
+  Group { slots: [Slot.vacant(false); group_slots] }
+}
 
 // Replaces an intact slot. The parity takes only the difference, so damage elsewhere in the group
 // stays exactly as repairable as it was.
 pub fn Group.write(edit self, index: DataIndex, slot: Slot) {
+  claim @slots[index] == slot
+  claim every other in 0..data_slots { other == index or @slots[other] == old @slots[other] }
+  claim @imbalance() == (old self).imbalance() by {
+    edit_shows_in_imbalance(old self, parity, @slots[parity])
+    edit_shows_in_imbalance((old self).with_slot(parity, @slots[parity]), index, slot)
+    prove self == (old self).with_slot(parity, @slots[parity]).with_slot(index, slot)
+    write_cancels((old self).imbalance(), old @slots[parity], old @slots[index], slot)
+  }
+
+  claim if (old self).is_sound() and slot.is_intact() { @is_sound() } by {
+    if (old self).is_sound() and slot.is_intact() {
+      xor_of_three_is_intact(old @slots[parity], old @slots[index], slot)
+    }
+  }
+
   @slots[parity] = @slots[parity].xor(@slots[index]).xor(slot)
   @slots[index] = slot
 }
@@ -29,8 +50,38 @@ pub fn Group.write(edit self, index: DataIndex, slot: Slot) {
 // Checks every slot, and leaves the group sound. One damaged slot is rebuilt from the other seven.
 // Slots that can't be rebuilt become vacant and doubted, so the parity protects the rest again.
 pub fn Group.mend(edit self) -> Outcome {
+  claim @is_sound()
+  claim (result is :sound) == (old self).is_sound()
+  claim (result is :repaired) == (old self).has_one_damaged()
+  claim if result is :sound { self == old self }
+  claim if result is :repaired {
+    every index in 0..group_slots { @slots[index] == (old self).restored(index) }
+  }
+
+  // An intact slot is only given up if the parity disagrees and no slot fails its check.
+  claim if result is :lost(lost) and not (old @slots).all(slot => slot.is_intact()) {
+    every index in 0..data_slots { lost[index] == not (old @slots)[index].is_intact() }
+  }
+
+  // A slot that isn't repaired is never guessed at, and never left looking empty.
+  claim if result is :lost(lost) {
+    every index in 0..data_slots {
+      if lost[index] {
+        @slots[index].state() is :doubted_vacant
+      } else {
+        @slots[index] == old @slots[index]
+      }
+    }
+  }
+
   var damaged_count = 0, damaged = 0
   for index, slot in @slots {
+    invariant 0 <= damaged_count <= index and 0 <= damaged < group_slots
+    invariant (damaged_count == 0) == every other in 0..index { @slots[other].is_intact() }
+    invariant if damaged_count > 0 { damaged < index and not @slots[damaged].is_intact() }
+    invariant (damaged_count <= 1)
+      == every other in 0..index { other == damaged or @slots[other].is_intact() }
+
     if not slot.is_intact() {
       damaged_count += 1
       damaged = index
@@ -38,9 +89,12 @@ pub fn Group.mend(edit self) -> Outcome {
   }
 
   expected = @xor_of_data()
+  proof parity_agrees(self)
   if damaged_count == 0 and expected == @slots[parity] { return :sound }
   if damaged_count == 1 {
-    @slots[damaged] = @slots[damaged].xor(expected).xor(@slots[parity])
+    proof rebuilding_is_sound(self, damaged)
+    @slots[damaged] = @slots[damaged].xor(expected.xor(@slots[parity]))
+    prove self == (old self).with_slot(damaged, (old self).restored(damaged))
     return :repaired
   }
 
@@ -48,20 +102,69 @@ pub fn Group.mend(edit self) -> Outcome {
   // nothing says which. Then none can be trusted.
   var lost = [false; data_slots]
   for index in 0..data_slots {
+    invariant every other in 0..index {
+      lost[other] == (damaged_count == 0 or not (old @slots)[other].is_intact())
+    }
+
+    invariant every other in index..group_slots { @slots[other] == old @slots[other] }
+    invariant every other in 0..index {
+      @slots[other].is_intact()
+        and if lost[other] {
+          @slots[other].state() is :doubted_vacant
+        } else {
+          @slots[other] == old @slots[other]
+        }
+    }
+
     lost[index] = damaged_count == 0 or not @slots[index].is_intact()
     if lost[index] { @slots[index] = Slot.vacant(true) }
   }
 
+  proof rebuilding_is_sound(self, parity)
+  proof parity_agrees(self)
+  spec kept = self
   @slots[parity] = @xor_of_data()
+  prove self == kept.with_slot(parity, kept.xor_of_data())
   :lost(lost)
 }
 
 fn Group.xor_of_data(self) -> Slot {
-  var total = @slots[0]
-  for index in 1..data_slots { total = total.xor(@slots[index]) }
-  total
+  [a, b, c, d, e, f, g, _] = @slots
+  a.xor(b).xor(c).xor(d).xor(e).xor(f).xor(g)
 }
 
 pub fn Group.flip(edit self, bit: GroupBit) {
+  claim if (old self).is_sound() {
+    @has_one_damaged() and every index in 0..group_slots { @restored(index) == old @slots[index] }
+  } by {
+    prove self == (old self).with_slot(bit / slot_bits, @slots[bit / slot_bits])
+    flip_is_restorable(old self, bit / slot_bits, @slots[bit / slot_bits])
+  }
+
   @slots[bit / slot_bits] = @slots[bit / slot_bits].flipped(bit % slot_bits)
+}
+
+// The XOR of all eight slots, which is zero if the parity agrees.
+pub spec fn Group.imbalance(self) -> Slot {
+  opaque
+
+  s = @slots
+  s[0].xor(s[1]).xor(s[2]).xor(s[3]).xor(s[4]).xor(s[5]).xor(s[6]).xor(s[7])
+}
+
+pub spec fn Group.is_sound(self) -> Bool {
+  @imbalance() == Slot { value: 0, key: 0, check: 0 }
+    and every index in 0..group_slots { @slots[index].is_intact() }
+}
+
+pub spec fn Group.has_one_damaged(self) -> Bool {
+  any damaged in 0..group_slots {
+    every index in 0..group_slots { @slots[index].is_intact() == (index != damaged) }
+  }
+}
+
+// A slot as it stands if it's intact, and otherwise as the other seven say that it was.
+pub spec fn Group.restored(self, index: Int) -> Slot {
+  slot = @slots.get(index) else return @imbalance()
+  if slot.is_intact() { slot } else { slot.xor(@imbalance()) }
 }

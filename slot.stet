@@ -23,10 +23,16 @@ const doubted_vacant_code: u32 = 0xe1e4_85e1
 const doubted_used_code: u32 = 0x0d82_2266
 
 pub fn Slot.vacant(is_doubted: Bool) -> Slot {
+  claim result.state() == (if is_doubted { State.doubted_vacant } else { State.empty }) by bits
+  claim result.value == 0
+
   sealed(0, 0, if is_doubted { doubted_vacant_code } else { empty_code })
 }
 
 pub fn Slot.holding(key: u32, value: u64, is_doubted: Bool) -> Slot {
+  claim result.state() == (if is_doubted { State.doubted_used } else { State.used }) by bits
+  claim result.key == key and result.value == value
+
   sealed(key, value, if is_doubted { doubted_used_code } else { used_code })
 }
 
@@ -34,8 +40,10 @@ fn sealed(key: u32, value: u64, code: u32) -> Slot {
   Slot { value, key, check: checksum(key, value) ^ code }
 }
 
+fn Slot.syndrome(self) -> u32 { @check ^ checksum(@key, @value) }
+
 pub fn Slot.state(self) -> State {
-  match @check ^ checksum(@key, @value) {
+  match @syndrome() {
     slot.used_code => :used
     slot.empty_code => :empty
     slot.doubted_used_code => :doubted_used
@@ -56,12 +64,19 @@ pub fn Slot.xor(self, other: Slot) -> Slot {
 
 // Bits 0 to 63 are the value, 64 to 95 the key, and 96 to 127 the check.
 pub fn Slot.flipped(self, bit: SlotBit) -> Slot {
-  if bit < 64 {
-    Slot { ..self, value: @value ^ (u64(1) << bit) }
-  } else if bit < 96 {
-    Slot { ..self, key: @key ^ (u32(1) << (bit - 64)) }
-  } else {
-    Slot { ..self, check: @check ^ (u32(1) << (bit - 96)) }
+  claim if @is_intact() { not result.is_intact() } by {
+    syndrome_is_linear(self, only_bit(bit))
+    one_bit_changes_no_code_to_another(@syndrome(), bit)
+  }
+
+  @xor(only_bit(bit))
+}
+
+fn only_bit(bit: SlotBit) -> Slot {
+  Slot {
+    value: if bit < 64 { u64(1) << bit } else { 0 },
+    key: if 64 <= bit < 96 { u32(1) << (bit - 64) } else { 0 },
+    check: if 96 <= bit { u32(1) << (bit - 96) } else { 0 },
   }
 }
 
@@ -75,4 +90,30 @@ fn checksum(key: u32, value: u64) -> u32 {
 
 inline fn spread(word: u32, first: Int, second: Int) -> u32 {
   word ^ word.rotate_left(first) ^ word.rotate_left(second)
+}
+
+spec fn is_code(word: u32) -> Bool {
+  word == empty_code
+    or word == used_code
+    or word == doubted_vacant_code
+    or word == doubted_used_code
+}
+
+proof fn syndrome_is_linear(a: Slot, b: Slot) {
+  claim a.xor(b).syndrome() == a.syndrome() ^ b.syndrome() by bits
+}
+
+proof fn one_bit_changes_no_code_to_another(code: u32, bit: SlotBit) {
+  claim if is_code(code) { not is_code(code ^ only_bit(bit).syndrome()) } by bits
+}
+
+pub proof fn xor_of_three_is_intact(a: Slot, b: Slot, c: Slot) {
+  require a.is_intact(), b.is_intact(), c.is_intact()
+
+  claim a.xor(b).xor(c).is_intact()
+
+  syndrome_is_linear(a, b)
+  syndrome_is_linear(a.xor(b), c)
+  prove is_code(a.syndrome()) and is_code(b.syndrome()) and is_code(c.syndrome())
+  prove is_code(a.syndrome() ^ b.syndrome() ^ c.syndrome()) by bits
 }

@@ -19,8 +19,6 @@ test "memory that's wiped or filled with one byte fails the check" {
   }
 }
 
-fn Slot.syndrome(self) -> u32 { @check ^ checksum(@key, @value) }
-
 test "the checksum is linear" (a: Slot, b: Slot) {
   expect a.xor(b).syndrome() == a.syndrome() ^ b.syndrome()
 }
