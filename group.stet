@@ -37,10 +37,10 @@ pub fn Group.write(edit self, index: DataIndex, slot: Slot) {
     write_cancels((old self).imbalance(), old @slots[parity], old @slots[index], slot)
   }
 
-  claim if (old self).is_sound() and slot.is_intact() { @is_sound() } by {
-    if (old self).is_sound() and slot.is_intact() {
-      xor_of_three_is_intact(old @slots[parity], old @slots[index], slot)
-    }
+  claim if (old @slots)[index].is_intact() and slot.is_intact() {
+    @slots[parity].is_intact() == (old @slots)[parity].is_intact()
+  } by {
+    parity_keeps_its_check(old @slots[parity], old @slots[index], slot)
   }
 
   @slots[parity] = @slots[parity].xor(@slots[index]).xor(slot)
@@ -167,4 +167,9 @@ pub spec fn Group.has_one_damaged(self) -> Bool {
 pub spec fn Group.restored(self, index: Int) -> Slot {
   slot = @slots.get(index) else return @imbalance()
   if slot.is_intact() { slot } else { slot.xor(@imbalance()) }
+}
+
+// The most that can be known of a slot. It fails its check only if it's beyond repair.
+pub spec fn Group.best_reading(self, index: Int) -> Slot {
+  if @has_one_damaged() { @restored(index) } else { @slots.get(index) else @imbalance() }
 }

@@ -6,10 +6,22 @@ import hint
 import ./group { Group, data_slots }
 import ./ledger { Ledger }
 import ./slot { Slot, State }
+import ./view {
+  Cell, cell_of, cells_of, is_given_up, is_kept_or_doubted, is_mended_from, is_repairable, reaches,
+  view,
+}
+
+part proofs/memory
 
 // Returns a slot that has passed its check, after mending its group if need be.
 pub inline fn read_checked(edit groups: [Group], edit ledger: Ledger, at: Size) -> (Slot, State) {
   require at < groups.size * data_slots
+
+  claim result.1 is not :damaged and result.1 == result.0.state()
+  claim result.0 == groups[at / data_slots].slots[at % data_slots]
+  claim view(groups)[at] == cell_of(result.0) by { intact_slot_is_its_cell(groups, at) }
+  claim is_mended_from(view(old groups), view(groups))
+  claim if is_repairable(old groups) { is_repairable(groups) and view(groups) == view(old groups) }
 
   slot = groups[at / data_slots].slots[at % data_slots]
   state = slot.state()
@@ -24,8 +36,16 @@ pub inline fn read_checked(edit groups: [Group], edit ledger: Ledger, at: Size) 
 // Replaces a slot that has passed its check.
 pub fn write(edit groups: [Group], at: Size, slot: Slot) {
   require at < groups.size * data_slots
+  proved require slot.is_intact(), groups[at / data_slots].slots[at % data_slots].is_intact()
+
+  claim view(groups) == view(old groups).with_item_at(at, cell_of(slot))
+  claim if is_repairable(old groups) { is_repairable(groups) }
 
   groups[at / data_slots].write(at % data_slots, slot)
+  proof {
+    write_changes_one_cell((old groups)[at / data_slots], groups[at / data_slots], at % data_slots)
+    view_follows_group(old groups, groups, at / data_slots)
+  }
 }
 
 // Mends a group. If a slot is lost, nobody knows which key it held, but that key's probe began
@@ -34,17 +54,58 @@ pub fn write(edit groups: [Group], at: Size, slot: Slot) {
 pub fn mend(edit groups: [Group], edit ledger: Ledger, first: Size) {
   require first < groups.size
 
+  claim groups[first].is_sound()
+  claim is_mended_from(view(old groups), view(groups))
+  claim if is_repairable(old groups) { is_repairable(groups) and view(groups) == view(old groups) }
+
   hint.no_inline()
 
   // A run can go all the way around a full table. The first lap meets every loss, and the second
   // finishes the run that leads to the last of them.
   var index = first, leads_to_loss = false
-  for _ in 0..2 * groups.size {
-    outcome = groups[index].mend()
-    ledger.record(outcome)
-    lost = if outcome is :lost(slots) { slots } else { [false; data_slots] }
-    if leads_to_loss or outcome is :lost(_) {
-      leads_to_loss = doubt_runs(edit groups[index], lost, leads_to_loss)
+  for turn in 0..2 * groups.size {
+    invariant 0 <= index < groups.size and (turn == 0 or leads_to_loss)
+    invariant first - index == turn
+      or first - index + groups.size == turn
+      or first - index + 2 * groups.size == turn
+    invariant every other in 0..groups.size {
+      if groups_back(first, other, groups.size) < turn { groups[other].is_sound() }
+    }
+
+    invariant if turn == 0 { groups == old groups } else { not is_repairable(old groups) }
+    invariant is_under_way(
+      view(old groups),
+      view(groups),
+      groups.size,
+      index,
+      leads_to_loss,
+      2 * groups.size - turn,
+    )
+
+    spec before = groups
+    spec was_leading = leads_to_loss
+    leads_to_loss = mend_one(edit groups[index], edit ledger, leads_to_loss)
+    proof {
+      view_follows_group(before, groups, index)
+      turn_in_view(
+        view(before),
+        view(groups),
+        cells_of(before[index]),
+        cells_of(groups[index]),
+        index,
+        was_leading,
+        leads_to_loss,
+      )
+      turn_makes_progress(
+        view(old groups),
+        view(before),
+        view(groups),
+        groups.size,
+        index,
+        was_leading,
+        leads_to_loss,
+        2 * groups.size - turn,
+      )
     }
 
     if not leads_to_loss { return }
@@ -52,15 +113,80 @@ pub fn mend(edit groups: [Group], edit ledger: Ledger, first: Size) {
   }
 }
 
-// Doubts each slot of a sound group from which a probe would reach a loss, whether that's in this
-// group or beyond it. Returns whether a probe that comes from the group before would reach one.
+// Mends one group, and doubts each of its slots from which a probe would reach a loss, whether
+// that's in this group or beyond it. Returns whether a probe from the group before would reach one.
+fn mend_one(edit group: Group, edit ledger: Ledger, is_loss_beyond: Bool) -> Bool {
+  claim group.is_sound()
+  claim is_turn(cells_of(old group), cells_of(group), 0, is_loss_beyond, result)
+  claim if (old group).is_sound() or (old group).has_one_damaged() {
+    (every at in 0..data_slots {
+      not is_given_up(cells_of(old group)[at], cells_of(group)[at])
+    }) and if not is_loss_beyond { not result and cells_of(group) == cells_of(old group) }
+  }
+
+  outcome = group.mend()
+  ledger.record(outcome)
+  lost = if outcome is :lost(slots) { slots } else { [false; data_slots] }
+  spec before = cells_of(old group)
+  spec mended = cells_of(group)
+  proof {
+    cells_are_readings(old group)
+    cells_are_readings(group)
+    sound_cells_are_slots(group)
+  }
+
+  prove every at in 0..data_slots {
+    if lost[at] { mended[at].state is :doubted_vacant } else { mended[at] == before[at] }
+  }
+
+  if not is_loss_beyond and outcome is not :lost(_) { return false }
+  doubt_runs(edit group, lost, is_loss_beyond)
+}
+
 fn doubt_runs(edit group: Group, lost: [Bool; data_slots], is_loss_beyond: Bool) -> Bool {
+  proved require group.is_sound()
+  proved require every at in 0..data_slots {
+    if lost[at] { cells_of(group)[at].state is :doubted_vacant }
+  }
+
+  spec before = cells_of(old group)
+
+  claim group.is_sound()
+  claim every at in 0..data_slots {
+    cells_of(group)[at] == before[at]
+      or (before[at].state is :used
+        and cells_of(group)[at] == Cell { ..before[at], state: :doubted_used })
+  }
+
+  claim every at in 0..data_slots {
+    if comes_to_loss(before, lost, at, is_loss_beyond) { cells_of(group)[at].state.is_doubted() }
+  }
+
+  claim if comes_to_loss(before, lost, 0, is_loss_beyond) { result }
+
   var leads_to_loss = is_loss_beyond
   for index in reverse 0..data_slots {
+    invariant group.is_sound()
+    invariant every at in 0..data_slots {
+      cells_of(group)[at] == before[at]
+        or (at >= index
+          and before[at].state is :used
+          and cells_of(group)[at] == Cell { ..before[at], state: :doubted_used })
+    }
+
+    invariant every at in index..data_slots {
+      if comes_to_loss(before, lost, at, is_loss_beyond) { cells_of(group)[at].state.is_doubted() }
+    }
+
+    invariant if comes_to_loss(before, lost, index, is_loss_beyond) { leads_to_loss }
+
+    proof sound_cells_are_slots(group)
     slot = group.slots[index]
     leads_to_loss = lost[index] or (leads_to_loss and slot.state() is not :empty)
     if leads_to_loss and slot.state() is :used {
+      spec unwritten = group
       group.write(index, Slot.holding(slot.key, slot.value, true))
+      proof write_changes_one_cell(unwritten, group, index)
     }
   }
 

@@ -99,3 +99,15 @@ proof fn flip_is_restorable(original: Group, index: Int, flipped: Slot) {
 proof fn restore_cancels(before: Slot, after: Slot) {
   claim after.xor(Slot { value: 0, key: 0, check: 0 }.xor(before.xor(after))) == before by bits
 }
+
+proof fn parity_keeps_its_check(check: Slot, before: Slot, after: Slot) {
+  require before.is_intact(), after.is_intact()
+
+  spec changed = check.xor(before).xor(after)
+
+  claim changed.is_intact() == check.is_intact()
+
+  prove changed.xor(before).xor(after) == check by bits
+  if check.is_intact() { xor_of_three_is_intact(check, before, after) }
+  if changed.is_intact() { xor_of_three_is_intact(changed, before, after) }
+}
