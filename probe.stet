@@ -5,6 +5,12 @@ import ./group { Group, data_slots }
 import ./ledger { Ledger }
 import ./memory { read_checked, write }
 import ./slot { Slot }
+import ./view {
+  Cell, cell_of, could_be_at, holds, is_between, is_given_up, is_mended_from, is_repairable,
+  is_stored, may_have, reaches, view,
+}
+
+part proofs/probe
 
 // `uncertain` means that the key isn't in the table now, but may have been in a slot that was lost.
 pub type Lookup = found(u64) | absent | uncertain
@@ -26,6 +32,8 @@ const hash_multiplier: u64 = 0x9e37_79b9_7f4a_7c15
 pub fn home_of(key: u32, capacity: Size) -> Size {
   require capacity > 0
 
+  claim result < capacity
+
   Size((u64(key) *% hash_multiplier).mul_high(u64(capacity)))
 }
 
@@ -36,10 +44,54 @@ fn next_position(at: Size, capacity: Size) -> Size {
 inline fn search(edit groups: [Group], edit ledger: Ledger, key: u32) -> Search {
   require groups.size > 0
 
+  spec home = home_of(key, groups.size * data_slots)
+
+  claim is_mended_from(view(old groups), view(groups))
+  claim if is_repairable(old groups) { is_repairable(groups) and view(groups) == view(old groups) }
+  claim if result is :hit(at, slot) {
+    at < view(groups).size
+      and view(groups)[at] == cell_of(slot)
+      and holds(cell_of(slot), key)
+      and reaches(view(groups), home, at)
+  }
+
+  claim if result is :miss(_) {
+    every at in 0..view(groups).size { not could_be_at(view(groups), key, home, at) }
+  }
+
+  claim if result is :miss(some(at)) {
+    is_free(view(groups), at) and reaches(view(groups), home, at)
+  }
+
+  claim if result is :miss(none) {
+    every cell in view(old groups) { cell.state.is_used() and cell.key != key }
+  }
+
   capacity = groups.size * data_slots
   var at = home_of(key, capacity), vacancy: Size? = none
-  for _ in 0..capacity {
+  for step in 0..capacity {
+    invariant at < capacity and (home + step == at or home + step == at + capacity)
+    invariant is_mended_from(view(old groups), view(groups))
+    invariant if is_repairable(old groups) {
+      is_repairable(groups) and view(groups) == view(old groups)
+    }
+
+    invariant every passed in 0..capacity {
+      if steps_between(home, passed, capacity) < step {
+        is_passed(view(groups)[passed], key)
+          and if vacancy is none {
+            view(old groups)[passed].state.is_used() and view(old groups)[passed].key != key
+          }
+      }
+    }
+
+    invariant if vacancy is some(free) {
+      is_free(view(groups), free) and steps_between(home, free, capacity) < step
+    }
+
+    spec before = view(groups)
     (slot, state) = read_checked(edit groups, edit ledger, at)
+    proof mending_adds_up(view(old groups), before, view(groups))
     if state.is_used() {
       if slot.key == key { return :hit(at, slot) }
     } else {
@@ -58,6 +110,13 @@ inline fn search(edit groups: [Group], edit ledger: Ledger, key: u32) -> Search 
 fn verdict_on_missing(edit groups: [Group], edit ledger: Ledger, key: u32) -> Lookup {
   require groups.size > 0
 
+  spec home = home_of(key, groups.size * data_slots)
+
+  claim is_mended_from(view(old groups), view(groups))
+  claim if is_repairable(old groups) { is_repairable(groups) and view(groups) == view(old groups) }
+  claim result
+    == if view(groups)[home].state.is_doubted() { Lookup.uncertain } else { Lookup.absent }
+
   (_, state) = read_checked(edit groups, edit ledger, home_of(key, groups.size * data_slots))
   if state is :empty | :used { :absent } else { :uncertain }
 }
@@ -65,14 +124,35 @@ fn verdict_on_missing(edit groups: [Group], edit ledger: Ledger, key: u32) -> Lo
 pub fn get(edit groups: [Group], edit ledger: Ledger, key: u32) -> Lookup {
   require groups.size > 0
 
-  match search(edit groups, edit ledger, key) {
+  claim is_honest(result, view(old groups), key, home_of(key, groups.size * data_slots))
+  claim is_mended_from(view(old groups), view(groups))
+  claim if is_repairable(old groups) {
+    is_exact(result, view(old groups), key, home_of(key, groups.size * data_slots))
+      and is_repairable(groups)
+      and view(groups) == view(old groups)
+  }
+
+  found = search(edit groups, edit ledger, key)
+  spec searched = view(groups)
+  answer: Lookup = match found {
     :hit(_, slot) => :found(slot.value)
     :miss(_) => verdict_on_missing(edit groups, edit ledger, key)
   }
+
+  proof {
+    mending_adds_up(view(old groups), searched, view(groups))
+    mending_hides_no_key(view(old groups), searched)
+  }
+
+  answer
 }
 
 pub fn put(edit groups: [Group], edit ledger: Ledger, key: u32, value: u64) fails Full {
   require groups.size > 0
+
+  claim if fails {
+    every cell in view(old groups) { cell.state.is_used() and cell.key != key }
+  }
 
   at = match search(edit groups, edit ledger, key) {
     :hit(position, _) => position
@@ -145,4 +225,19 @@ pub fn clear_doubts(edit groups: [Group], edit ledger: Ledger) {
 // How many steps a probe takes from one position to another.
 fn distance(from: Size, to: Size, capacity: Size) -> Int {
   if from <= to { to - from } else { capacity - from + to }
+}
+
+// A lookup's answer is no lie, whatever the damage.
+pub spec fn is_honest(answer: Lookup, cells: [Cell], key: u32, home: Int) -> Bool {
+  match answer {
+    :found(value) => any cell in cells { holds(cell, key) and cell.value == value }
+    :absent => not may_have(cells, key, home)
+    :uncertain => true
+  }
+}
+
+// A stored key is found, and any other is only uncertain if an earlier loss cast doubt on it.
+pub spec fn is_exact(answer: Lookup, cells: [Cell], key: u32, home: Int) -> Bool {
+  (answer is :found(_)) == is_stored(cells, key, home)
+    and if answer is :uncertain { 0 <= home < cells.size and cells[home].state.is_doubted() }
 }

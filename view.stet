@@ -72,3 +72,23 @@ pub spec fn is_mended_from(before: [Cell], after: [Cell]) -> Bool {
       }
     }
 }
+
+// Whether a probe from `home` would come to a cell that holds the key, or is too damaged to tell.
+pub spec fn could_be_at(cells: [Cell], key: u32, home: Int, at: Int) -> Bool {
+  0 <= at < cells.size
+    and (holds(cells[at], key) or cells[at].state is :damaged)
+    and reaches(cells, home, at)
+}
+
+// The key is stored, or damage beyond repair could be hiding it, or an earlier loss could have
+// taken it. It would be a lie to call such a key absent.
+pub spec fn may_have(cells: [Cell], key: u32, home: Int) -> Bool {
+  0 <= home < cells.size
+    and (cells[home].state.is_doubted()
+      or any at in 0..cells.size { could_be_at(cells, key, home, at) })
+}
+
+// Whether a probe from `home` would come to a cell that holds the key.
+pub spec fn is_stored(cells: [Cell], key: u32, home: Int) -> Bool {
+  any at in 0..cells.size { holds(cells[at], key) and reaches(cells, home, at) }
+}
