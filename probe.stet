@@ -6,8 +6,8 @@ import ./ledger { Ledger }
 import ./memory { read_checked, write }
 import ./slot { Slot }
 import ./view {
-  Cell, cell_of, could_be_at, holds, is_between, is_given_up, is_mended_from, is_repairable,
-  is_stored, may_have, reaches, view,
+  Cell, cell_of, could_be_at, holds, is_between, is_given_up, is_kept_or_doubted, is_mended_from,
+  is_not_hidden, is_repairable, is_stored, may_have, reaches, view,
 }
 
 part proofs/probe
@@ -150,35 +150,76 @@ pub fn get(edit groups: [Group], edit ledger: Ledger, key: u32) -> Lookup {
 pub fn put(edit groups: [Group], edit ledger: Ledger, key: u32, value: u64) fails Full {
   require groups.size > 0
 
+  spec capacity = groups.size * data_slots
+
   claim if fails {
     every cell in view(old groups) { cell.state.is_used() and cell.key != key }
   }
 
-  at = match search(edit groups, edit ledger, key) {
+  claim if succeeds { is_stored(view(groups), key, home_of(key, capacity)) }
+  claim every other: u32 {
+    is_not_hidden(view(old groups), view(groups), other, home_of(other, capacity))
+  }
+
+  claim if is_repairable(old groups) { is_repairable(groups) }
+
+  found = search(edit groups, edit ledger, key)
+  spec searched = view(groups)
+  proof mending_hides_no_key(view(old groups), searched)
+  at = match found {
     :hit(position, _) => position
     :miss(vacancy) => vacancy else fail Full {}
   }
 
   store(edit groups, edit ledger, at, key, value)
+  proof storing_hides_no_key(searched, view(groups), at, key, home_of(key, capacity))
 }
 
 // The doubt belongs to the position, so it stays whatever is stored there.
 fn store(edit groups: [Group], edit ledger: Ledger, at: Size, key: u32, value: u64) {
   require at < groups.size * data_slots
 
+  claim holds(view(groups)[at], key) and view(groups)[at].value == value
+  claim is_stored_over(view(old groups), view(groups), at)
+  claim if is_repairable(old groups) { is_repairable(groups) }
+
   (_, state) = read_checked(edit groups, edit ledger, at)
+  spec mended = view(groups)
   write(edit groups, at, Slot.holding(key, value, state.is_doubted()))
+  proof storing_keeps_the_rest(view(old groups), mended, view(groups), at)
 }
 
 pub fn remove(edit groups: [Group], edit ledger: Ledger, key: u32) -> Lookup {
   require groups.size > 0
 
-  match search(edit groups, edit ledger, key) {
+  spec capacity = groups.size * data_slots
+
+  claim is_honest(result, view(old groups), key, home_of(key, capacity))
+  claim every other: u32 {
+    other == key or is_not_hidden(view(old groups), view(groups), other, home_of(other, capacity))
+  }
+
+  claim if is_repairable(old groups) { is_repairable(groups) }
+
+  found = search(edit groups, edit ledger, key)
+  spec searched = view(groups)
+  proof mending_hides_no_key(view(old groups), searched)
+  match found {
     :hit(at, slot) => {
+      prove every other: u32 {
+        if other != key and may_have(searched, other, home_of(other, capacity)) {
+          may_have_elsewhere(searched, other, home_of(other, capacity), at)
+        }
+      }
+
       vacate(edit groups, edit ledger, at)
       :found(slot.value)
     }
-    :miss(_) => verdict_on_missing(edit groups, edit ledger, key)
+    :miss(_) => {
+      verdict = verdict_on_missing(edit groups, edit ledger, key)
+      proof mending_hides_no_key(searched, view(groups))
+      verdict
+    }
   }
 }
 
@@ -187,24 +228,49 @@ pub fn remove(edit groups: [Group], edit ledger: Ledger, key: u32) -> Lookup {
 fn vacate(edit groups: [Group], edit ledger: Ledger, start: Size) {
   require start < groups.size * data_slots
 
+  claim every key: u32 {
+    if may_have_elsewhere(view(old groups), key, home_of(key, groups.size * data_slots), start) {
+      may_have(view(groups), key, home_of(key, groups.size * data_slots))
+    }
+  }
+
+  claim if is_repairable(old groups) { is_repairable(groups) }
+
   // The gap is only cleared at the end. A loss that's met before then must see the run unbroken,
-  // or its doubt would stop short. The loop ends since each move brings an entry nearer its home.
+  // or its doubt would stop short.
   capacity = groups.size * data_slots
   var gap = start, at = next_position(start, capacity)
   while at != gap {
+    // Each move brings an entry nearer its home.
+    decreases (
+      displacement(view(groups), capacity, gap, capacity),
+      steps_between(at, gap, capacity),
+    )
+    invariant gap < capacity and at < capacity
+    invariant if is_repairable(old groups) { is_repairable(groups) }
+    invariant is_carried_over(view(old groups), start, view(groups), gap, capacity)
+    invariant is_scanned(view(groups), gap, at, capacity)
+
+    spec before = view(groups)
     (slot, state) = read_checked(edit groups, edit ledger, at)
+    spec mended = view(groups)
+    proof mending_keeps_the_scan(view(old groups), start, before, mended, gap, at, capacity)
     if state is :empty { break }
     home = home_of(slot.key, capacity)
     if state.is_used() and distance(home, gap, capacity) < distance(home, at, capacity) {
       store(edit groups, edit ledger, gap, slot.key, slot.value)
+      proof moving_carries_over(view(old groups), start, mended, view(groups), gap, at, capacity)
       gap = at
     }
 
     at = next_position(at, capacity)
   }
 
+  spec scanned = view(groups)
   (_, state) = read_checked(edit groups, edit ledger, gap)
+  spec mended = view(groups)
   write(edit groups, gap, Slot.vacant(state.is_doubted()))
+  proof clearing_hides_no_key(scanned, mended, view(groups), gap, at, capacity)
 }
 
 // Clears every doubt. A vacant slot then ends a probe, so it has to be closed like any other gap.

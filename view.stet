@@ -92,3 +92,8 @@ pub spec fn may_have(cells: [Cell], key: u32, home: Int) -> Bool {
 pub spec fn is_stored(cells: [Cell], key: u32, home: Int) -> Bool {
   any at in 0..cells.size { holds(cells[at], key) and reaches(cells, home, at) }
 }
+
+// A key that a lookup couldn't call absent before a change can't be called absent after it.
+pub spec fn is_not_hidden(before: [Cell], after: [Cell], key: u32, home: Int) -> Bool {
+  if may_have(before, key, home) { may_have(after, key, home) }
+}
