@@ -47,6 +47,8 @@ pub fn Ledger.has_unreported_losses(edit self) -> Bool {
 pub fn Ledger.next_to_patrol(edit self, group_count: Size) -> Size {
   require group_count > 0
 
+  claim result < group_count
+
   @mend()
   index = @group.slots[patrol_slot].value % u64(group_count)
   @group.write(patrol_slot, Slot.holding(0, index + 1, false))

@@ -3,7 +3,7 @@
 // A position counts data slots across all the groups, and leaves out their parity slots.
 
 import hint
-import ./group { Group, data_slots }
+import ./group { Group, GroupBit, data_slots }
 import ./ledger { Ledger }
 import ./slot { Slot, State }
 import ./view {
@@ -45,6 +45,21 @@ pub fn write(edit groups: [Group], at: Size, slot: Slot) {
   proof {
     write_changes_one_cell((old groups)[at / data_slots], groups[at / data_slots], at % data_slots)
     view_follows_group(old groups, groups, at / data_slots)
+  }
+}
+
+pub fn flip(edit groups: [Group], index: Size, bit: GroupBit) {
+  require index < groups.size
+
+  claim if (old groups)[index].is_sound() {
+    view(groups) == view(old groups) and if is_repairable(old groups) { is_repairable(groups) }
+  }
+
+  groups[index].flip(bit)
+  proof {
+    cells_are_readings((old groups)[index])
+    cells_are_readings(groups[index])
+    view_follows_group(old groups, groups, index)
   }
 }
 

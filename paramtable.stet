@@ -3,11 +3,15 @@
 
 pub module
 
+// Whatever is in the table's memory, every index and sum has to be proved safe.
+must not panic
+
 import ./group { Group, data_slots }
 import ./ledger { Ledger }
 import ./memory
 import ./probe
 import ./slot
+import ./view { holds, is_repairable, is_stored, may_have, view }
 
 pub type Lookup = probe.Lookup
 pub type Full = probe.Full
@@ -33,6 +37,9 @@ pub type ParamTable<n> { groups: [Group; (n + data_slots - 1) / data_slots], led
 pub fn ParamTable.new<n>() -> ParamTable<n> {
   require n > 0
 
+  claim never allocates
+  claim result.is_repairable()
+
   ParamTable { groups: [Group.new(); (n + data_slots - 1) / data_slots], ledger: Ledger.new() }
 }
 
@@ -41,16 +48,49 @@ pub fn ParamTable.capacity<n>(self) -> Size { @groups.size * data_slots }
 
 // Looks a key up, and repairs any damaged slot that's on the way.
 pub fn ParamTable.get<n>(edit self, key: u32) -> Lookup {
-  probe.get(edit @groups, edit @ledger, key)
+  claim never allocates
+  claim terminates
+  claim if (old self).may_have(key) { result != :absent }
+  claim if result is :found(value) { (old self).has_entry(key, value) }
+  claim if (old self).is_repairable() { (result is :found(_)) == (old self).is_stored(key) }
+  claim if (old self).is_repairable() and result is :uncertain { (old self).is_doubted(key) }
+  claim @keeps_all_of(old self)
+
+  answer = probe.get(edit @groups, edit @ledger, key)
+  proof probe.mending_hides_no_key(view(old @groups), view(@groups))
+  answer
 }
 
 // Stores a parameter, or replaces its value. A slot that was lost can be used again.
 pub fn ParamTable.put<n>(edit self, key: u32, value: u64) fails Full {
+  claim never allocates
+  claim terminates
+  claim if succeeds { @is_stored(key) and @may_have(key) }
+  claim if fails {
+    every cell in view(old @groups) { cell.state.is_used() and cell.key != key }
+  }
+
+  claim every other: u32 {
+    if (old self).may_have(other) { @may_have(other) }
+  }
+
+  claim if (old self).is_repairable() { @is_repairable() }
+
   probe.put(edit @groups, edit @ledger, key, value)
 }
 
 // Removes a parameter, and returns what get would have.
 pub fn ParamTable.remove<n>(edit self, key: u32) -> Lookup {
+  claim never allocates
+  claim terminates
+  claim if (old self).may_have(key) { result != :absent }
+  claim if (old self).is_repairable() { (result is :found(_)) == (old self).is_stored(key) }
+  claim every other: u32 {
+    if other != key and (old self).may_have(other) { @may_have(other) }
+  }
+
+  claim if (old self).is_repairable() { @is_repairable() }
+
   probe.remove(edit @groups, edit @ledger, key)
 }
 
@@ -60,17 +100,31 @@ pub fn ParamTable.patrol_steps<n>(self) -> Size { @groups.size }
 // One background step. It checks and mends the next group of eight slots, and the table's own
 // state, so that damage which no lookup meets is repaired before more can join it.
 pub fn ParamTable.patrol<n>(edit self) {
+  claim never allocates
+  claim terminates
+  claim @keeps_all_of(old self)
+
   index = @ledger.next_to_patrol(@groups.size)
   memory.mend(edit @groups, edit @ledger, index)
+  proof probe.mending_hides_no_key(view(old @groups), view(@groups))
 }
 
 // Returns the repairs and losses since the last report, and starts the counts again.
-pub fn ParamTable.take_report<n>(edit self) -> Report { @ledger.take_report() }
+pub fn ParamTable.take_report<n>(edit self) -> Report {
+  claim never allocates
+  claim terminates
+  claim @groups == old @groups
+
+  @ledger.take_report()
+}
 
 // Ends all uncertainty, so that a key which isn't in the table is absent again. Call it once you've
 // stored every parameter again, after the last report that had a loss. It first checks the whole
 // table, and forgets nothing if there's been a loss since the last report.
 pub fn ParamTable.forget_losses<n>(edit self) fails UnreportedLoss {
+  claim never allocates
+  claim terminates
+
   for index in 0..@groups.size { memory.mend(edit @groups, edit @ledger, index) }
   if @ledger.has_unreported_losses() { fail UnreportedLoss {} }
   probe.clear_doubts(edit @groups, edit @ledger)
@@ -83,8 +137,10 @@ pub fn ParamTable.bit_count<n>(self) -> Size { (@groups.size + 1) * group_bits }
 pub fn ParamTable.flip_bit<n>(edit self, bit: Size) {
   require bit < @bit_count()
 
+  claim if (old self).is_sound_at(bit) { @keeps_all_of(old self) }
+
   if bit / group_bits < @groups.size {
-    @groups[bit / group_bits].flip(bit % group_bits)
+    memory.flip(edit @groups, bit / group_bits, bit % group_bits)
   } else {
     @ledger.flip(bit % group_bits)
   }
@@ -99,4 +155,41 @@ pub fn ParamTable.first_bit_of<n>(self, key: u32) -> Size? {
   }
 
   none
+}
+
+// The claims above are written in these terms, which are never compiled.
+
+// No group of parameters has more damage than its parity can repair.
+pub spec fn ParamTable.is_repairable<n>(self) -> Bool { is_repairable(@groups) }
+
+// The group of parameters that has this bit, if any does, is undamaged.
+pub spec fn ParamTable.is_sound_at<n>(self, bit: Size) -> Bool {
+  if @groups.get(bit / group_bits) is some(hit) { hit.is_sound() }
+}
+
+// The key's probe leads to a slot that has it, and that's intact or can be repaired.
+pub spec fn ParamTable.is_stored<n>(self, key: u32) -> Bool {
+  is_stored(view(@groups), key, probe.home_of(key, @capacity()))
+}
+
+// A slot that's intact, or can be repaired, has this key and this value.
+pub spec fn ParamTable.has_entry<n>(self, key: u32, value: u64) -> Bool {
+  any cell in view(@groups) { holds(cell, key) and cell.value == value }
+}
+
+// An earlier loss could have taken the key.
+pub spec fn ParamTable.is_doubted<n>(self, key: u32) -> Bool {
+  view(@groups)[probe.home_of(key, @capacity())].state.is_doubted()
+}
+
+// The key is stored or doubted, or its probe leads to damage that's beyond repair.
+pub spec fn ParamTable.may_have<n>(self, key: u32) -> Bool {
+  may_have(view(@groups), key, probe.home_of(key, @capacity()))
+}
+
+// No key has been hidden, and if all the damage could be repaired, nothing has changed at all.
+pub spec fn ParamTable.keeps_all_of<n>(self, before: ParamTable<n>) -> Bool {
+  (every key: u32 {
+    if before.may_have(key) { @may_have(key) }
+  }) and if before.is_repairable() { @is_repairable() and view(@groups) == view(before.groups) }
 }

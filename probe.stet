@@ -195,6 +195,10 @@ pub fn remove(edit groups: [Group], edit ledger: Ledger, key: u32) -> Lookup {
   spec capacity = groups.size * data_slots
 
   claim is_honest(result, view(old groups), key, home_of(key, capacity))
+  claim if is_repairable(old groups) {
+    is_exact(result, view(old groups), key, home_of(key, capacity))
+  }
+
   claim every other: u32 {
     other == key or is_not_hidden(view(old groups), view(groups), other, home_of(other, capacity))
   }
