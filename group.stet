@@ -137,7 +137,6 @@ pub fn Group.flip(edit self, bit: GroupBit) {
   claim if (old self).is_sound() {
     @has_one_damaged() and every index in 0..group_slots { @restored(index) == old @slots[index] }
   } by {
-    prove self == (old self).with_slot(bit / slot_bits, @slots[bit / slot_bits])
     flip_is_restorable(old self, bit / slot_bits, @slots[bit / slot_bits])
   }
 

@@ -44,7 +44,6 @@ pub fn write(edit groups: [Group], at: Size, slot: Slot) {
   groups[at / data_slots].write(at % data_slots, slot)
   proof {
     write_changes_one_cell((old groups)[at / data_slots], groups[at / data_slots], at % data_slots)
-    view_follows_group(old groups, groups, at / data_slots)
   }
 }
 
@@ -147,7 +146,6 @@ fn mend_one(edit group: Group, edit ledger: Ledger, is_loss_beyond: Bool) -> Boo
   proof {
     cells_are_readings(old group)
     cells_are_readings(group)
-    sound_cells_are_slots(group)
   }
 
   prove every at in 0..data_slots {
@@ -181,7 +179,6 @@ fn doubt_runs(edit group: Group, lost: [Bool; data_slots], is_loss_beyond: Bool)
 
   var leads_to_loss = is_loss_beyond
   for index in reverse 0..data_slots {
-    invariant group.is_sound()
     invariant every at in 0..data_slots {
       cells_of(group)[at] == before[at]
         or (at >= index

@@ -72,9 +72,6 @@ inline fn search(edit groups: [Group], edit ledger: Ledger, key: u32) -> Search 
   for step in 0..capacity {
     invariant at < capacity and (home + step == at or home + step == at + capacity)
     invariant is_mended_from(view(old groups), view(groups))
-    invariant if is_repairable(old groups) {
-      is_repairable(groups) and view(groups) == view(old groups)
-    }
 
     invariant every passed in 0..capacity {
       if steps_between(home, passed, capacity) < step {
@@ -89,9 +86,7 @@ inline fn search(edit groups: [Group], edit ledger: Ledger, key: u32) -> Search 
       is_free(view(groups), free) and steps_between(home, free, capacity) < step
     }
 
-    spec before = view(groups)
     (slot, state) = read_checked(edit groups, edit ledger, at)
-    proof mending_adds_up(view(old groups), before, view(groups))
     if state.is_used() {
       if slot.key == key { return :hit(at, slot) }
     } else {
@@ -139,10 +134,7 @@ pub fn get(edit groups: [Group], edit ledger: Ledger, key: u32) -> Lookup {
     :miss(_) => verdict_on_missing(edit groups, edit ledger, key)
   }
 
-  proof {
-    mending_adds_up(view(old groups), searched, view(groups))
-    mending_hides_no_key(view(old groups), searched)
-  }
+  proof mending_hides_no_key(view(old groups), searched)
 
   answer
 }
@@ -184,9 +176,7 @@ fn store(edit groups: [Group], edit ledger: Ledger, at: Size, key: u32, value: u
   claim if is_repairable(old groups) { is_repairable(groups) }
 
   (_, state) = read_checked(edit groups, edit ledger, at)
-  spec mended = view(groups)
   write(edit groups, at, Slot.holding(key, value, state.is_doubted()))
-  proof storing_keeps_the_rest(view(old groups), mended, view(groups), at)
 }
 
 pub fn remove(edit groups: [Group], edit ledger: Ledger, key: u32) -> Lookup {
@@ -210,12 +200,6 @@ pub fn remove(edit groups: [Group], edit ledger: Ledger, key: u32) -> Lookup {
   proof mending_hides_no_key(view(old groups), searched)
   match found {
     :hit(at, slot) => {
-      prove every other: u32 {
-        if other != key and may_have(searched, other, home_of(other, capacity)) {
-          may_have_elsewhere(searched, other, home_of(other, capacity), at)
-        }
-      }
-
       vacate(edit groups, edit ledger, at)
       :found(slot.value)
     }
@@ -250,8 +234,8 @@ fn vacate(edit groups: [Group], edit ledger: Ledger, start: Size) {
       displacement(view(groups), capacity, gap, capacity),
       steps_between(at, gap, capacity),
     )
-    invariant gap < capacity and at < capacity
-    invariant if is_repairable(old groups) { is_repairable(groups) }
+
+    // No other key depends on what's in the gap, and none that's been passed has to cross it.
     invariant is_carried_over(view(old groups), start, view(groups), gap, capacity)
     invariant is_scanned(view(groups), gap, at, capacity)
 

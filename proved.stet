@@ -37,8 +37,6 @@ pub fn calls_then_get(edit params: Params, calls: [Call], key: u32) -> Lookup {
   claim if (old params).may_have(key) { result != :absent }
 
   for call in calls {
-    invariant if (old params).may_have(key) { params.may_have(key) }
-
     match call {
       :get(other) => _ = params.get(other)
       :put(other, value) => params.put(other, value) catch _ { continue }

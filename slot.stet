@@ -113,7 +113,6 @@ pub proof fn xor_of_three_is_intact(a: Slot, b: Slot, c: Slot) {
   claim a.xor(b).xor(c).is_intact()
 
   syndrome_is_linear(a, b)
-  syndrome_is_linear(a.xor(b), c)
   prove is_code(a.syndrome()) and is_code(b.syndrome()) and is_code(c.syndrome())
   prove is_code(a.syndrome() ^ b.syndrome() ^ c.syndrome()) by bits
 }

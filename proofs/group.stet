@@ -17,7 +17,6 @@ proof fn parity_agrees(group: Group) {
   claim (group.imbalance() == Slot { value: 0, key: 0, check: 0 }) == (total == group.slots[parity])
   claim group.slots[parity].xor(group.imbalance()) == total
 
-  unfold group.imbalance()
   xor_undoes(total, group.slots[parity])
 }
 
@@ -58,7 +57,6 @@ proof fn rebuilding_is_sound(group: Group, index: Int) {
   edit_shows_in_imbalance(group, index, rebuilt)
   xor_of_nine_is_intact(patched, stand_in)
   rebuild_cancels(group.imbalance(), damaged, stand_in)
-  prove rebuilt.is_intact()
 }
 
 proof fn rebuild_cancels(total: Slot, damaged: Slot, stand_in: Slot) {
@@ -75,11 +73,12 @@ proof fn xor_of_nine_is_intact(group: Group, ninth: Slot) {
   spec three = s[0].xor(s[1]).xor(s[2])
   spec five = three.xor(s[3]).xor(s[4])
   spec seven = five.xor(s[5]).xor(s[6])
+
+  // Take in two more slots at a time.
   xor_of_three_is_intact(s[0], s[1], s[2])
   xor_of_three_is_intact(three, s[3], s[4])
   xor_of_three_is_intact(five, s[5], s[6])
   xor_of_three_is_intact(seven, s[7], ninth)
-  unfold group.imbalance()
 }
 
 // A flip leaves one damaged slot, and the other seven say what it was.
@@ -109,5 +108,4 @@ proof fn parity_keeps_its_check(check: Slot, before: Slot, after: Slot) {
 
   prove changed.xor(before).xor(after) == check by bits
   if check.is_intact() { xor_of_three_is_intact(check, before, after) }
-  if changed.is_intact() { xor_of_three_is_intact(changed, before, after) }
 }

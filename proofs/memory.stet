@@ -4,8 +4,6 @@ part of memory
 
 proof fn cells_are_readings(group: Group) {
   claim every at in 0..data_slots { cells_of(group)[at] == cell_of(group.best_reading(at)) }
-
-  unfold cells_of(group)
 }
 
 proof fn sound_cells_are_slots(group: Group) {
@@ -24,9 +22,6 @@ proof fn intact_slot_is_its_cell(groups: [Group], at: Int) {
   spec slot = groups[at / data_slots].slots[at % data_slots]
 
   claim if slot.is_intact() { view(groups)[at] == cell_of(slot) }
-
-  unfold view(groups)
-  cells_are_readings(groups[at / data_slots])
 }
 
 proof fn write_changes_one_cell(before: Group, after: Group, index: Int) {
@@ -40,10 +35,6 @@ proof fn write_changes_one_cell(before: Group, after: Group, index: Int) {
   claim cells_of(after) == cells_of(before).with_item_at(index, cell_of(after.slots[index]))
   claim after.is_sound() == before.is_sound()
     and after.has_one_damaged() == before.has_one_damaged()
-
-  prove every at in 0..data_slots + 1 {
-    after.slots[at].is_intact() == before.slots[at].is_intact()
-  }
 
   prove after.has_one_damaged() == before.has_one_damaged()
 
@@ -65,9 +56,6 @@ proof fn view_follows_group(before: [Group], after: [Group], index: Int) {
       view(after)[at] == view(before)[at]
     }
   }
-
-  unfold view(before)
-  unfold view(after)
 }
 
 // No cell in this range is empty.
@@ -144,10 +132,6 @@ proof fn turn_in_view(
   }
 
   claim is_turn(before, after, start, is_loss_beyond, leads_to_loss)
-
-  prove every at in 0..data_slots {
-    cells[at] == before[start + at] and mended[at] == after[start + at]
-  }
 }
 
 // How many turns it takes to get from one group back to another.
@@ -204,15 +188,4 @@ proof fn turn_makes_progress(
     or every at in 0..before.size { not is_given_up(before[at], after[at]) }
 
   claim is_under_way(original, after, count, previous, leads_to_loss, turns_left - 1)
-
-  prove every lost in 0..after.size {
-    every home in 0..after.size {
-      if is_given_up(original[lost], after[lost]) and reaches(original, home, lost) {
-        after[home].state.is_doubted()
-          or (leads_to_loss and is_pending(original, count, previous, home, turns_left - 1))
-      }
-    }
-  } by {
-    cases is_given_up(original[lost], before[lost]), home / data_slots == index
-  }
 }

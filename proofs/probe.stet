@@ -15,12 +15,6 @@ spec fn is_free(cells: [Cell], at: Int) -> Bool {
   0 <= at < cells.size and cells[at].state is :empty | :doubted_vacant
 }
 
-proof fn mending_adds_up(first: [Cell], second: [Cell], third: [Cell]) {
-  require is_mended_from(first, second), is_mended_from(second, third)
-
-  claim is_mended_from(first, third)
-}
-
 pub proof fn mending_hides_no_key(before: [Cell], after: [Cell]) {
   require is_mended_from(before, after)
 
@@ -29,8 +23,6 @@ pub proof fn mending_hides_no_key(before: [Cell], after: [Cell]) {
       if may_have(before, key, home) { may_have(after, key, home) }
     }
   }
-
-  mending_keeps_each_cell(before, after)
 }
 
 proof fn mending_keeps_each_cell(before: [Cell], after: [Cell]) {
@@ -63,15 +55,6 @@ spec fn is_stored_over(before: [Cell], after: [Cell], target: Int) -> Bool {
     }
 }
 
-proof fn storing_keeps_the_rest(before: [Cell], mended: [Cell], after: [Cell], target: Int) {
-  require is_mended_from(before, mended), 0 <= target < before.size, after.size == before.size
-  require every at in 0..before.size { at == target or after[at] == mended[at] }
-  require after[target].state.is_used(),
-    after[target].state.is_doubted() == mended[target].state.is_doubted()
-
-  claim is_stored_over(before, after, target)
-}
-
 proof fn storing_keeps_other_cells(before: [Cell], after: [Cell], target: Int) {
   require is_stored_over(before, after, target)
 
@@ -100,11 +83,6 @@ proof fn storing_hides_no_key(before: [Cell], after: [Cell], target: Int, key: u
   claim is_stored(after, key, home)
   claim every other: u32 {
     every other_home in 0..before.size { is_not_hidden(before, after, other, other_home) }
-  }
-
-  storing_keeps_other_cells(before, after, target)
-  prove every other_home in 0..before.size {
-    if could_be_at(before, key, other_home, target) { could_be_at(after, key, other_home, target) }
   }
 }
 
@@ -208,7 +186,6 @@ proof fn mending_keeps_the_scan(
     <= displacement(before, capacity, gap, capacity)
 
   mending_keeps_each_cell(before, after)
-  displacement_shrinks(before, after, capacity, gap, gap, capacity)
 }
 
 proof fn moving_carries_over(
@@ -257,24 +234,6 @@ proof fn clearing_hides_no_key(
   claim every key: u32 {
     if may_have_elsewhere(scanned, key, home_of(key, capacity), gap) {
       may_have(after, key, home_of(key, capacity))
-    }
-  }
-
-  mending_keeps_each_cell(scanned, mended)
-  prove every key: u32 {
-    every at in 0..capacity {
-      if at != gap and could_be_at(scanned, key, home_of(key, capacity), at) {
-        not is_between(home_of(key, capacity), gap, at)
-      }
-    }
-  }
-
-  prove every key: u32 {
-    every at in 0..capacity {
-      if at != gap and could_be_at(scanned, key, home_of(key, capacity), at) {
-        after[home_of(key, capacity)].state.is_doubted()
-          or could_be_at(after, key, home_of(key, capacity), at)
-      }
     }
   }
 }
