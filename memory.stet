@@ -2,7 +2,6 @@
 //
 // A position counts data slots across all the groups, and leaves out their parity slots.
 
-import hint
 import ./group { Group, GroupBit, data_slots }
 import ./ledger { Ledger }
 import ./slot { Slot, State }
@@ -27,7 +26,6 @@ pub inline fn read_checked(edit groups: [Group], edit ledger: Ledger, at: Size) 
   state = slot.state()
   if state is not :damaged { return (slot, state) }
 
-  hint.cold_path()
   mend(edit groups, edit ledger, at / data_slots)
   mended = groups[at / data_slots].slots[at % data_slots]
   (mended, mended.state())
@@ -71,8 +69,6 @@ pub fn mend(edit groups: [Group], edit ledger: Ledger, first: Size) {
   claim groups[first].is_sound()
   claim is_mended_from(view(old groups), view(groups))
   claim if is_repairable(old groups) { is_repairable(groups) and view(groups) == view(old groups) }
-
-  hint.no_inline()
 
   // A run can go all the way around a full table. The first lap meets every loss, and the second
   // finishes the run that leads to the last of them.
@@ -156,6 +152,7 @@ fn mend_one(edit group: Group, edit ledger: Ledger, is_loss_beyond: Bool) -> Boo
   doubt_runs(edit group, lost, is_loss_beyond)
 }
 
+// The doubting part of mend_one. It goes backward, since a loss affects the slots before it.
 fn doubt_runs(edit group: Group, lost: [Bool; data_slots], is_loss_beyond: Bool) -> Bool {
   proved require group.is_sound()
   proved require every at in 0..data_slots {
