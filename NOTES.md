@@ -20,3 +20,10 @@ SPEC.md is a short brief, so these were decided here.
    back.
 5. No repair or loss goes unreported, and the patrol reaches every slot.
 6. Whatever is in the table's memory, no call crashes, hangs or uses the heap.
+
+## Other rules that a user would notice
+- A loss counts slots and not keys. A lost slot may have been empty, or one of the table's own. A
+  parity slot that's damaged along with others is rewritten, and isn't counted.
+- If the patrol's position is lost, it starts again from the first group.
+- A key that a loss could have taken is uncertain after it's removed, even if it was found before.
+- A report's counts stop at the largest `u64`.
