@@ -119,6 +119,13 @@ pub fn mend(edit groups: [Group], edit ledger: Ledger, first: Size) {
     }
 
     if not leads_to_loss { return }
+
+    // The walk only goes on if the first group was beyond repair.
+    prove if turn == 0 {
+      not (old groups)[first].is_sound() and not (old groups)[first].has_one_damaged()
+    }
+
+    prove not is_repairable(old groups)
     index = if index == 0 { groups.size - 1 } else { index - 1 }
   }
 }
