@@ -3,6 +3,12 @@
 ## Open questions
 SPEC.md is a short brief, so these were decided here.
 
+- **What of damage that passes a slot's check?** That takes at least six flipped bits in one slot.
+  Rules 3 to 5 can't be kept then, since the memory can be bit for bit that of another table, with
+  one damaged slot or none. A repair can even copy the error to a second slot (README.md has the
+  cases). Refusing a repair that changes many bits would catch some of them, but would turn exact
+  repairs, such as that of a wiped slot, into losses. So a lone slot that fails is always rebuilt.
+  The owner may prefer the other trade.
 - **What is a parameter?** A 32-bit key with a 64-bit value. A float is stored as its bits.
 - **How large is the table?** The program chooses when it's built, and the table never grows.
 - **Does "any stored bit" include the table's own counters?** Yes. The patrol's position and the

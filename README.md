@@ -48,7 +48,7 @@ demo/main.stet goes on to a loss and a recovery. Build it with `stet build demo/
 ## Damage
 | In one group | What happens |
 |-|-|
-| One slot fails its check, however many of its bits flipped | It's rebuilt exactly. That goes for the parity slot too. |
+| One slot is damaged and fails its check, however many of its bits flipped | It's rebuilt exactly. That goes for the parity slot too. |
 | Two or more slots fail | Their contents are lost. The other slots are kept, and protected again. |
 | Every slot passes, but the parity disagrees | The patrol can't tell which is wrong, so all seven are lost. |
 
@@ -57,11 +57,24 @@ Nothing says which key a lost slot held. So any key whose probe could have reach
 the slot can be used again. To recover from a report that has losses, `put` each of your parameters
 that's uncertain, and then call `forget_losses`.
 
+The table guards only its own memory, which includes its counts and the patrol's position. It
+doesn't guard code, the stack or registers, and it can't work around a bit that's stuck.
+
+### Damage that slips past the check
 The check catches up to five flipped bits in a slot, and a slot that's wiped to zeros or ones. It
-misses about one random overwrite in a billion, and a copy of another valid slot. Lookups and
-repairs trust such a slot until the patrol finds that the parity disagrees. The table guards only its
-own memory, which includes its counts and the patrol's position. It doesn't guard code, the stack or
-registers, and it can't work around a bit that's stuck.
+misses about one random overwrite in a billion, and a copy of another valid slot. Lookups trust such
+a slot, so they can give a wrong value or call a stored key absent. What happens next depends on the
+rest of its group, when that's next mended:
+
+| The rest of the group | What happens |
+|-|-|
+| It's undamaged | The patrol finds that the parity disagrees, and all seven slots are lost. |
+| One slot fails its check | That slot is rebuilt from the wrong one, so **both are wrong for good**. The report has one repair and no loss. |
+| Two or more slots fail | Those are lost, and the wrong slot is kept for good. |
+| Another slot slipped, by the same bits | The parity agrees, so neither is ever noticed. |
+
+Frequent patrols shorten the time in which other damage can join a slip. If a wrong value would be
+dangerous, check its range as well.
 
 ## Size and speed
 A group takes 128 bytes, and the table's own state takes one more, so `ParamTable<200>` is 3,840

@@ -210,3 +210,72 @@ test "a large, full table recovers from the loss of every slot" {
   params.forget_losses()
   expect params.get(5) == :absent and params.first_bit_of(5) is none
 }
+
+// Flips just the bits that make a key's slot a valid one with another value. Returns how many.
+fn ParamTable.forge<n>(edit self, key: u32, value: u64) -> Int {
+  first = @first_bit_of(key) else panic("the key should be stored")
+  held = @groups[first / group_bits].slots[first % group_bits / slot_bits]
+  change = held.xor(slot.Slot.holding(key, value, false))
+  words = [change.value, u64(change.key) | (u64(change.check) << 32)]
+  var count = 0
+  for bit in 0..slot_bits {
+    if (words[bit / 64] >> (bit % 64)) & 1 == 1 {
+      @flip_bit(first + bit)
+      count += 1
+    }
+  }
+
+  count
+}
+
+fn one_group_with(values: [u64]) -> ParamTable<7> {
+  var params = ParamTable<7>.new()
+  for index, value in values {
+    params.put(u32(index + 1), value) catch _ { panic("the keys should fit") }
+  }
+
+  params
+}
+
+// The next four tests pin down what README.md says of damage that slips past the check.
+test "a slot that slips past its check is trusted until the patrol gives up its group" {
+  var params = one_group_with([100, 200])
+  expect params.forge(1, 101) == 10
+  expect params.get(1) == :found(101)
+  params.patrol_all()
+  expect params.get(each(1, 2)) == :uncertain
+  expect params.take_report() == Report { losses: 7 }
+}
+
+test "a slip and a flip in one group can't be told from damage to one slot" {
+  var params = one_group_with([100, 200])
+  _ = params.forge(1, 101)
+  params.flip_bit((params.first_bit_of(2) else panic("stored")) + 5)
+
+  // This table really has 101 and 201, and only key 2's slot is damaged, so it has to be rebuilt.
+  var twin = one_group_with([101, 201])
+  bit = twin.first_bit_of(2) else panic("stored")
+  _ = twin.forge(2, 200)
+  twin.flip_bit(bit + 5)
+  expect params == twin
+
+  for _ in 0..2 { params.patrol_all() }
+  expect params.get(1) == :found(101) and params.get(2) == :found(201)
+  expect params.take_report() == Report { repairs: 1 }
+}
+
+test "a slip outlasts a loss in its group" {
+  var params = one_group_with([100, 200])
+  _ = params.forge(1, 101)
+  params.destroy(2)
+  for _ in 0..2 { params.patrol_all() }
+  expect params.get(1) == :found(101) and params.get(2) == :uncertain
+  expect params.take_report() == Report { losses: 1 }
+}
+
+test "two slips that cancel in the parity are never noticed" {
+  var params = one_group_with([100, 200])
+  _ = params.forge(1, 101)
+  _ = params.forge(2, 201)
+  expect params == one_group_with([101, 201])
+}
