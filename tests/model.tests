@@ -3,147 +3,215 @@
 import paramtable { Full, Lookup, ParamTable, Report, UnreportedLoss, group_bits, slot_bits }
 import random
 
+// Keys that differ only in their low bits, or only in their high bits, or at random.
+type Keys = numbered | high_bits | largest | scattered
+
+// A call names its key by its place in the trial's list.
+type Call = put(u8, u64) | get(u8) | remove(u8) | patrol
+
+type Trial<n> { params: ParamTable<n>, model: Map<u32, u64>, keys: List<u32>, rng: random.Rng }
+  where n > 0
+
 // There are more keys than slots, so the table fills up.
-const key_count = 32
+fn Trial.new<n>(kind: Keys, seed: u32) -> Trial<n> {
+  require n > 0
 
-type Key = u32 where it < key_count
-type Params = ParamTable<21>
-type Call = put(Key, u64) | get(Key) | remove(Key) | patrol
+  params = ParamTable<n>.new()
+  var rng = random.new(seed), keys = List<u32>()
+  while keys.size <= params.capacity() * 3 / 2 {
+    index = u32(keys.size)
+    keys.push_unique(match kind {
+      :numbered => index
+      :high_bits => index << 24
+      :largest => u32.max_value() - index
+      :scattered => u32(rng.below(1 << 32))
+    })
+  }
 
-fn random_call(edit rng: random.Rng, put_percent: Int) -> Call {
-  key = Key(rng.below(key_count))
-  if rng.below(100) < put_percent { return :put(key, u64(rng.below(1 << 60))) }
-  match rng.below(4) {
-    0 => :get(key)
+  Trial { params, model: Map(), keys, rng }
+}
+
+fn Trial.key_at<n>(self, index: u8) -> u32 { @keys[index % @keys.size] }
+
+fn Trial.random_call<n>(edit self, put_percent: Int) -> Call {
+  index = u8(@rng.below(@keys.size))
+  if @rng.below(100) < put_percent {
+    return :put(index, (u64(@rng.below(1 << 32)) << 32) | u64(@rng.below(1 << 32)))
+  }
+
+  match @rng.below(4) {
+    0 => :get(index)
     1 => :patrol
-    else => :remove(key)
+    else => :remove(index)
   }
 }
 
 // A whole round of the patrol.
-fn sweep(edit params: Params) -> Report {
+fn sweep<n>(edit params: ParamTable<n>) -> Report {
   for _ in 0..params.patrol_steps() { params.patrol() }
   params.take_report()
 }
 
-fn lookup_in(model: Map<u32, u64>, key: u32) -> Lookup {
-  if model.get(key) is some(value) { :found(value) } else { :absent }
+fn Trial.expected<n>(self, key: u32) -> Lookup {
+  if @model.get(key) is some(value) { :found(value) } else { :absent }
 }
 
-fn expect_exact(edit params: Params, edit model: Map<u32, u64>, call: Call) {
+fn Trial.expect_exact<n>(edit self, call: Call) {
   match call {
-    :put(key, value) => if model.has(key) or model.size < 21 {
-      expect params.put(key, value) succeeds
-      model[key] = value
-    } else {
-      expect params.put(key, value) fails Full {}
+    :put(index, value) => {
+      key = @key_at(index)
+      if @model.has(key) or @model.size < (n + 6) / 7 * 7 {
+        expect @params.put(key, value) succeeds
+        @model[key] = value
+      } else {
+        expect @params.put(key, value) fails Full {}
+      }
     }
-    :get(key) => expect params.get(key) == lookup_in(model, key)
-    :remove(key) => {
-      expect params.remove(key) == lookup_in(model, key)
-      _ = model.swap_remove(key)
+    :get(index) => expect @params.get(@key_at(index)) == @expected(@key_at(index))
+    :remove(index) => {
+      key = @key_at(index)
+      expect @params.remove(key) == @expected(key)
+      _ = @model.swap_remove(key)
     }
-    :patrol => params.patrol()
+    :patrol => @params.patrol()
   }
 }
 
-test "without damage, it's a Map" (calls: List<Call>) {
-  var params = Params.new(), model = Map<u32, u64>()
-  for call in calls { expect_exact(edit params, edit model, call) }
-  for key in 0..key_count { expect params.get(u32(key)) == lookup_in(model, u32(key)) }
-  expect sweep(edit params) == Report {}
+fn Trial.expect_every_key_exact<n>(edit self) {
+  for key in copy @keys { expect @params.get(key) == @expected(key) }
 }
 
-test "with a flip in every group, it's still a Map, and reports each flip" (seed: u32) {
-  var params = Params.new(), model = Map<u32, u64>(), rng = random.new(seed)
-  put_percent = 20 + rng.below(70)
+fn Trial.run_undamaged<n>(take self, calls: [Call]) {
+  for call in calls { @expect_exact(call) }
+  @expect_every_key_exact()
+  expect sweep(edit @params) == Report {}
+}
+
+// The sizes are one group, two with the second rounded up, three that fit exactly, and ten.
+test "without damage, it's a Map" (calls: List<Call>, kind: Keys, seed: u32) {
+  Trial<1>.new(kind, seed).run_undamaged(calls)
+  Trial<8>.new(kind, seed).run_undamaged(calls)
+  Trial<21>.new(kind, seed).run_undamaged(calls)
+  Trial<65>.new(kind, seed).run_undamaged(calls)
+}
+
+fn Trial.run_with_single_flips<n>(take self) {
+  put_percent = 20 + @rng.below(70)
   for _ in 0..30 {
-    for start in 0..params.bit_count() by group_bits {
-      params.flip_bit(start + rng.below(group_bits))
+    for start in 0..@params.bit_count() by group_bits {
+      @params.flip_bit(start + @rng.below(group_bits))
     }
 
-    for _ in 0..10 {
-      expect_exact(edit params, edit model, random_call(edit rng, put_percent))
-    }
-
-    expect sweep(edit params) == Report { repairs: 4 }
+    for _ in 0..10 { @expect_exact(@random_call(put_percent)) }
+    expect sweep(edit @params) == Report { repairs: u64((n + 6) / 7 + 1) }
   }
 
-  for key in 0..key_count { expect params.get(u32(key)) == lookup_in(model, u32(key)) }
+  @expect_every_key_exact()
+}
+
+test "with a flip in every group, it's still a Map, and reports each flip" (kind: Keys, seed: u32) {
+  Trial<1>.new(kind, seed).run_with_single_flips()
+  Trial<8>.new(kind, seed).run_with_single_flips()
+  Trial<21>.new(kind, seed).run_with_single_flips()
+  Trial<65>.new(kind, seed).run_with_single_flips()
 }
 
 // Under heavier damage, an answer is either the Map's or "uncertain". Returns the keys of the Map
 // that are missing. It looks in a copy, so that the damage in the real table stays unmet.
-fn missing_keys(params: Params, model: Map<u32, u64>) -> List<u32> {
+fn Trial.missing_keys<n>(self) -> List<u32> {
   var missing = List<u32>()
-  for key in 0..key_count {
-    var trial = copy params
-    answer = trial.get(u32(key))
-    if answer != :uncertain { expect answer == lookup_in(model, u32(key)) }
-    if answer == :uncertain and model.has(u32(key)) { missing.push(u32(key)) }
+  for key in @keys {
+    var params = copy @params
+    answer = params.get(key)
+    if answer != :uncertain { expect answer == @expected(key) }
+    if answer == :uncertain and @model.has(key) { missing.push(key) }
   }
 
   missing
 }
 
-test "under heavy damage it never lies, and each missing key is a reported loss" (seed: u32) {
-  var params = Params.new(), model = Map<u32, u64>(), rng = random.new(seed)
-  put_percent = 20 + rng.below(70)
+// Returns the key that was stored, if any.
+fn Trial.expect_honest<n>(edit self, call: Call) -> u32? {
+  match call {
+    :put(index, value) => {
+      key = @key_at(index)
+      _ = @params.put(key, value) catch _ {
+        expect @model.size - @missing_keys().size == @params.capacity()
+        return none
+      }
+
+      @model[key] = value
+      expect @params.get(key) == :found(value)
+      return key
+    }
+    :get(index) => expect [@expected(@key_at(index)), :uncertain].has(@params.get(@key_at(index)))
+    :remove(index) => {
+      key = @key_at(index)
+      expect [@expected(key), :uncertain].has(@params.remove(key))
+      _ = @model.swap_remove(key)
+    }
+    :patrol => @params.patrol()
+  }
+
+  none
+}
+
+fn Trial.run_with_losses<n>(take self) {
   var missing_before = List<u32>()
+  put_percent = 20 + @rng.below(70)
+  groups = @params.patrol_steps()
   for _ in 0..12 {
     // The last group is spared here, so that the counts are complete.
-    for _ in 0..rng.below(6) { params.flip_bit(rng.below(3 * group_bits)) }
-    for _ in 0..8 {
-      match random_call(edit rng, put_percent) {
-        :put(key, value) => {
-          _ = params.put(key, value) catch _ {
-            expect model.size - missing_keys(params, model).size == 21
-            continue
-          }
+    for _ in 0..@rng.below(groups + 3) { @params.flip_bit(@rng.below(groups * group_bits)) }
 
-          model[key] = value
-          expect params.get(key) == :found(value)
-          missing_before.retain(other => other != key)
-        }
-        :get(key) => expect [lookup_in(model, key), :uncertain].has(params.get(key))
-        :remove(key) => {
-          expect [lookup_in(model, key), :uncertain].has(params.remove(key))
-          _ = model.swap_remove(key)
-        }
-        :patrol => params.patrol()
+    for _ in 0..3 * groups {
+      if @expect_honest(@random_call(put_percent)) is some(stored) {
+        missing_before.retain(other => other != stored)
       }
     }
 
-    missing = missing_keys(params, model)
-    report = sweep(edit params)
+    missing = @missing_keys()
+    report = sweep(edit @params)
     expect missing.count(key => not missing_before.has(key)) <= Int(report.losses)
-    expect missing_keys(params, model) == missing
+    expect @missing_keys() == missing
     missing_before = copy missing
 
-    if rng.below(4) == 0 {
-      params.forget_losses()
-      model.retain((key, _) => not missing.has(key))
+    if @rng.below(4) == 0 {
+      @params.forget_losses()
+      @model.retain((key, _) => not missing.has(key))
       missing_before = []
-      for key in 0..key_count { expect params.get(u32(key)) == lookup_in(model, u32(key)) }
+      @expect_every_key_exact()
     }
   }
 }
 
-test "a storm over every stored bit can't make it lie, crash or hang" (seed: u32) {
-  var params = Params.new(), model = Map<u32, u64>(), rng = random.new(seed)
+test "under heavy damage it never lies, and each missing key is a reported loss" (
+  kind: Keys,
+  seed: u32,
+) {
+  Trial<1>.new(kind, seed).run_with_losses()
+  Trial<8>.new(kind, seed).run_with_losses()
+  Trial<21>.new(kind, seed).run_with_losses()
+  Trial<65>.new(kind, seed).run_with_losses()
+}
+
+fn Trial.run_in_storms<n>(take self) {
   for _ in 0..20 {
-    for _ in 0..rng.below(30) {
-      (key, value) = (u32(rng.below(key_count)), u64(rng.below(1000)))
-      _ = params.put(key, value) catch _ { continue }
-      model[key] = value
+    for _ in 0..@rng.below(@keys.size) { _ = @expect_honest(@random_call(100)) }
+    for _ in 0..@rng.below(1 << @rng.below(10)) {
+      @params.flip_bit(@rng.below(@params.bit_count()))
     }
 
-    for _ in 0..rng.below(1 << rng.below(10)) { params.flip_bit(rng.below(params.bit_count())) }
-    gone = u32(rng.below(key_count))
-    expect [lookup_in(model, gone), :uncertain].has(params.remove(gone))
-    _ = model.swap_remove(gone)
-    _ = missing_keys(params, model)
-    _ = sweep(edit params)
-    expect sweep(edit params) == Report {}
+    _ = @expect_honest(:remove(u8(@rng.below(@keys.size))))
+    _ = @missing_keys()
+    _ = sweep(edit @params)
+    expect sweep(edit @params) == Report {}
   }
+}
+
+test "a storm over every stored bit can't make it lie, crash or hang" (kind: Keys, seed: u32) {
+  Trial<1>.new(kind, seed).run_in_storms()
+  Trial<8>.new(kind, seed).run_in_storms()
+  Trial<21>.new(kind, seed).run_in_storms()
+  Trial<65>.new(kind, seed).run_in_storms()
 }
