@@ -200,6 +200,22 @@ test "a loss can't be forgotten until it's been reported" {
   expect params.forget_losses() succeeds
 }
 
+test "a loss can't be forgotten just because its count was lost too" {
+  for first in 0..8 {
+    for second in 0..first {
+      var params = table_with([1, 2, 3])
+      params.destroy(2)
+      expect params.get(2) == :uncertain
+      for index in [first, second] { params.flip_bit(3 * group_bits + index * slot_bits) }
+      expect params.forget_losses() fails UnreportedLoss {}
+      expect params.get(2) == :uncertain
+      expect params.take_report().losses > 0
+      expect params.forget_losses() succeeds
+      expect params.get(2) == :absent and params.get(3) == :found(value_for(3))
+    }
+  }
+}
+
 // This would run out of time if any of these calls took quadratic time.
 test "a large, full table recovers from the loss of every slot" {
   var params = Box.of(ParamTable<70_000>.new())

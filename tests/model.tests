@@ -215,3 +215,60 @@ test "a storm over every stored bit can't make it lie, crash or hang" (kind: Key
   Trial<21>.new(kind, seed).run_in_storms()
   Trial<65>.new(kind, seed).run_in_storms()
 }
+
+// What a report has to say of these flips in an undamaged table, worked out from README.md's rules.
+fn report_on(flips: Set<Int>, bit_count: Int) -> Report {
+  hit_slots = Set.of(flips.keys().map(bit => bit / slot_bits))
+  var report = Report {}
+  for start in 0..bit_count by group_bits {
+    hit = [0, 1, 2, 3, 4, 5, 6, 7].filter(index => hit_slots.has(start / slot_bits + index))
+    if hit.size == 1 { report.repairs += 1 }
+    if hit.size > 1 {
+      report.losses += u64(hit.count(index => index < 7))
+
+      // The two counts are in the first two slots of the last group.
+      if start + group_bits == bit_count and hit[0] < 2 { report.is_partial = true }
+    }
+  }
+
+  report
+}
+
+fn Trial.run_recoveries<n>(take self) {
+  bit_count = @params.bit_count()
+  for _ in 0..12 {
+    for _ in 0..@rng.below(@keys.size) { @expect_exact(@random_call(80)) }
+
+    // The table's own group gets up to three flips, besides its share of the rest.
+    var flips = Set<Int>()
+    for _ in 0..@rng.below(4) { flips.add(bit_count - 1 - @rng.below(group_bits)) }
+    for _ in 0..@rng.below(2 * @params.patrol_steps() + 2) { flips.add(@rng.below(bit_count)) }
+    for bit in flips { @params.flip_bit(bit) }
+    report = report_on(flips, bit_count)
+
+    // Some of the damage is met by other calls first, and the rest by forget_losses.
+    for _ in 0..@rng.below(4) { _ = @expect_honest(@random_call(30)) }
+    missing = @missing_keys()
+    if report.losses > 0 {
+      expect @params.forget_losses() fails UnreportedLoss {}
+      expect @missing_keys() == missing
+      expect @params.take_report() == report
+      expect @params.forget_losses() succeeds
+    } else {
+      expect @params.forget_losses() succeeds
+      expect @params.take_report() == report
+    }
+
+    expect missing.size <= Int(report.losses)
+    @model.retain((key, _) => not missing.has(key))
+    @expect_every_key_exact()
+    expect sweep(edit @params) == Report {}
+  }
+}
+
+test "it reports exactly and recovers, even if its own group is hit" (kind: Keys, seed: u32) {
+  Trial<1>.new(kind, seed).run_recoveries()
+  Trial<8>.new(kind, seed).run_recoveries()
+  Trial<21>.new(kind, seed).run_recoveries()
+  Trial<65>.new(kind, seed).run_recoveries()
+}
