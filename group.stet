@@ -1,6 +1,6 @@
 // A group of seven checked slots and their parity, which is an eighth slot that holds their XOR.
 
-import ./slot { Slot, slot_bits, xor_of_three_is_intact }
+import ./slot { Slot, contents_decide_the_check, slot_bits, xor_of_three_is_intact }
 
 part proofs/group
 
@@ -74,6 +74,8 @@ pub fn Group.mend(edit self) -> Outcome {
     }
   }
 
+  claim every index in 0..data_slots { @slots[index] == (old self).mended_slot(index) }
+
   var damaged_count = 0, damaged = 0
   for index, slot in @slots {
     invariant 0 <= damaged_count <= index and 0 <= damaged < group_slots
@@ -110,7 +112,7 @@ pub fn Group.mend(edit self) -> Outcome {
     invariant every other in 0..index {
       @slots[other].is_intact()
         and if lost[other] {
-          @slots[other].state() is :doubted_vacant
+          @slots[other] == Slot.vacant(true)
         } else {
           @slots[other] == old @slots[other]
         }
@@ -171,4 +173,36 @@ pub spec fn Group.restored(self, index: Int) -> Slot {
 // The most that can be known of a slot. It fails its check only if it's beyond repair.
 pub spec fn Group.best_reading(self, index: Int) -> Slot {
   if @has_one_damaged() { @restored(index) } else { @slots.get(index) else @imbalance() }
+}
+
+// Whether a data slot is beyond repair. They all are if the parity disagrees and no slot says why.
+pub spec fn Group.is_lost(self, index: DataIndex) -> Bool {
+  not @is_sound()
+    and not @has_one_damaged()
+    and (not @slots[index].is_intact() or @passes_every_check())
+}
+
+pub spec fn Group.passes_every_check(self) -> Bool {
+  every index in 0..group_slots { @slots[index].is_intact() }
+}
+
+// What a data slot will hold once its group is mended.
+pub spec fn Group.mended_slot(self, index: DataIndex) -> Slot {
+  if @is_lost(index) { Slot.vacant(true) } else { @best_reading(index) }
+}
+
+// `ruined` has the number of data slots that are beyond repair. A group is `unbalanced` if damage
+// has slipped past a slot's check, and shows only in the parity.
+pub spec type Health = sound | repairable | ruined(Int) | unbalanced
+
+pub spec fn Group.health(self) -> Health {
+  opaque
+
+  claim (result is :sound) == @is_sound()
+  claim (result is :repairable) == @has_one_damaged()
+
+  if @is_sound() { return :sound }
+  if @has_one_damaged() { return :repairable }
+  if @passes_every_check() { return :unbalanced }
+  :ruined(range_list(0, data_slots).count(index => not @slots[index].is_intact()))
 }

@@ -1,7 +1,7 @@
 // The table's own state, which is its counts and the patrol's position. That's as exposed as the
 // parameters are, so it's kept in the checked slots of one more group.
 
-import ./group { DataIndex, Group, GroupBit, Outcome }
+import ./group { DataIndex, Group, GroupBit, Outcome, data_slots }
 import ./slot { Slot }
 
 // `repairs` counts the slots that were rebuilt exactly, and `losses` those that were beyond repair.
@@ -16,16 +16,25 @@ const repairs_slot = 0
 const losses_slot = 1
 const patrol_slot = 2
 
-pub fn Ledger.new() -> Ledger { Ledger { group: Group.new() } }
+pub fn Ledger.new() -> Ledger {
+  claim result.is_sound()
+
+  Ledger { group: Group.new() }
+}
 
 // Counts what came of mending a group.
 pub fn Ledger.record(edit self, outcome: Outcome) {
+  claim @position() == (old self).position()
+  claim if (old self).is_sound() { @is_sound() }
+
   if outcome is :sound { return }
   @mend()
   @count(outcome)
 }
 
 pub fn Ledger.take_report(edit self) -> Report {
+  claim @is_sound() and @position() == (old self).position()
+
   @mend()
   repairs = @group.slots[repairs_slot]
   losses = @group.slots[losses_slot]
@@ -39,6 +48,8 @@ pub fn Ledger.take_report(edit self) -> Report {
 }
 
 pub fn Ledger.has_unreported_losses(edit self) -> Bool {
+  claim @is_sound() and @position() == (old self).position()
+
   @mend()
   @group.slots[losses_slot].value > 0
 }
@@ -48,6 +59,8 @@ pub fn Ledger.next_to_patrol(edit self, group_count: Size) -> Size {
   require group_count > 0
 
   claim result < group_count
+  claim result == (old self).position() % group_count
+  claim @is_sound() and @position() == result + 1
 
   @mend()
   index = @group.slots[patrol_slot].value % u64(group_count)
@@ -55,14 +68,24 @@ pub fn Ledger.next_to_patrol(edit self, group_count: Size) -> Size {
   Size(index)
 }
 
-pub fn Ledger.flip(edit self, bit: GroupBit) { @group.flip(bit) }
+pub fn Ledger.flip(edit self, bit: GroupBit) {
+  claim if (old self).is_sound() { @position() == (old self).position() }
+
+  @group.flip(bit)
+}
 
 fn Ledger.mend(edit self) {
+  claim @is_sound() and @position() == (old self).position()
+
   outcome = @group.mend()
   @count(outcome)
 }
 
 fn Ledger.count(edit self, outcome: Outcome) {
+  proved require @is_sound()
+
+  claim @is_sound() and @position() == (old self).position()
+
   match outcome {
     :sound => {}
     :repaired => @add(repairs_slot, 1)
@@ -73,7 +96,25 @@ fn Ledger.count(edit self, outcome: Outcome) {
 // Counting never reaches 2^64, but damage that passed its check could leave any number here, and
 // that mustn't crash the satellite.
 fn Ledger.add(edit self, index: DataIndex, amount: u64) {
+  proved require @is_sound()
+
+  claim @is_sound()
+  claim every other in 0..data_slots {
+    other == index or @group.slots[other] == old @group.slots[other]
+  }
+
   counter = @group.slots[index]
   total = counter.value.saturating_add(amount)
   @group.write(index, Slot.holding(0, total, counter.state().is_doubted()))
+}
+
+pub spec fn Ledger.is_sound(self) -> Bool { @group.is_sound() }
+
+// Where the patrol has got to, as mending would leave it.
+pub spec fn Ledger.position(self) -> Int {
+  opaque
+
+  claim result >= 0
+
+  @group.mended_slot(patrol_slot).value
 }

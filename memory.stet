@@ -2,7 +2,8 @@
 //
 // A position counts data slots across all the groups, and leaves out their parity slots.
 
-import ./group { Group, GroupBit, data_slots }
+import ./books { health_of, keeps_books }
+import ./group { Group, GroupBit, contents_decide_the_group, data_slots }
 import ./ledger { Ledger }
 import ./slot { Slot, State }
 import ./view {
@@ -21,6 +22,7 @@ pub inline fn read_checked(edit groups: [Group], edit ledger: Ledger, at: Size) 
   claim view(groups)[at] == cell_of(result.0) by { intact_slot_is_its_cell(groups, at) }
   claim is_mended_from(view(old groups), view(groups))
   claim if is_repairable(old groups) { is_repairable(groups) and view(groups) == view(old groups) }
+  claim keeps_books(old groups, old ledger, groups, ledger)
 
   slot = groups[at / data_slots].slots[at % data_slots]
   state = slot.state()
@@ -38,6 +40,7 @@ pub fn write(edit groups: [Group], at: Size, slot: Slot) {
 
   claim view(groups) == view(old groups).with_item_at(at, cell_of(slot))
   claim if is_repairable(old groups) { is_repairable(groups) }
+  claim health_of(groups) == health_of(old groups)
 
   groups[at / data_slots].write(at % data_slots, slot)
   proof {
@@ -69,6 +72,7 @@ pub fn mend(edit groups: [Group], edit ledger: Ledger, first: Size) {
   claim groups[first].is_sound()
   claim is_mended_from(view(old groups), view(groups))
   claim if is_repairable(old groups) { is_repairable(groups) and view(groups) == view(old groups) }
+  claim keeps_books(old groups, old ledger, groups, ledger)
 
   // A run can go all the way around a full table. The first lap meets every loss, and the second
   // finishes the run that leads to the last of them.
@@ -83,6 +87,7 @@ pub fn mend(edit groups: [Group], edit ledger: Ledger, first: Size) {
     }
 
     invariant if turn == 0 { groups == old groups } else { not is_repairable(old groups) }
+    invariant keeps_books(old groups, old ledger, groups, ledger)
     invariant is_under_way(
       view(old groups),
       view(groups),
@@ -140,6 +145,9 @@ fn mend_one(edit group: Group, edit ledger: Ledger, is_loss_beyond: Bool) -> Boo
       not is_given_up(cells_of(old group)[at], cells_of(group)[at])
     }) and if not is_loss_beyond { not result and cells_of(group) == cells_of(old group) }
   }
+
+  claim ledger.position() == (old ledger).position()
+  claim if (old ledger).is_sound() { ledger.is_sound() }
 
   outcome = group.mend()
   ledger.record(outcome)

@@ -6,6 +6,7 @@ pub module
 // Whatever is in the table's memory, every index and sum has to be proved safe.
 must not panic
 
+import ./books { health_of, is_no_worse }
 import ./group { Group, data_slots }
 import ./ledger { Ledger }
 import ./memory
@@ -33,12 +34,17 @@ pub const group_bits = group.group_bits
 // every bit of it is in some group.
 pub type ParamTable<n> { groups: [Group; (n + data_slots - 1) / data_slots], ledger: Ledger }
   where n > 0
+  // Nothing but a flip damages a group, and nothing but the patrol moves the patrol on.
+  claim every pub method except [flip_bit] { @is_no_worse_than(old self) }
+  claim every pub method except [flip_bit, patrol] {
+    @next_to_patrol() == (old self).next_to_patrol()
+  }
 
 pub fn ParamTable.new<n>() -> ParamTable<n> {
   require n > 0
 
   claim never allocates
-  claim result.is_repairable()
+  claim result.is_repairable() and result.is_undamaged()
 
   ParamTable { groups: [Group.new(); (n + data_slots - 1) / data_slots], ledger: Ledger.new() }
 }
@@ -103,6 +109,8 @@ pub fn ParamTable.patrol<n>(edit self) {
   claim never allocates
   claim terminates
   claim @keeps_all_of(old self)
+  claim @is_sound_group((old self).next_to_patrol()) and @is_sound_group(@patrol_steps())
+  claim @next_to_patrol() == ((old self).next_to_patrol() + 1) % @patrol_steps()
 
   index = @ledger.next_to_patrol(@groups.size)
   memory.mend(edit @groups, edit @ledger, index)
@@ -138,6 +146,11 @@ pub fn ParamTable.flip_bit<n>(edit self, bit: Size) {
   require bit < @bit_count()
 
   claim if (old self).is_sound_at(bit) { @keeps_all_of(old self) }
+
+  // Only a second hit on the table's own group can move the patrol.
+  claim if bit / group_bits < @patrol_steps() or (old self).is_sound_group(@patrol_steps()) {
+    @next_to_patrol() == (old self).next_to_patrol()
+  }
 
   if bit / group_bits < @groups.size {
     memory.flip(edit @groups, bit / group_bits, bit % group_bits)
@@ -192,4 +205,35 @@ pub spec fn ParamTable.keeps_all_of<n>(self, before: ParamTable<n>) -> Bool {
   (every key: u32 {
     if before.may_have(key) { @may_have(key) }
   }) and if before.is_repairable() { @is_repairable() and view(@groups) == view(before.groups) }
+}
+
+// The group at this index is undamaged. The table's own group comes after those of the parameters.
+pub spec fn ParamTable.is_sound_group<n>(self, index: Int) -> Bool {
+  if 0 <= index < @groups.size { health_of(@groups)[index] is :sound } else { @ledger.is_sound() }
+}
+
+pub spec fn ParamTable.is_undamaged<n>(self) -> Bool {
+  every index in 0..=@groups.size { @is_sound_group(index) }
+}
+
+// Each group has been mended, or has just the damage that it had.
+pub spec fn ParamTable.is_no_worse_than<n>(self, before: ParamTable<n>) -> Bool {
+  is_no_worse(health_of(before.groups), health_of(@groups))
+    and if before.ledger.is_sound() { @ledger.is_sound() }
+}
+
+// The group that the next step of the patrol will check.
+pub spec fn ParamTable.next_to_patrol<n>(self) -> Int { @ledger.position() % @groups.size }
+
+// Every bit of every group of parameters is the same.
+pub spec fn ParamTable.has_the_bits_of<n>(self, other: ParamTable<n>) -> Bool {
+  @groups == other.groups
+}
+
+internal proof fn ParamTable.mending_is_exact<n>(self, before: ParamTable<n>) {
+  require before.is_undamaged(), @is_undamaged(), @keeps_all_of(before)
+
+  claim @has_the_bits_of(before)
+
+  memory.view_decides_the_bits(before.groups, @groups)
 }

@@ -1,6 +1,7 @@
 // Linear probing over checked slots. These functions take the groups as a slice, so that tables of
 // every size share one copy of them.
 
+import ./books { keeps_books }
 import ./group { Group, data_slots }
 import ./ledger { Ledger }
 import ./memory { read_checked, write }
@@ -46,6 +47,7 @@ inline fn search(edit groups: [Group], edit ledger: Ledger, key: u32) -> Search 
 
   spec home = home_of(key, groups.size * data_slots)
 
+  claim keeps_books(old groups, old ledger, groups, ledger)
   claim is_mended_from(view(old groups), view(groups))
   claim if is_repairable(old groups) { is_repairable(groups) and view(groups) == view(old groups) }
   claim if result is :hit(at, slot) {
@@ -71,6 +73,7 @@ inline fn search(edit groups: [Group], edit ledger: Ledger, key: u32) -> Search 
   var at = home_of(key, capacity), vacancy: Size? = none
   for step in 0..capacity {
     invariant at < capacity and (home + step == at or home + step == at + capacity)
+    invariant keeps_books(old groups, old ledger, groups, ledger)
     invariant is_mended_from(view(old groups), view(groups))
 
     invariant every passed in 0..capacity {
@@ -107,6 +110,7 @@ fn verdict_on_missing(edit groups: [Group], edit ledger: Ledger, key: u32) -> Lo
 
   spec home = home_of(key, groups.size * data_slots)
 
+  claim keeps_books(old groups, old ledger, groups, ledger)
   claim is_mended_from(view(old groups), view(groups))
   claim if is_repairable(old groups) { is_repairable(groups) and view(groups) == view(old groups) }
   claim result
@@ -119,6 +123,7 @@ fn verdict_on_missing(edit groups: [Group], edit ledger: Ledger, key: u32) -> Lo
 pub fn get(edit groups: [Group], edit ledger: Ledger, key: u32) -> Lookup {
   require groups.size > 0
 
+  claim keeps_books(old groups, old ledger, groups, ledger)
   claim is_honest(result, view(old groups), key, home_of(key, groups.size * data_slots))
   claim is_mended_from(view(old groups), view(groups))
   claim if is_repairable(old groups) {
@@ -144,6 +149,7 @@ pub fn put(edit groups: [Group], edit ledger: Ledger, key: u32, value: u64) fail
 
   spec capacity = groups.size * data_slots
 
+  claim keeps_books(old groups, old ledger, groups, ledger)
   claim if fails {
     every cell in view(old groups) { cell.state.is_used() and cell.key != key }
   }
@@ -171,6 +177,7 @@ pub fn put(edit groups: [Group], edit ledger: Ledger, key: u32, value: u64) fail
 fn store(edit groups: [Group], edit ledger: Ledger, at: Size, key: u32, value: u64) {
   require at < groups.size * data_slots
 
+  claim keeps_books(old groups, old ledger, groups, ledger)
   claim holds(view(groups)[at], key) and view(groups)[at].value == value
   claim is_stored_over(view(old groups), view(groups), at)
   claim if is_repairable(old groups) { is_repairable(groups) }
@@ -184,6 +191,7 @@ pub fn remove(edit groups: [Group], edit ledger: Ledger, key: u32) -> Lookup {
 
   spec capacity = groups.size * data_slots
 
+  claim keeps_books(old groups, old ledger, groups, ledger)
   claim is_honest(result, view(old groups), key, home_of(key, capacity))
   claim if is_repairable(old groups) {
     is_exact(result, view(old groups), key, home_of(key, capacity))
@@ -216,6 +224,7 @@ pub fn remove(edit groups: [Group], edit ledger: Ledger, key: u32) -> Lookup {
 fn vacate(edit groups: [Group], edit ledger: Ledger, start: Size) {
   require start < groups.size * data_slots
 
+  claim keeps_books(old groups, old ledger, groups, ledger)
   claim every key: u32 {
     if may_have_elsewhere(view(old groups), key, home_of(key, groups.size * data_slots), start) {
       may_have(view(groups), key, home_of(key, groups.size * data_slots))
@@ -238,6 +247,7 @@ fn vacate(edit groups: [Group], edit ledger: Ledger, start: Size) {
     // No other key depends on what's in the gap, and none that's been passed has to cross it.
     invariant is_carried_over(view(old groups), start, view(groups), gap, capacity)
     invariant is_scanned(view(groups), gap, at, capacity)
+    invariant keeps_books(old groups, old ledger, groups, ledger)
 
     spec before = view(groups)
     (slot, state) = read_checked(edit groups, edit ledger, at)
@@ -263,9 +273,13 @@ fn vacate(edit groups: [Group], edit ledger: Ledger, start: Size) {
 
 // Clears every doubt. A vacant slot then ends a probe, so it has to be closed like any other gap.
 pub fn clear_doubts(edit groups: [Group], edit ledger: Ledger) {
+  claim keeps_books(old groups, old ledger, groups, ledger)
+
   // Going backward, each gap soon meets one that was just closed. Going forward through a badly
   // damaged table, each would search all the rest for an empty slot.
   for at in reverse 0..groups.size * data_slots {
+    invariant keeps_books(old groups, old ledger, groups, ledger)
+
     (slot, state) = read_checked(edit groups, edit ledger, at)
     if state is :doubted_used {
       write(edit groups, at, Slot.holding(slot.key, slot.value, false))

@@ -7,6 +7,16 @@ import ./paramtable { Lookup, ParamTable }
 pub type Params = ParamTable<100>
 pub type Call = get(u32) | put(u32, u64) | remove(u32) | patrol | take_report
 
+inline fn make(edit params: Params, call: Call) {
+  match call {
+    :get(key) => _ = params.get(key)
+    :put(key, value) => params.put(key, value) catch _ { return }
+    :remove(key) => _ = params.remove(key)
+    :patrol => params.patrol()
+    :take_report => _ = params.take_report()
+  }
+}
+
 // Any single flipped bit in a slot group is repaired exactly.
 pub fn flip_then_mend(edit group: Group, bit: GroupBit) -> Bool {
   claim if (old group).is_sound() { result and group == old group }
@@ -37,16 +47,56 @@ pub fn calls_then_get(edit params: Params, calls: [Call], key: u32) -> Lookup {
   claim if (old params).may_have(key) { result != :absent }
 
   for call in calls {
-    match call {
-      :get(other) => _ = params.get(other)
-      :put(other, value) => params.put(other, value) catch _ { continue }
-      :remove(other) => if other != key { _ = params.remove(other) }
-      :patrol => params.patrol()
-      :take_report => _ = params.take_report()
-    }
+    if call != :remove(key) { make(edit params, call) }
   }
 
   params.get(key)
+}
+
+// Whatever state the memory is in, one round of the patrol leaves no damage anywhere. It doesn't
+// matter what other calls come between its steps.
+pub fn patrol_among_calls(edit params: Params, calls: [Call]) {
+  spec steps = (old params).patrol_steps()
+  spec start = (old params).next_to_patrol()
+
+  claim if calls.count(call => call is :patrol) >= steps { params.is_undamaged() }
+
+  for at, call in calls {
+    spec done = calls[..at].count(made => made is :patrol)
+
+    invariant has_patrolled(params, start, done)
+
+    make(edit params, call)
+  }
+}
+
+spec fn has_patrolled(params: Params, start: Int, done: Int) -> Bool {
+  steps = params.patrol_steps()
+  params.next_to_patrol() == (start + done) % steps
+    and (done == 0 or params.is_sound_group(steps))
+    and every index in 0..steps {
+      if (index + steps - start) % steps < done { params.is_sound_group(index) }
+    }
+}
+
+// Flip any bit of an undamaged table, and a round of the patrol restores its parameters exactly.
+pub fn flip_then_patrol(edit params: Params, bit: Size) {
+  require bit < params.bit_count()
+
+  claim if (old params).is_undamaged() {
+    params.is_undamaged() and params.has_the_bits_of(old params)
+  } by {
+    params.mending_is_exact(old params)
+  }
+
+  params.flip_bit(bit)
+  spec start = params.next_to_patrol()
+  for done in 0..params.patrol_steps() {
+    invariant has_patrolled(params, start, done)
+    invariant if (old params).is_undamaged() { params.keeps_all_of(old params) }
+
+    params.patrol()
+  }
 }
 
 // A generic method's `never allocates` is only checked if something calls it.

@@ -116,3 +116,12 @@ pub proof fn xor_of_three_is_intact(a: Slot, b: Slot, c: Slot) {
   prove is_code(a.syndrome()) and is_code(b.syndrome()) and is_code(c.syndrome())
   prove is_code(a.syndrome() ^ b.syndrome() ^ c.syndrome()) by bits
 }
+
+pub proof fn contents_decide_the_check(a: Slot, b: Slot) {
+  require a.is_intact(), a.state() == b.state(), a.key == b.key, a.value == b.value
+
+  claim a == b
+
+  prove a.syndrome() == b.syndrome()
+  prove a.check == b.check by bits
+}

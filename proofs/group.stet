@@ -109,3 +109,23 @@ proof fn parity_keeps_its_check(check: Slot, before: Slot, after: Slot) {
   prove changed.xor(before).xor(after) == check by bits
   if check.is_intact() { xor_of_three_is_intact(check, before, after) }
 }
+
+// Two sound groups with the same contents are the same in every bit, checks and parity included.
+pub proof fn contents_decide_the_group(a: Group, b: Group) {
+  require a.is_sound(), b.is_sound()
+  require every index in 0..data_slots {
+    a.slots[index].state() == b.slots[index].state()
+      and a.slots[index].key == b.slots[index].key
+      and a.slots[index].value == b.slots[index].value
+  }
+
+  claim a == b
+
+  prove every index in 0..data_slots { a.slots[index] == b.slots[index] } by {
+    contents_decide_the_check(a.slots[index], b.slots[index])
+  }
+
+  parity_agrees(a)
+  parity_agrees(b)
+  prove a.xor_of_data() == b.xor_of_data()
+}

@@ -35,6 +35,7 @@ proof fn write_changes_one_cell(before: Group, after: Group, index: Int) {
   claim cells_of(after) == cells_of(before).with_item_at(index, cell_of(after.slots[index]))
   claim after.is_sound() == before.is_sound()
     and after.has_one_damaged() == before.has_one_damaged()
+  claim after.health() == before.health()
 
   prove after.has_one_damaged() == before.has_one_damaged()
 
@@ -55,6 +56,24 @@ proof fn view_follows_group(before: [Group], after: [Group], index: Int) {
     } else {
       view(after)[at] == view(before)[at]
     }
+  }
+}
+
+pub proof fn view_decides_the_bits(a: [Group], b: [Group]) {
+  require a.size == b.size, view(a) == view(b)
+  require every index in 0..a.size { a[index].is_sound() and b[index].is_sound() }
+
+  claim a == b
+
+  prove every index in 0..a.size { a[index] == b[index] } by {
+    prove every at in 0..data_slots {
+      cell_of(a[index].slots[at]) == cell_of(b[index].slots[at])
+    } by {
+      intact_slot_is_its_cell(a, index * data_slots + at)
+      intact_slot_is_its_cell(b, index * data_slots + at)
+    }
+
+    contents_decide_the_group(a[index], b[index])
   }
 }
 
