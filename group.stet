@@ -75,6 +75,8 @@ pub fn Group.mend(edit self) -> Outcome {
   }
 
   claim every index in 0..data_slots { @slots[index] == (old self).mended_slot(index) }
+  claim result.repairs() == (old self).health().repairs()
+  claim result.losses() == (old self).health().losses()
 
   var damaged_count = 0, damaged = 0
   for index, slot in @slots {
@@ -193,7 +195,9 @@ pub spec fn Group.mended_slot(self, index: DataIndex) -> Slot {
 
 // `ruined` has the number of data slots that are beyond repair. A group is `unbalanced` if damage
 // has slipped past a slot's check, and shows only in the parity.
-pub spec type Health = sound | repairable | ruined(Int) | unbalanced
+pub spec type Health = sound | repairable | ruined(LostCount) | unbalanced
+
+pub type LostCount = Int where 1 <= it <= data_slots
 
 pub spec fn Group.health(self) -> Health {
   opaque
@@ -205,4 +209,25 @@ pub spec fn Group.health(self) -> Health {
   if @has_one_damaged() { return :repairable }
   if @passes_every_check() { return :unbalanced }
   :ruined(range_list(0, data_slots).count(index => not @slots[index].is_intact()))
+}
+
+// What a report has to count for a group.
+pub spec fn Health.repairs(self) -> Int {
+  if self is :repairable { 1 } else { 0 }
+}
+
+pub spec fn Health.losses(self) -> Int {
+  match self {
+    :sound | :repairable => 0
+    :ruined(count) => count
+    :unbalanced => data_slots
+  }
+}
+
+pub spec fn Outcome.repairs(self) -> Int {
+  if self is :repaired { 1 } else { 0 }
+}
+
+pub spec fn Outcome.losses(self) -> Int {
+  if self is :lost(lost) { lost.count(is_lost => is_lost) } else { 0 }
 }

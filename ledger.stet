@@ -17,13 +17,14 @@ const losses_slot = 1
 const patrol_slot = 2
 
 pub fn Ledger.new() -> Ledger {
-  claim result.is_sound()
+  claim result.is_sound() and result.counts() == Counts {}
 
   Ledger { group: Group.new() }
 }
 
 // Counts what came of mending a group.
 pub fn Ledger.record(edit self, outcome: Outcome) {
+  claim @counts() == (old self).counts().plus(outcome.repairs(), outcome.losses())
   claim @position() == (old self).position()
   claim if (old self).is_sound() { @is_sound() }
 
@@ -34,6 +35,7 @@ pub fn Ledger.record(edit self, outcome: Outcome) {
 
 pub fn Ledger.take_report(edit self) -> Report {
   claim @is_sound() and @position() == (old self).position()
+  claim result.counts() == (old self).counts() and @counts() == Counts {}
 
   @mend()
   repairs = @group.slots[repairs_slot]
@@ -49,6 +51,7 @@ pub fn Ledger.take_report(edit self) -> Report {
 
 pub fn Ledger.has_unreported_losses(edit self) -> Bool {
   claim @is_sound() and @position() == (old self).position()
+  claim @counts() == (old self).counts() and result == (@counts().losses > 0)
 
   @mend()
   @group.slots[losses_slot].value > 0
@@ -61,6 +64,7 @@ pub fn Ledger.next_to_patrol(edit self, group_count: Size) -> Size {
   claim result < group_count
   claim result == (old self).position() % group_count
   claim @is_sound() and @position() == result + 1
+  claim @counts() == (old self).counts()
 
   @mend()
   index = @group.slots[patrol_slot].value % u64(group_count)
@@ -70,12 +74,14 @@ pub fn Ledger.next_to_patrol(edit self, group_count: Size) -> Size {
 
 pub fn Ledger.flip(edit self, bit: GroupBit) {
   claim if (old self).is_sound() { @position() == (old self).position() }
+  claim if (old self).is_sound() { @counts() == (old self).counts().plus(1, 0) }
 
   @group.flip(bit)
 }
 
 fn Ledger.mend(edit self) {
   claim @is_sound() and @position() == (old self).position()
+  claim @counts() == (old self).counts()
 
   outcome = @group.mend()
   @count(outcome)
@@ -85,6 +91,7 @@ fn Ledger.count(edit self, outcome: Outcome) {
   proved require @is_sound()
 
   claim @is_sound() and @position() == (old self).position()
+  claim @counts() == (old self).counts().plus(outcome.repairs(), outcome.losses())
 
   match outcome {
     :sound => {}
@@ -117,4 +124,38 @@ pub spec fn Ledger.position(self) -> Int {
   claim result >= 0
 
   @group.mended_slot(patrol_slot).value
+}
+
+// A report's contents, in numbers that have no limit.
+pub spec data Counts { repairs: Int = 0, losses: Int = 0, is_partial: Bool = false }
+
+pub spec fn Report.counts(self) -> Counts {
+  Counts { repairs: @repairs, losses: @losses, is_partial: @is_partial }
+}
+
+// A count stops at the largest u64.
+pub spec fn Counts.plus(self, repairs: Int, losses: Int) -> Counts {
+  Counts {
+    repairs: min(@repairs + repairs, u64.max_value()),
+    losses: min(@losses + losses, u64.max_value()),
+    is_partial: @is_partial,
+  }
+}
+
+// What's been counted since the last report, and any damage to the ledger itself. A count that's
+// beyond repair starts again from 0, and is partial.
+pub spec fn Ledger.counts(self) -> Counts {
+  opaque
+
+  claim 0 <= result.repairs <= u64.max_value() and 0 <= result.losses <= u64.max_value()
+
+  repairs = @group.mended_slot(repairs_slot)
+  losses = @group.mended_slot(losses_slot)
+  kept = Counts {
+    repairs: repairs.value,
+    losses: losses.value,
+    is_partial: repairs.state().is_doubted() or losses.state().is_doubted(),
+  }
+
+  kept.plus(@group.health().repairs(), @group.health().losses())
 }

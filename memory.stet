@@ -2,7 +2,7 @@
 //
 // A position counts data slots across all the groups, and leaves out their parity slots.
 
-import ./books { health_of, keeps_books }
+import ./books { health_of, keeps_books, losses_in, repairs_in, totals_follow_group }
 import ./group { Group, GroupBit, contents_decide_the_group, data_slots }
 import ./ledger { Ledger }
 import ./slot { Slot, State }
@@ -55,10 +55,16 @@ pub fn flip(edit groups: [Group], index: Size, bit: GroupBit) {
     view(groups) == view(old groups) and if is_repairable(old groups) { is_repairable(groups) }
   }
 
+  claim if (old groups)[index].is_sound() {
+    repairs_in(health_of(groups)) == repairs_in(health_of(old groups)) + 1
+      and losses_in(health_of(groups)) == losses_in(health_of(old groups))
+  }
+
   groups[index].flip(bit)
   proof {
     cells_are_readings((old groups)[index])
     cells_are_readings(groups[index])
+    totals_follow_group(old groups, groups, index)
     view_follows_group(old groups, groups, index)
   }
 }
@@ -101,6 +107,7 @@ pub fn mend(edit groups: [Group], edit ledger: Ledger, first: Size) {
     spec was_leading = leads_to_loss
     leads_to_loss = mend_one(edit groups[index], edit ledger, leads_to_loss)
     proof {
+      totals_follow_group(before, groups, index)
       view_follows_group(before, groups, index)
       turn_in_view(
         view(before),
@@ -146,6 +153,8 @@ fn mend_one(edit group: Group, edit ledger: Ledger, is_loss_beyond: Bool) -> Boo
     }) and if not is_loss_beyond { not result and cells_of(group) == cells_of(old group) }
   }
 
+  claim ledger.counts()
+    == (old ledger).counts().plus((old group).health().repairs(), (old group).health().losses())
   claim ledger.position() == (old ledger).position()
   claim if (old ledger).is_sound() { ledger.is_sound() }
 

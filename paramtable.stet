@@ -6,13 +6,15 @@ pub module
 // Whatever is in the table's memory, every index and sum has to be proved safe.
 must not panic
 
-import ./books { health_of, is_no_worse }
+import ./books { health_of, is_no_worse, sound_groups_owe_nothing, unreported }
 import ./group { Group, data_slots }
 import ./ledger { Ledger }
 import ./memory
 import ./probe
 import ./slot
 import ./view { holds, is_repairable, is_stored, may_have, view }
+
+pub type Counts = ledger.Counts
 
 pub type Lookup = probe.Lookup
 pub type Full = probe.Full
@@ -39,12 +41,14 @@ pub type ParamTable<n> { groups: [Group; (n + data_slots - 1) / data_slots], led
   claim every pub method except [flip_bit, patrol] {
     @next_to_patrol() == (old self).next_to_patrol()
   }
+  // Whatever a call mends is counted, and only a report takes anything off the counts.
+  claim every pub method except [flip_bit, take_report] { @unreported() == (old self).unreported() }
 
 pub fn ParamTable.new<n>() -> ParamTable<n> {
   require n > 0
 
   claim never allocates
-  claim result.is_repairable() and result.is_undamaged()
+  claim result.is_repairable() and result.is_undamaged() and result.unreported() == Counts {}
 
   ParamTable { groups: [Group.new(); (n + data_slots - 1) / data_slots], ledger: Ledger.new() }
 }
@@ -122,6 +126,7 @@ pub fn ParamTable.take_report<n>(edit self) -> Report {
   claim never allocates
   claim terminates
   claim @groups == old @groups
+  claim result.counts() == (old self).counted() and @counted() == Counts {}
 
   @ledger.take_report()
 }
@@ -146,6 +151,9 @@ pub fn ParamTable.flip_bit<n>(edit self, bit: Size) {
   require bit < @bit_count()
 
   claim if (old self).is_sound_at(bit) { @keeps_all_of(old self) }
+  claim if (old self).is_sound_group(bit / group_bits) {
+    @unreported() == (old self).unreported().plus(1, 0)
+  }
 
   // Only a second hit on the table's own group can move the patrol.
   claim if bit / group_bits < @patrol_steps() or (old self).is_sound_group(@patrol_steps()) {
@@ -220,6 +228,18 @@ pub spec fn ParamTable.is_undamaged<n>(self) -> Bool {
 pub spec fn ParamTable.is_no_worse_than<n>(self, before: ParamTable<n>) -> Bool {
   is_no_worse(health_of(before.groups), health_of(@groups))
     and if before.ledger.is_sound() { @ledger.is_sound() }
+}
+
+// What the next report would say.
+pub spec fn ParamTable.counted<n>(self) -> Counts { @ledger.counts() }
+
+// That, and the repairs and losses that are due for damage which no call has met yet.
+pub spec fn ParamTable.unreported<n>(self) -> Counts {
+  claim if @is_undamaged() { result == @counted() } by {
+    sound_groups_owe_nothing(health_of(@groups))
+  }
+
+  unreported(@groups, @ledger)
 }
 
 // The group that the next step of the patrol will check.

@@ -1,7 +1,8 @@
 // Laws about several calls. This file is only here for its proofs, and users can't import it.
 
 import ./group { Group, GroupBit }
-import ./paramtable { Lookup, ParamTable }
+import ./ledger { Counts }
+import ./paramtable { Lookup, ParamTable, Report }
 
 // The code under the table's methods is proved for every size, and these laws for this one.
 pub type Params = ParamTable<100>
@@ -79,24 +80,35 @@ spec fn has_patrolled(params: Params, start: Int, done: Int) -> Bool {
     }
 }
 
-// Flip any bit of an undamaged table, and a round of the patrol restores its parameters exactly.
-pub fn flip_then_patrol(edit params: Params, bit: Size) {
+// A round of the patrol and a report account for all the damage, whatever it is.
+pub fn patrol_then_report(edit params: Params) -> Report {
+  claim result.counts() == (old params).unreported()
+  claim params.is_undamaged() and params.unreported() == Counts {}
+  claim params.keeps_all_of(old params)
+
+  spec start = params.next_to_patrol()
+  for done in 0..params.patrol_steps() {
+    invariant has_patrolled(params, start, done)
+    invariant params.keeps_all_of(old params) and params.unreported() == (old params).unreported()
+
+    params.patrol()
+  }
+
+  params.take_report()
+}
+
+// Flip any bit of an undamaged table. The patrol restores every parameter, and reports one repair.
+pub fn flip_then_patrol(edit params: Params, bit: Size) -> Report {
   require bit < params.bit_count()
 
   claim if (old params).is_undamaged() {
-    params.is_undamaged() and params.has_the_bits_of(old params)
+    params.has_the_bits_of(old params) and result.counts() == (old params).counted().plus(1, 0)
   } by {
     params.mending_is_exact(old params)
   }
 
   params.flip_bit(bit)
-  spec start = params.next_to_patrol()
-  for done in 0..params.patrol_steps() {
-    invariant has_patrolled(params, start, done)
-    invariant if (old params).is_undamaged() { params.keeps_all_of(old params) }
-
-    params.patrol()
-  }
+  patrol_then_report(edit params)
 }
 
 // A generic method's `never allocates` is only checked if something calls it.
