@@ -21,6 +21,7 @@ pub type Outcome = sound | repaired | lost([Bool; data_slots])
 // Seven equal slots XOR to that same slot, so the parity is an empty slot too.
 pub fn Group.new() -> Group {
   claim result.is_sound()
+  claim every index in 0..data_slots { result.slots[index].state() is :empty }
 
   Group { slots: [Slot.vacant(false); group_slots] }
 }
@@ -204,6 +205,7 @@ pub spec fn Group.health(self) -> Health {
 
   claim (result is :sound) == @is_sound()
   claim (result is :repairable) == @has_one_damaged()
+  claim (result is :unbalanced) == (@passes_every_check() and not @is_sound())
 
   if @is_sound() { return :sound }
   if @has_one_damaged() { return :repairable }

@@ -4,6 +4,7 @@
 
 import ./books { health_of, keeps_books, losses_in, repairs_in, totals_follow_group }
 import ./group { Group, GroupBit, contents_decide_the_group, data_slots }
+import ./layout { is_consistent, layout, layout_follows_view, shows_its_damage, spot_of }
 import ./ledger { Ledger }
 import ./slot { Slot, State }
 import ./view {
@@ -22,6 +23,7 @@ pub inline fn read_checked(edit groups: [Group], edit ledger: Ledger, at: Size) 
   claim view(groups)[at] == cell_of(result.0) by { intact_slot_is_its_cell(groups, at) }
   claim is_mended_from(view(old groups), view(groups))
   claim if is_repairable(old groups) { is_repairable(groups) and view(groups) == view(old groups) }
+  claim if shows_its_damage(old groups) { layout(groups) == layout(old groups) }
   claim keeps_books(old groups, old ledger, groups, ledger)
 
   slot = groups[at / data_slots].slots[at % data_slots]
@@ -39,6 +41,7 @@ pub fn write(edit groups: [Group], at: Size, slot: Slot) {
   proved require slot.is_intact(), groups[at / data_slots].slots[at % data_slots].is_intact()
 
   claim view(groups) == view(old groups).with_item_at(at, cell_of(slot))
+  claim layout(groups) == layout(old groups).with_item_at(at, spot_of(cell_of(slot)))
   claim if is_repairable(old groups) { is_repairable(groups) }
   claim health_of(groups) == health_of(old groups)
 
@@ -60,6 +63,10 @@ pub fn flip(edit groups: [Group], index: Size, bit: GroupBit) {
       and losses_in(health_of(groups)) == losses_in(health_of(old groups))
   }
 
+  claim if (old groups)[index].is_sound() and shows_its_damage(old groups) {
+    shows_its_damage(groups) and layout(groups) == layout(old groups)
+  }
+
   groups[index].flip(bit)
   proof {
     cells_are_readings((old groups)[index])
@@ -78,6 +85,7 @@ pub fn mend(edit groups: [Group], edit ledger: Ledger, first: Size) {
   claim groups[first].is_sound()
   claim is_mended_from(view(old groups), view(groups))
   claim if is_repairable(old groups) { is_repairable(groups) and view(groups) == view(old groups) }
+  claim if shows_its_damage(old groups) { layout(groups) == layout(old groups) }
   claim keeps_books(old groups, old ledger, groups, ledger)
 
   // A run can go all the way around a full table. The first lap meets every loss, and the second
@@ -93,6 +101,7 @@ pub fn mend(edit groups: [Group], edit ledger: Ledger, first: Size) {
     }
 
     invariant if turn == 0 { groups == old groups } else { not is_repairable(old groups) }
+    invariant if shows_its_damage(old groups) { layout(groups) == layout(old groups) }
     invariant keeps_books(old groups, old ledger, groups, ledger)
     invariant is_under_way(
       view(old groups),
@@ -109,6 +118,7 @@ pub fn mend(edit groups: [Group], edit ledger: Ledger, first: Size) {
     proof {
       totals_follow_group(before, groups, index)
       view_follows_group(before, groups, index)
+      layout_follows_group(before, groups, index)
       turn_in_view(
         view(before),
         view(groups),
@@ -153,6 +163,7 @@ fn mend_one(edit group: Group, edit ledger: Ledger, is_loss_beyond: Bool) -> Boo
     }) and if not is_loss_beyond { not result and cells_of(group) == cells_of(old group) }
   }
 
+  claim if (old group).health() is not :unbalanced { has_same_spots(old group, group) }
   claim ledger.counts()
     == (old ledger).counts().plus((old group).health().repairs(), (old group).health().losses())
   claim ledger.position() == (old ledger).position()

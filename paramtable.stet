@@ -8,11 +8,12 @@ must not panic
 
 import ./books { health_of, is_no_worse, sound_groups_owe_nothing, unreported }
 import ./group { Group, data_slots }
+import ./layout { is_consistent, layout, value_of }
 import ./ledger { Ledger }
 import ./memory
 import ./probe
 import ./slot
-import ./view { holds, is_repairable, is_stored, may_have, view }
+import ./view { has_same_doubts, holds, is_repairable, is_stored, may_have, view }
 
 pub type Counts = ledger.Counts
 
@@ -49,6 +50,10 @@ pub fn ParamTable.new<n>() -> ParamTable<n> {
 
   claim never allocates
   claim result.is_repairable() and result.is_undamaged() and result.unreported() == Counts {}
+  claim result.is_consistent()
+      and every key: u32 { result.value_of(key) is none and not result.is_doubted(key) } by {
+    memory.new_groups_are_empty(result.groups)
+  }
 
   ParamTable { groups: [Group.new(); (n + data_slots - 1) / data_slots], ledger: Ledger.new() }
 }
@@ -60,6 +65,7 @@ pub fn ParamTable.capacity<n>(self) -> Size { @groups.size * data_slots }
 pub fn ParamTable.get<n>(edit self, key: u32) -> Lookup {
   claim never allocates
   claim terminates
+  claim if (old self).is_consistent() { result.value() == (old self).value_of(key) }
   claim if (old self).may_have(key) { result != :absent }
   claim if result is :found(value) { (old self).has_entry(key, value) }
   claim if (old self).is_repairable() { (result is :found(_)) == (old self).is_stored(key) }
@@ -84,7 +90,12 @@ pub fn ParamTable.put<n>(edit self, key: u32, value: u64) fails Full {
     if (old self).may_have(other) { @may_have(other) }
   }
 
-  claim if (old self).is_repairable() { @is_repairable() }
+  claim if (old self).is_repairable() { @is_repairable() and @has_the_doubts_of(old self) }
+  claim if (old self).is_consistent() {
+    @is_consistent() and every other: u32 {
+      @value_of(other) == if other == key and succeeds { value } else { (old self).value_of(other) }
+    }
+  }
 
   probe.put(edit @groups, edit @ledger, key, value)
 }
@@ -208,11 +219,27 @@ pub spec fn ParamTable.may_have<n>(self, key: u32) -> Bool {
   may_have(view(@groups), key, probe.home_of(key, @capacity()))
 }
 
-// No key has been hidden, and if all the damage could be repaired, nothing has changed at all.
+// Each key is held once, where its probe will find it, and no damage shows only in a parity. A new
+// table is consistent, and stays so until damage slips past a slot's check.
+pub spec fn ParamTable.is_consistent<n>(self) -> Bool { is_consistent(@groups) }
+
+// The key's value, if any slot that's intact or can be repaired has the key.
+pub spec fn ParamTable.value_of<n>(self, key: u32) -> u64? { value_of(layout(@groups), key) }
+
+pub spec fn ParamTable.has_the_doubts_of<n>(self, before: ParamTable<n>) -> Bool {
+  has_same_doubts(view(before.groups), view(@groups))
+}
+
+// No key has been hidden, and no value has changed. If all the damage could be repaired, nothing
+// has changed at all.
 pub spec fn ParamTable.keeps_all_of<n>(self, before: ParamTable<n>) -> Bool {
   (every key: u32 {
     if before.may_have(key) { @may_have(key) }
-  }) and if before.is_repairable() { @is_repairable() and view(@groups) == view(before.groups) }
+  })
+    and (if before.is_repairable() { @is_repairable() and view(@groups) == view(before.groups) })
+    and if before.is_consistent() {
+      @is_consistent() and layout(@groups) == layout(before.groups)
+    }
 }
 
 // The group at this index is undamaged. The table's own group comes after those of the parameters.

@@ -3,12 +3,16 @@
 
 import ./books { keeps_books }
 import ./group { Group, data_slots }
+import ./layout {
+  each_entry_is_the_value, has_key, is_consistent, is_open, is_updated, is_well_formed, layout,
+  layout_follows_view, shows_its_damage, storing_updates, value_of,
+}
 import ./ledger { Ledger }
 import ./memory { read_checked, write }
 import ./slot { Slot }
 import ./view {
-  Cell, cell_of, could_be_at, holds, is_between, is_given_up, is_kept_or_doubted, is_mended_from,
-  is_not_hidden, is_repairable, is_stored, may_have, reaches, view,
+  Cell, cell_of, could_be_at, has_same_doubts, holds, is_between, is_given_up, is_kept_or_doubted,
+  is_mended_from, is_not_hidden, is_repairable, is_stored, may_have, reaches, view,
 }
 
 part proofs/probe
@@ -47,6 +51,7 @@ inline fn search(edit groups: [Group], edit ledger: Ledger, key: u32) -> Search 
 
   spec home = home_of(key, groups.size * data_slots)
 
+  claim if shows_its_damage(old groups) { layout(groups) == layout(old groups) }
   claim keeps_books(old groups, old ledger, groups, ledger)
   claim is_mended_from(view(old groups), view(groups))
   claim if is_repairable(old groups) { is_repairable(groups) and view(groups) == view(old groups) }
@@ -73,6 +78,7 @@ inline fn search(edit groups: [Group], edit ledger: Ledger, key: u32) -> Search 
   var at = home_of(key, capacity), vacancy: Size? = none
   for step in 0..capacity {
     invariant at < capacity and (home + step == at or home + step == at + capacity)
+    invariant if shows_its_damage(old groups) { layout(groups) == layout(old groups) }
     invariant keeps_books(old groups, old ledger, groups, ledger)
     invariant is_mended_from(view(old groups), view(groups))
 
@@ -110,6 +116,7 @@ fn verdict_on_missing(edit groups: [Group], edit ledger: Ledger, key: u32) -> Lo
 
   spec home = home_of(key, groups.size * data_slots)
 
+  claim if shows_its_damage(old groups) { layout(groups) == layout(old groups) }
   claim keeps_books(old groups, old ledger, groups, ledger)
   claim is_mended_from(view(old groups), view(groups))
   claim if is_repairable(old groups) { is_repairable(groups) and view(groups) == view(old groups) }
@@ -123,7 +130,9 @@ fn verdict_on_missing(edit groups: [Group], edit ledger: Ledger, key: u32) -> Lo
 pub fn get(edit groups: [Group], edit ledger: Ledger, key: u32) -> Lookup {
   require groups.size > 0
 
+  claim if shows_its_damage(old groups) { layout(groups) == layout(old groups) }
   claim keeps_books(old groups, old ledger, groups, ledger)
+  claim if is_consistent(old groups) { result.value() == value_of(layout(old groups), key) }
   claim is_honest(result, view(old groups), key, home_of(key, groups.size * data_slots))
   claim is_mended_from(view(old groups), view(groups))
   claim if is_repairable(old groups) {
@@ -134,6 +143,7 @@ pub fn get(edit groups: [Group], edit ledger: Ledger, key: u32) -> Lookup {
 
   found = search(edit groups, edit ledger, key)
   spec searched = view(groups)
+  proof search_is_right(groups, key, found)
   answer: Lookup = match found {
     :hit(_, slot) => :found(slot.value)
     :miss(_) => verdict_on_missing(edit groups, edit ledger, key)
@@ -159,10 +169,22 @@ pub fn put(edit groups: [Group], edit ledger: Ledger, key: u32, value: u64) fail
     is_not_hidden(view(old groups), view(groups), other, home_of(other, capacity))
   }
 
-  claim if is_repairable(old groups) { is_repairable(groups) }
+  claim if is_repairable(old groups) {
+    is_repairable(groups) and has_same_doubts(view(old groups), view(groups))
+  }
+
+  claim if is_consistent(old groups) {
+    is_consistent(groups)
+      and if succeeds {
+        is_updated(layout(old groups), layout(groups), key, value)
+      } else {
+        layout(groups) == layout(old groups)
+      }
+  }
 
   found = search(edit groups, edit ledger, key)
   spec searched = view(groups)
+  proof search_is_right(groups, key, found)
   proof mending_hides_no_key(view(old groups), searched)
   at = match found {
     :hit(position, _) => position
@@ -170,7 +192,12 @@ pub fn put(edit groups: [Group], edit ledger: Ledger, key: u32, value: u64) fail
   }
 
   store(edit groups, edit ledger, at, key, value)
-  proof storing_hides_no_key(searched, view(groups), at, key, home_of(key, capacity))
+  proof {
+    storing_hides_no_key(searched, view(groups), at, key, home_of(key, capacity))
+    if is_consistent(old groups) {
+      storing_updates(layout(old groups), capacity, at, key, value)
+    }
+  }
 }
 
 // The doubt belongs to the position, so it stays whatever is stored there.
@@ -180,7 +207,13 @@ fn store(edit groups: [Group], edit ledger: Ledger, at: Size, key: u32, value: u
   claim keeps_books(old groups, old ledger, groups, ledger)
   claim holds(view(groups)[at], key) and view(groups)[at].value == value
   claim is_stored_over(view(old groups), view(groups), at)
-  claim if is_repairable(old groups) { is_repairable(groups) }
+  claim if is_repairable(old groups) {
+    is_repairable(groups) and has_same_doubts(view(old groups), view(groups))
+  }
+
+  claim if shows_its_damage(old groups) {
+    layout(groups) == layout(old groups).with_item_at(at, :entry(key, value))
+  }
 
   (_, state) = read_checked(edit groups, edit ledger, at)
   write(edit groups, at, Slot.holding(key, value, state.is_doubted()))
@@ -293,6 +326,10 @@ pub fn clear_doubts(edit groups: [Group], edit ledger: Ledger) {
 // How many steps a probe takes from one position to another.
 fn distance(from: Size, to: Size, capacity: Size) -> Int {
   if from <= to { to - from } else { capacity - from + to }
+}
+
+pub spec fn Lookup.value(self) -> u64? {
+  if self is :found(value) { value } else { none }
 }
 
 // A lookup's answer is no lie, whatever the damage.

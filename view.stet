@@ -97,3 +97,10 @@ pub spec fn is_stored(cells: [Cell], key: u32, home: Int) -> Bool {
 pub spec fn is_not_hidden(before: [Cell], after: [Cell], key: u32, home: Int) -> Bool {
   if may_have(before, key, home) { may_have(after, key, home) }
 }
+
+// Just the same positions are doubted.
+pub spec fn has_same_doubts(before: [Cell], after: [Cell]) -> Bool {
+  after.size == before.size and every at in 0..before.size {
+    after[at].state.is_doubted() == before[at].state.is_doubted()
+  }
+}

@@ -59,6 +59,39 @@ proof fn view_follows_group(before: [Group], after: [Group], index: Int) {
   }
 }
 
+spec fn has_same_spots(before: Group, after: Group) -> Bool {
+  every at in 0..data_slots {
+    spot_of(cells_of(after)[at]) == spot_of(cells_of(before)[at])
+  }
+}
+
+proof fn layout_follows_group(before: [Group], after: [Group], index: Int) {
+  require after.size == before.size, 0 <= index < before.size
+  require every other in 0..before.size { other == index or after[other] == before[other] }
+
+  claim health_of(before)[index] == before[index].health()
+  claim if has_same_spots(before[index], after[index]) { layout(after) == layout(before) }
+
+  view_follows_group(before, after, index)
+  layout_follows_view(before)
+  layout_follows_view(after)
+}
+
+pub proof fn new_groups_are_empty(groups: [Group]) {
+  require groups.size > 0, every group in groups { group == Group.new() }
+
+  claim is_consistent(groups)
+  claim every at in 0..groups.size * data_slots {
+    view(groups)[at].state is :empty and layout(groups)[at] is :empty
+  }
+
+  prove every at in 0..groups.size * data_slots { view(groups)[at].state is :empty } by {
+    intact_slot_is_its_cell(groups, at)
+  }
+
+  layout_follows_view(groups)
+}
+
 pub proof fn view_decides_the_bits(a: [Group], b: [Group]) {
   require a.size == b.size, view(a) == view(b)
   require every index in 0..a.size { a[index].is_sound() and b[index].is_sound() }

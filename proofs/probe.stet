@@ -15,6 +15,43 @@ spec fn is_free(cells: [Cell], at: Int) -> Bool {
   0 <= at < cells.size and cells[at].state is :empty | :doubted_vacant
 }
 
+// What a search's result means in a consistent table.
+proof fn search_is_right(groups: [Group], key: u32, found: Search) {
+  require groups.size > 0
+
+  spec cells = view(groups)
+  spec spots = layout(groups)
+  spec home = home_of(key, groups.size * data_slots)
+
+  require if found is :hit(at, slot) {
+    at < cells.size
+      and cells[at] == cell_of(slot)
+      and holds(cell_of(slot), key)
+      and reaches(cells, home, at)
+  }
+
+  require if found is :miss(_) {
+    every at in 0..cells.size { not could_be_at(cells, key, home, at) }
+  }
+
+  require if found is :miss(some(at)) { is_free(cells, at) and reaches(cells, home, at) }
+
+  claim if is_well_formed(spots, groups.size * data_slots) {
+    match found {
+      :hit(at, slot) =>
+        has_key(spots[at], key) and is_open(spots, home, at) and value_of(spots, key) == slot.value
+      :miss(vacancy) => value_of(spots, key) is none
+        and if vacancy is some(at) { spots[at] is not :entry(_, _) and is_open(spots, home, at) }
+    }
+  }
+
+  layout_follows_view(groups)
+  if is_well_formed(spots, groups.size * data_slots) {
+    unfold is_well_formed(spots, groups.size * data_slots)
+    each_entry_is_the_value(spots, groups.size * data_slots)
+  }
+}
+
 pub proof fn mending_hides_no_key(before: [Cell], after: [Cell]) {
   require is_mended_from(before, after)
 
