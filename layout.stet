@@ -85,3 +85,12 @@ pub spec fn is_updated(before: [Spot], after: [Spot], key: u32, value: u64?) -> 
     value_of(after, other) == if other == key { value } else { value_of(before, other) }
   }
 }
+
+pub spec fn has_same_values(before: [Spot], after: [Spot]) -> Bool {
+  every key: u32 { value_of(after, key) == value_of(before, key) }
+}
+
+// The table as a removal sees it. What's in the gap is stale, but probes still cross it.
+pub spec fn with_gap(spots: [Spot], gap: Int) -> [Spot] {
+  if 0 <= gap < spots.size { spots.with_item_at(gap, :lost) } else { spots }
+}

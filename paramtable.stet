@@ -106,11 +106,17 @@ pub fn ParamTable.remove<n>(edit self, key: u32) -> Lookup {
   claim terminates
   claim if (old self).may_have(key) { result != :absent }
   claim if (old self).is_repairable() { (result is :found(_)) == (old self).is_stored(key) }
+  claim if (old self).is_repairable() and result is :uncertain { (old self).is_doubted(key) }
   claim every other: u32 {
     if other != key and (old self).may_have(other) { @may_have(other) }
   }
 
-  claim if (old self).is_repairable() { @is_repairable() }
+  claim if (old self).is_repairable() { @is_repairable() and @has_the_doubts_of(old self) }
+  claim if (old self).is_consistent() {
+    @is_consistent() and result.value() == (old self).value_of(key) and every other: u32 {
+      @value_of(other) == if other == key { none } else { (old self).value_of(other) }
+    }
+  }
 
   probe.remove(edit @groups, edit @ledger, key)
 }

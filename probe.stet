@@ -4,6 +4,7 @@
 import ./books { keeps_books }
 import ./group { Group, data_slots }
 import ./layout {
+  closing_keeps_values, has_same_values, moving_keeps_values, opening_a_gap_removes, with_gap,
   each_entry_is_the_value, has_key, is_consistent, is_open, is_updated, is_well_formed, layout,
   layout_follows_view, shows_its_damage, storing_updates, value_of,
 }
@@ -234,13 +235,26 @@ pub fn remove(edit groups: [Group], edit ledger: Ledger, key: u32) -> Lookup {
     other == key or is_not_hidden(view(old groups), view(groups), other, home_of(other, capacity))
   }
 
-  claim if is_repairable(old groups) { is_repairable(groups) }
+  claim if is_repairable(old groups) {
+    is_repairable(groups) and has_same_doubts(view(old groups), view(groups))
+  }
+
+  claim if is_consistent(old groups) {
+    is_consistent(groups)
+      and result.value() == value_of(layout(old groups), key)
+      and is_updated(layout(old groups), layout(groups), key, none)
+  }
 
   found = search(edit groups, edit ledger, key)
   spec searched = view(groups)
+  proof search_is_right(groups, key, found)
   proof mending_hides_no_key(view(old groups), searched)
   match found {
     :hit(at, slot) => {
+      proof if is_consistent(old groups) {
+        opening_a_gap_removes(layout(groups), capacity, at, key)
+      }
+
       vacate(edit groups, edit ledger, at)
       :found(slot.value)
     }
@@ -257,6 +271,10 @@ pub fn remove(edit groups: [Group], edit ledger: Ledger, key: u32) -> Lookup {
 fn vacate(edit groups: [Group], edit ledger: Ledger, start: Size) {
   require start < groups.size * data_slots
 
+  spec opened = with_gap(layout(old groups), start)
+  spec is_in_order =
+    shows_its_damage(old groups) and is_well_formed(opened, groups.size * data_slots)
+
   claim keeps_books(old groups, old ledger, groups, ledger)
   claim every key: u32 {
     if may_have_elsewhere(view(old groups), key, home_of(key, groups.size * data_slots), start) {
@@ -264,7 +282,13 @@ fn vacate(edit groups: [Group], edit ledger: Ledger, start: Size) {
     }
   }
 
-  claim if is_repairable(old groups) { is_repairable(groups) }
+  claim if is_repairable(old groups) {
+    is_repairable(groups) and has_same_doubts(view(old groups), view(groups))
+  }
+
+  claim if is_in_order {
+    is_consistent(groups) and has_same_values(opened, layout(groups))
+  }
 
   // The gap is only cleared at the end. A loss that's met before then must see the run unbroken,
   // or its doubt would stop short.
@@ -281,6 +305,14 @@ fn vacate(edit groups: [Group], edit ledger: Ledger, start: Size) {
     invariant is_carried_over(view(old groups), start, view(groups), gap, capacity)
     invariant is_scanned(view(groups), gap, at, capacity)
     invariant keeps_books(old groups, old ledger, groups, ledger)
+    invariant if is_repairable(old groups) {
+      is_repairable(groups) and has_same_doubts(view(old groups), view(groups))
+    }
+
+    invariant if is_in_order {
+      is_well_formed(with_gap(layout(groups), gap), capacity)
+        and has_same_values(opened, with_gap(layout(groups), gap))
+    }
 
     spec before = view(groups)
     (slot, state) = read_checked(edit groups, edit ledger, at)
@@ -289,6 +321,11 @@ fn vacate(edit groups: [Group], edit ledger: Ledger, start: Size) {
     if state is :empty { break }
     home = home_of(slot.key, capacity)
     if state.is_used() and distance(home, gap, capacity) < distance(home, at, capacity) {
+      proof if is_in_order {
+        layout_follows_view(groups)
+        moving_keeps_values(layout(groups), capacity, gap, at, slot.key, slot.value)
+      }
+
       store(edit groups, edit ledger, gap, slot.key, slot.value)
       proof moving_carries_over(view(old groups), start, mended, view(groups), gap, at, capacity)
       gap = at
@@ -298,6 +335,11 @@ fn vacate(edit groups: [Group], edit ledger: Ledger, start: Size) {
   }
 
   spec scanned = view(groups)
+  proof if is_in_order {
+    layout_follows_view(groups)
+    closing_keeps_values(layout(groups), capacity, gap, at)
+  }
+
   (_, state) = read_checked(edit groups, edit ledger, gap)
   spec mended = view(groups)
   write(edit groups, gap, Slot.vacant(state.is_doubted()))

@@ -30,3 +30,65 @@ pub proof fn storing_updates(spots: [Spot], capacity: Size, at: Int, key: u32, v
   each_entry_is_the_value(spots, capacity)
   each_entry_is_the_value(after, capacity)
 }
+
+pub proof fn opening_a_gap_removes(spots: [Spot], capacity: Size, gap: Int, key: u32) {
+  require is_well_formed(spots, capacity), 0 <= gap < spots.size, has_key(spots[gap], key)
+
+  spec after = with_gap(spots, gap)
+
+  claim is_well_formed(after, capacity) and is_updated(spots, after, key, none)
+
+  unfold is_well_formed(spots, capacity)
+  prove has_no_key_twice(after)
+  prove is_each_key_reached(after, capacity)
+  each_entry_is_the_value(spots, capacity)
+  each_entry_is_the_value(after, capacity)
+}
+
+// Moving an entry back into the gap is a removal and then a store.
+pub proof fn moving_keeps_values(
+  spots: [Spot],
+  capacity: Size,
+  gap: Int,
+  from: Int,
+  key: u32,
+  value: u64,
+) {
+  require spots.size == capacity, 0 <= gap < capacity, 0 <= from < capacity, from != gap
+  require is_well_formed(with_gap(spots, gap), capacity), spots[from] == :entry(key, value)
+  require is_between(home_of(key, capacity), gap, from)
+
+  spec before = with_gap(spots, gap)
+  spec after = with_gap(spots.with_item_at(gap, :entry(key, value)), from)
+
+  claim is_well_formed(after, capacity) and has_same_values(before, after)
+
+  spec removed = with_gap(before, from)
+  prove is_open(before, home_of(key, capacity), from) by { unfold is_well_formed(before, capacity) }
+  each_entry_is_the_value(before, capacity)
+  opening_a_gap_removes(before, capacity, from, key)
+  storing_updates(removed, capacity, gap, key, value)
+  prove after == removed.with_item_at(gap, :entry(key, value))
+}
+
+// The gap can be emptied once no probe has to cross it.
+pub proof fn closing_keeps_values(spots: [Spot], capacity: Size, gap: Int, end: Int) {
+  require spots.size == capacity, 0 <= gap < capacity, 0 <= end < capacity
+  require is_well_formed(with_gap(spots, gap), capacity), end == gap or spots[end] is :empty
+  require every at in 0..capacity {
+    if at != gap and (end == gap or is_between(gap, at, end)) and spots[at] is :entry(key, _) {
+      not is_between(home_of(key, capacity), gap, at)
+    }
+  }
+
+  spec before = with_gap(spots, gap)
+  spec after = spots.with_item_at(gap, :empty)
+
+  claim is_well_formed(after, capacity) and has_same_values(before, after)
+
+  unfold is_well_formed(before, capacity)
+  prove has_no_key_twice(after)
+  prove is_each_key_reached(after, capacity)
+  each_entry_is_the_value(before, capacity)
+  each_entry_is_the_value(after, capacity)
+}
