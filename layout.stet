@@ -3,7 +3,7 @@
 import ./books { health_of }
 import ./group { Group, data_slots }
 import ./probe { home_of }
-import ./view { Cell, is_between, view }
+import ./view { Cell, is_between, is_stored, view }
 
 part proofs/layout
 
@@ -93,4 +93,25 @@ pub spec fn has_same_values(before: [Spot], after: [Spot]) -> Bool {
 // The table as a removal sees it. What's in the gap is stale, but probes still cross it.
 pub spec fn with_gap(spots: [Spot], gap: Int) -> [Spot] {
   if 0 <= gap < spots.size { spots.with_item_at(gap, :lost) } else { spots }
+}
+
+pub spec fn is_reached(spots: [Spot], key: u32, home: Int) -> Bool {
+  any at in 0..spots.size { has_key(spots[at], key) and is_open(spots, home, at) }
+}
+
+// Each key that its probe led to, it still does. This needs no consistency.
+pub spec fn keeps_each_key(before: [Spot], after: [Spot], capacity: Size) -> Bool {
+  capacity > 0 and every key: u32 {
+    if is_reached(before, key, home_of(key, capacity)) {
+      is_reached(after, key, home_of(key, capacity))
+    }
+  }
+}
+
+// What rearranging a table has to keep: its keys in reach, and if it's well formed, its values.
+pub spec fn is_rearranged(before: [Spot], after: [Spot], capacity: Size) -> Bool {
+  keeps_each_key(before, after, capacity)
+    and if is_well_formed(before, capacity) {
+      is_well_formed(after, capacity) and has_same_values(before, after)
+    }
 }

@@ -6,9 +6,12 @@ pub module
 // Whatever is in the table's memory, every index and sum has to be proved safe.
 must not panic
 
-import ./books { health_of, is_no_worse, sound_groups_owe_nothing, unreported }
+import ./books {
+  health_of, is_no_worse, keeps_books, no_losses_means_repairable, sound_groups_owe_nothing,
+  unreported,
+}
 import ./group { Group, data_slots }
-import ./layout { is_consistent, layout, value_of }
+import ./layout { is_consistent, layout, reached_is_stored, value_of }
 import ./ledger { Ledger }
 import ./memory
 import ./probe
@@ -41,6 +44,10 @@ pub type ParamTable<n> { groups: [Group; (n + data_slots - 1) / data_slots], led
   claim every pub method except [flip_bit] { @is_no_worse_than(old self) }
   claim every pub method except [flip_bit, patrol] {
     @next_to_patrol() == (old self).next_to_patrol()
+  }
+  // No call holds a key twice, or puts one out of its probe's reach.
+  claim every pub method except [flip_bit] {
+    if (old self).is_consistent() { @is_consistent() }
   }
   // Whatever a call mends is counted, and only a report takes anything off the counts.
   claim every pub method except [flip_bit, take_report] { @unreported() == (old self).unreported() }
@@ -154,10 +161,35 @@ pub fn ParamTable.take_report<n>(edit self) -> Report {
 pub fn ParamTable.forget_losses<n>(edit self) fails UnreportedLoss {
   claim never allocates
   claim terminates
+  claim fails == ((old self).unreported().losses > 0)
+  claim @is_undamaged()
+  claim if fails { @keeps_all_of(old self) }
+  claim if succeeds {
+    every key: u32 {
+      not @is_doubted(key) and if (old self).is_stored(key) { @is_stored(key) }
+    }
+  }
 
-  for index in 0..@groups.size { memory.mend(edit @groups, edit @ledger, index) }
+  claim if (old self).is_consistent() {
+    every key: u32 { @value_of(key) == (old self).value_of(key) }
+  }
+
+  for index in 0..@groups.size {
+    invariant keeps_books(old @groups, old @ledger, @groups, @ledger) and @keeps_all_of(old self)
+    invariant every mended in 0..index { @is_sound_group(mended) }
+
+    spec before = view(@groups)
+    memory.mend(edit @groups, edit @ledger, index)
+    proof probe.mending_hides_no_key(before, view(@groups))
+  }
+
+  proof sound_groups_owe_nothing(health_of(@groups))
   if @ledger.has_unreported_losses() { fail UnreportedLoss {} }
+  proof no_losses_means_repairable(health_of(old @groups))
+  prove (old self).is_repairable()
+  proof reached_is_stored(@groups)
   probe.clear_doubts(edit @groups, edit @ledger)
+  proof reached_is_stored(@groups)
 }
 
 // How many bits the table stores. The last group has its own state, and no parameters.

@@ -4,7 +4,7 @@
 import ./books { keeps_books }
 import ./group { Group, data_slots }
 import ./layout {
-  closing_keeps_values, has_same_values, moving_keeps_values, opening_a_gap_removes, with_gap,
+  closing_rearranges, is_rearranged, moving_rearranges, opening_a_gap_removes, with_gap,
   each_entry_is_the_value, has_key, is_consistent, is_open, is_updated, is_well_formed, layout,
   layout_follows_view, shows_its_damage, storing_updates, value_of,
 }
@@ -272,8 +272,6 @@ fn vacate(edit groups: [Group], edit ledger: Ledger, start: Size) {
   require start < groups.size * data_slots
 
   spec opened = with_gap(layout(old groups), start)
-  spec is_in_order =
-    shows_its_damage(old groups) and is_well_formed(opened, groups.size * data_slots)
 
   claim keeps_books(old groups, old ledger, groups, ledger)
   claim every key: u32 {
@@ -286,8 +284,8 @@ fn vacate(edit groups: [Group], edit ledger: Ledger, start: Size) {
     is_repairable(groups) and has_same_doubts(view(old groups), view(groups))
   }
 
-  claim if is_in_order {
-    is_consistent(groups) and has_same_values(opened, layout(groups))
+  claim if shows_its_damage(old groups) {
+    is_rearranged(opened, layout(groups), groups.size * data_slots)
   }
 
   // The gap is only cleared at the end. A loss that's met before then must see the run unbroken,
@@ -309,9 +307,8 @@ fn vacate(edit groups: [Group], edit ledger: Ledger, start: Size) {
       is_repairable(groups) and has_same_doubts(view(old groups), view(groups))
     }
 
-    invariant if is_in_order {
-      is_well_formed(with_gap(layout(groups), gap), capacity)
-        and has_same_values(opened, with_gap(layout(groups), gap))
+    invariant if shows_its_damage(old groups) {
+      is_rearranged(opened, with_gap(layout(groups), gap), capacity)
     }
 
     spec before = view(groups)
@@ -321,9 +318,9 @@ fn vacate(edit groups: [Group], edit ledger: Ledger, start: Size) {
     if state is :empty { break }
     home = home_of(slot.key, capacity)
     if state.is_used() and distance(home, gap, capacity) < distance(home, at, capacity) {
-      proof if is_in_order {
+      proof if shows_its_damage(old groups) {
         layout_follows_view(groups)
-        moving_keeps_values(layout(groups), capacity, gap, at, slot.key, slot.value)
+        moving_rearranges(layout(groups), capacity, gap, at, slot.key, slot.value)
       }
 
       store(edit groups, edit ledger, gap, slot.key, slot.value)
@@ -335,9 +332,9 @@ fn vacate(edit groups: [Group], edit ledger: Ledger, start: Size) {
   }
 
   spec scanned = view(groups)
-  proof if is_in_order {
+  proof if shows_its_damage(old groups) {
     layout_follows_view(groups)
-    closing_keeps_values(layout(groups), capacity, gap, at)
+    closing_rearranges(layout(groups), capacity, gap, at)
   }
 
   (_, state) = read_checked(edit groups, edit ledger, gap)
@@ -348,18 +345,31 @@ fn vacate(edit groups: [Group], edit ledger: Ledger, start: Size) {
 
 // Clears every doubt. A vacant slot then ends a probe, so it has to be closed like any other gap.
 pub fn clear_doubts(edit groups: [Group], edit ledger: Ledger) {
+  proved require groups.size > 0, is_repairable(groups)
+
+  spec capacity = groups.size * data_slots
+
   claim keeps_books(old groups, old ledger, groups, ledger)
+  claim is_rearranged(layout(old groups), layout(groups), capacity)
+  claim every at in 0..capacity { not view(groups)[at].state.is_doubted() }
 
   // Going backward, each gap soon meets one that was just closed. Going forward through a badly
   // damaged table, each would search all the rest for an empty slot.
   for at in reverse 0..groups.size * data_slots {
     invariant keeps_books(old groups, old ledger, groups, ledger)
+    invariant is_repairable(groups) and shows_its_damage(groups)
+    invariant is_rearranged(layout(old groups), layout(groups), capacity)
+    invariant every cleared in at..capacity { not view(groups)[cleared].state.is_doubted() }
 
     (slot, state) = read_checked(edit groups, edit ledger, at)
+    spec before = layout(groups)
+    proof layout_follows_view(groups)
     if state is :doubted_used {
       write(edit groups, at, Slot.holding(slot.key, slot.value, false))
+      prove layout(groups) == before
     } else if state is :doubted_vacant {
       write(edit groups, at, Slot.vacant(false))
+      prove with_gap(layout(groups), at) == before
       vacate(edit groups, edit ledger, at)
     }
   }

@@ -52,6 +52,12 @@ fn measure<n>(title: Str, keys: [u32]) {
     params.patrol()
     1
   })
+
+  time_each("take_report", calls, _ => params.take_report().repairs)
+  time_each("forget_losses", calls / params.patrol_steps(), _ => {
+    params.forget_losses() catch _ { panic("nothing was lost") }
+    1
+  })
 }
 
 fn main() {

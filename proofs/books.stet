@@ -22,3 +22,9 @@ pub proof fn sound_groups_owe_nothing(health: [Health]) {
     repairs_in(health) == 0 and losses_in(health) == 0
   }
 }
+
+pub proof fn no_losses_means_repairable(health: [Health]) {
+  claim if losses_in(health) == 0 {
+    every group in health { group is :sound | :repairable }
+  }
+}

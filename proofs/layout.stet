@@ -46,7 +46,7 @@ pub proof fn opening_a_gap_removes(spots: [Spot], capacity: Size, gap: Int, key:
 }
 
 // Moving an entry back into the gap is a removal and then a store.
-pub proof fn moving_keeps_values(
+pub proof fn moving_rearranges(
   spots: [Spot],
   capacity: Size,
   gap: Int,
@@ -55,26 +55,30 @@ pub proof fn moving_keeps_values(
   value: u64,
 ) {
   require spots.size == capacity, 0 <= gap < capacity, 0 <= from < capacity, from != gap
-  require is_well_formed(with_gap(spots, gap), capacity), spots[from] == :entry(key, value)
-  require is_between(home_of(key, capacity), gap, from)
+  require spots[from] == :entry(key, value), is_between(home_of(key, capacity), gap, from)
 
   spec before = with_gap(spots, gap)
   spec after = with_gap(spots.with_item_at(gap, :entry(key, value)), from)
+  spec home = home_of(key, capacity)
 
-  claim is_well_formed(after, capacity) and has_same_values(before, after)
+  claim is_rearranged(before, after, capacity)
 
-  spec removed = with_gap(before, from)
-  prove is_open(before, home_of(key, capacity), from) by { unfold is_well_formed(before, capacity) }
-  each_entry_is_the_value(before, capacity)
-  opening_a_gap_removes(before, capacity, from, key)
-  storing_updates(removed, capacity, gap, key, value)
-  prove after == removed.with_item_at(gap, :entry(key, value))
+  prove if is_open(before, home, from) { has_key(after[gap], key) and is_open(after, home, gap) }
+  prove keeps_each_key(before, after, capacity)
+  if is_well_formed(before, capacity) {
+    spec removed = with_gap(before, from)
+    prove is_open(before, home, from) by { unfold is_well_formed(before, capacity) }
+    each_entry_is_the_value(before, capacity)
+    opening_a_gap_removes(before, capacity, from, key)
+    storing_updates(removed, capacity, gap, key, value)
+    prove after == removed.with_item_at(gap, :entry(key, value))
+  }
 }
 
 // The gap can be emptied once no probe has to cross it.
-pub proof fn closing_keeps_values(spots: [Spot], capacity: Size, gap: Int, end: Int) {
+pub proof fn closing_rearranges(spots: [Spot], capacity: Size, gap: Int, end: Int) {
   require spots.size == capacity, 0 <= gap < capacity, 0 <= end < capacity
-  require is_well_formed(with_gap(spots, gap), capacity), end == gap or spots[end] is :empty
+  require end == gap or spots[end] is :empty
   require every at in 0..capacity {
     if at != gap and (end == gap or is_between(gap, at, end)) and spots[at] is :entry(key, _) {
       not is_between(home_of(key, capacity), gap, at)
@@ -84,11 +88,30 @@ pub proof fn closing_keeps_values(spots: [Spot], capacity: Size, gap: Int, end: 
   spec before = with_gap(spots, gap)
   spec after = spots.with_item_at(gap, :empty)
 
-  claim is_well_formed(after, capacity) and has_same_values(before, after)
+  claim is_rearranged(before, after, capacity)
 
-  unfold is_well_formed(before, capacity)
-  prove has_no_key_twice(after)
-  prove is_each_key_reached(after, capacity)
-  each_entry_is_the_value(before, capacity)
-  each_entry_is_the_value(after, capacity)
+  prove every at in 0..capacity {
+    if before[at] is :entry(key, _) and is_open(before, home_of(key, capacity), at) {
+      is_open(after, home_of(key, capacity), at)
+    }
+  }
+
+  prove keeps_each_key(before, after, capacity)
+  if is_well_formed(before, capacity) {
+    unfold is_well_formed(before, capacity)
+    prove has_no_key_twice(after)
+    prove is_each_key_reached(after, capacity)
+    each_entry_is_the_value(before, capacity)
+    each_entry_is_the_value(after, capacity)
+  }
+}
+
+pub proof fn reached_is_stored(groups: [Group]) {
+  claim every key: u32 {
+    every home in 0..groups.size * data_slots {
+      is_reached(layout(groups), key, home) == is_stored(view(groups), key, home)
+    }
+  }
+
+  layout_follows_view(groups)
 }
