@@ -49,6 +49,6 @@ pub spec fn keeps_books(
 ) -> Bool {
   is_no_worse(health_of(groups_before), health_of(groups))
     and unreported(groups, ledger) == unreported(groups_before, ledger_before)
-    and (if ledger_before.is_sound() { ledger.is_sound() })
+    and (ledger.is_sound() or ledger.health() == ledger_before.health())
     and ledger.position() == ledger_before.position()
 }

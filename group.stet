@@ -145,6 +145,13 @@ pub fn Group.flip(edit self, bit: GroupBit) {
     flip_is_restorable(old self, bit / slot_bits, @slots[bit / slot_bits])
   }
 
+  claim if (old self).passes_check_at(bit) { not @passes_check_at(bit) }
+  claim if (old self).health() is not :unbalanced and not @passes_check_at(bit) {
+    @is_damaged_from(old self)
+  } by {
+    damage_changes_no_reading(old self, bit / slot_bits, @slots[bit / slot_bits])
+  }
+
   @slots[bit / slot_bits] = @slots[bit / slot_bits].flipped(bit % slot_bits)
 }
 
@@ -232,4 +239,22 @@ pub spec fn Outcome.repairs(self) -> Int {
 
 pub spec fn Outcome.losses(self) -> Int {
   if self is :lost(lost) { lost.count(is_lost => is_lost) } else { 0 }
+}
+
+// Whether the slot that has this bit passes its check.
+pub spec fn Group.passes_check_at(self, bit: GroupBit) -> Bool {
+  @slots[bit / slot_bits].is_intact()
+}
+
+// All that damage can do if it doesn't slip past the check. Either the parity makes up for it, or
+// there's a loss to report, and each slot reads as it did or fails its check.
+pub spec fn Group.is_damaged_from(self, before: Group) -> Bool {
+  match @health() {
+    :repairable => before.health() is :sound | :repairable
+      and every index in 0..data_slots { @best_reading(index) == before.best_reading(index) }
+    :ruined(_) => every index in 0..data_slots {
+      @best_reading(index) == before.best_reading(index) or not @best_reading(index).is_intact()
+    }
+    :sound | :unbalanced => false
+  }
 }

@@ -1,9 +1,9 @@
 // The table as a plain hash table, for the claims about values. Mending and doubt don't show here.
 
-import ./books { health_of }
+import ./books { health_of, losses_in }
 import ./group { Group, data_slots }
 import ./probe { home_of }
-import ./view { Cell, is_between, is_stored, view }
+import ./view { Cell, is_between, is_stored, may_have, view }
 
 part proofs/layout
 
@@ -114,4 +114,16 @@ pub spec fn is_rearranged(before: [Spot], after: [Spot], capacity: Size) -> Bool
     and if is_well_formed(before, capacity) {
       is_well_formed(after, capacity) and has_same_values(before, after)
     }
+}
+
+// All that damage can do to a table, if it doesn't slip past the check. Each cell is as it was or
+// beyond repair, and if any has changed, there's a loss to report.
+pub spec fn is_only_damaged(before: [Group], after: [Group]) -> Bool {
+  after.size == before.size
+    and shows_its_damage(after)
+    and (every at in 0..before.size * data_slots {
+      view(after)[at] == view(before)[at] or view(after)[at].state is :damaged
+    })
+    and (losses_in(health_of(after)) > 0
+      or (losses_in(health_of(before)) == 0 and view(after) == view(before)))
 }

@@ -1,7 +1,7 @@
 // The table's own state, which is its counts and the patrol's position. That's as exposed as the
 // parameters are, so it's kept in the checked slots of one more group.
 
-import ./group { DataIndex, Group, GroupBit, Outcome, data_slots }
+import ./group { DataIndex, Group, GroupBit, Health, Outcome, data_slots }
 import ./slot { Slot }
 
 // `repairs` counts the slots that were rebuilt exactly, and `losses` those that were beyond repair.
@@ -26,7 +26,7 @@ pub fn Ledger.new() -> Ledger {
 pub fn Ledger.record(edit self, outcome: Outcome) {
   claim @counts() == (old self).counts().plus(outcome.repairs(), outcome.losses())
   claim @position() == (old self).position()
-  claim if (old self).is_sound() { @is_sound() }
+  claim @is_sound() or self == old self
 
   if outcome is :sound { return }
   @mend()
@@ -75,6 +75,12 @@ pub fn Ledger.next_to_patrol(edit self, group_count: Size) -> Size {
 pub fn Ledger.flip(edit self, bit: GroupBit) {
   claim if (old self).is_sound() { @position() == (old self).position() }
   claim if (old self).is_sound() { @counts() == (old self).counts().plus(1, 0) }
+  claim if (old self).passes_check_at(bit) { not @passes_check_at(bit) }
+
+  // Damage can take the count of losses, but is then a loss itself.
+  claim if (old self).health() is not :unbalanced and not @passes_check_at(bit) {
+    @health() is not :unbalanced and if (old self).counts().losses > 0 { @counts().losses > 0 }
+  }
 
   @group.flip(bit)
 }
@@ -115,7 +121,11 @@ fn Ledger.add(edit self, index: DataIndex, amount: u64) {
   @group.write(index, Slot.holding(0, total, counter.state().is_doubted()))
 }
 
-pub spec fn Ledger.is_sound(self) -> Bool { @group.is_sound() }
+pub spec fn Ledger.health(self) -> Health { @group.health() }
+
+pub spec fn Ledger.is_sound(self) -> Bool { @health() is :sound }
+
+pub spec fn Ledger.passes_check_at(self, bit: GroupBit) -> Bool { @group.passes_check_at(bit) }
 
 // Where the patrol has got to, as mending would leave it.
 pub spec fn Ledger.position(self) -> Int {

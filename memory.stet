@@ -2,9 +2,13 @@
 //
 // A position counts data slots across all the groups, and leaves out their parity slots.
 
-import ./books { health_of, keeps_books, losses_in, repairs_in, totals_follow_group }
+import ./books {
+  health_of, keeps_books, losses_in, repairs_in, totals_follow_group, total_has_each_loss,
+}
 import ./group { Group, GroupBit, contents_decide_the_group, data_slots }
-import ./layout { is_consistent, layout, layout_follows_view, shows_its_damage, spot_of }
+import ./layout {
+  is_consistent, is_only_damaged, layout, layout_follows_view, shows_its_damage, spot_of,
+}
 import ./ledger { Ledger }
 import ./slot { Slot, State }
 import ./view {
@@ -65,6 +69,13 @@ pub fn flip(edit groups: [Group], index: Size, bit: GroupBit) {
 
   claim if (old groups)[index].is_sound() and shows_its_damage(old groups) {
     shows_its_damage(groups) and layout(groups) == layout(old groups)
+  }
+
+  claim if (old groups)[index].passes_check_at(bit) { not groups[index].passes_check_at(bit) }
+  claim if shows_its_damage(old groups) and not groups[index].passes_check_at(bit) {
+    is_only_damaged(old groups, groups)
+  } by {
+    damage_shows_in_view(old groups, groups, index)
   }
 
   groups[index].flip(bit)
@@ -167,7 +178,7 @@ fn mend_one(edit group: Group, edit ledger: Ledger, is_loss_beyond: Bool) -> Boo
   claim ledger.counts()
     == (old ledger).counts().plus((old group).health().repairs(), (old group).health().losses())
   claim ledger.position() == (old ledger).position()
-  claim if (old ledger).is_sound() { ledger.is_sound() }
+  claim ledger.is_sound() or ledger == old ledger
 
   outcome = group.mend()
   ledger.record(outcome)

@@ -11,7 +11,10 @@ import ./books {
   unreported,
 }
 import ./group { Group, data_slots }
-import ./layout { is_consistent, layout, reached_is_stored, value_of }
+import ./layout {
+  damage_changes_no_value, damage_hides_no_key, shows_its_damage, is_consistent, layout,
+  reached_is_stored, value_of,
+}
 import ./ledger { Ledger }
 import ./memory
 import ./probe
@@ -204,6 +207,28 @@ pub fn ParamTable.flip_bit<n>(edit self, bit: Size) {
     @unreported() == (old self).unreported().plus(1, 0)
   }
 
+  // However many bits have flipped, so long as none has slipped past a check: no key is hidden, no
+  // loss is covered up, and a value can't change, or go without a loss to report.
+  claim if (old self).passes_check_at(bit) { not @passes_check_at(bit) }
+  claim if (old self).shows_its_damage() and not @passes_check_at(bit) {
+    @shows_its_damage()
+      and (every key: u32 {
+        if (old self).may_have(key) { @may_have(key) }
+      })
+      and if (old self).unreported().losses > 0 { @unreported().losses > 0 }
+  } by {
+    if bit / group_bits < @groups.size { damage_hides_no_key(old @groups, @groups) }
+  }
+
+  claim if (old self).is_consistent() and not @passes_check_at(bit) {
+    @is_consistent() and every key: u32 {
+      @value_of(key) == (old self).value_of(key)
+        or (@value_of(key) is none and @unreported().losses > 0)
+    }
+  } by {
+    if bit / group_bits < @groups.size { damage_changes_no_value(old @groups, @groups) }
+  }
+
   // Only a second hit on the table's own group can move the patrol.
   claim if bit / group_bits < @patrol_steps() or (old self).is_sound_group(@patrol_steps()) {
     @next_to_patrol() == (old self).next_to_patrol()
@@ -289,10 +314,24 @@ pub spec fn ParamTable.is_undamaged<n>(self) -> Bool {
   every index in 0..=@groups.size { @is_sound_group(index) }
 }
 
+// The slot that has this bit passes its check.
+pub spec fn ParamTable.passes_check_at<n>(self, bit: Size) -> Bool {
+  if @groups.get(bit / group_bits) is some(hit) {
+    hit.passes_check_at(bit % group_bits)
+  } else {
+    @ledger.passes_check_at(bit % group_bits)
+  }
+}
+
+// No group, not even the table's own, has damage that only its parity shows.
+pub spec fn ParamTable.shows_its_damage<n>(self) -> Bool {
+  shows_its_damage(@groups) and @ledger.health() is not :unbalanced
+}
+
 // Each group has been mended, or has just the damage that it had.
 pub spec fn ParamTable.is_no_worse_than<n>(self, before: ParamTable<n>) -> Bool {
   is_no_worse(health_of(before.groups), health_of(@groups))
-    and if before.ledger.is_sound() { @ledger.is_sound() }
+    and (@ledger.is_sound() or @ledger.health() == before.ledger.health())
 }
 
 // What the next report would say.

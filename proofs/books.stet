@@ -28,3 +28,9 @@ pub proof fn no_losses_means_repairable(health: [Health]) {
     every group in health { group is :sound | :repairable }
   }
 }
+
+pub proof fn total_has_each_loss(health: [Health], index: Int) {
+  require 0 <= index < health.size
+
+  claim losses_in(health) >= health[index].losses()
+}

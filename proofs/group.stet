@@ -129,3 +129,32 @@ pub proof fn contents_decide_the_group(a: Group, b: Group) {
   parity_agrees(b)
   prove a.xor_of_data() == b.xor_of_data()
 }
+
+proof fn damage_changes_no_reading(before: Group, index: Int, damaged: Slot) {
+  require 0 <= index < group_slots, not damaged.is_intact(), before.health() is not :unbalanced
+
+  spec after = before.with_slot(index, damaged)
+
+  claim after.is_damaged_from(before)
+
+  prove every other in 0..group_slots {
+    after.slots[other].is_intact() == (other != index and before.slots[other].is_intact())
+  }
+
+  if every other in 0..group_slots { other == index or before.slots[other].is_intact() } {
+    edit_shows_in_imbalance(before, index, damaged)
+    more_damage_cancels(before.imbalance(), before.slots[index], damaged)
+    prove after.has_one_damaged()
+    if before.is_sound() {
+      flip_is_restorable(before, index, damaged)
+    } else {
+      prove before.has_one_damaged()
+    }
+  } else {
+    prove not after.has_one_damaged()
+  }
+}
+
+proof fn more_damage_cancels(total: Slot, before: Slot, after: Slot) {
+  claim after.xor(total.xor(before.xor(after))) == before.xor(total) by bits
+}

@@ -115,3 +115,37 @@ pub proof fn reached_is_stored(groups: [Group]) {
 
   layout_follows_view(groups)
 }
+
+pub proof fn damage_hides_no_key(before: [Group], after: [Group]) {
+  require is_only_damaged(before, after)
+
+  claim every key: u32 {
+    every home in 0..before.size * data_slots {
+      if may_have(view(before), key, home) { may_have(view(after), key, home) }
+    }
+  }
+}
+
+pub proof fn damage_changes_no_value(before: [Group], after: [Group]) {
+  require is_only_damaged(before, after), is_consistent(before)
+
+  spec capacity = before.size * data_slots
+
+  claim is_consistent(after)
+  claim every key: u32 {
+    value_of(layout(after), key) == value_of(layout(before), key)
+      or (value_of(layout(after), key) is none and losses_in(health_of(after)) > 0)
+  }
+
+  layout_follows_view(before)
+  layout_follows_view(after)
+  prove every at in 0..capacity {
+    layout(after)[at] == layout(before)[at] or layout(after)[at] is :lost
+  }
+
+  unfold is_well_formed(layout(before), capacity)
+  prove has_no_key_twice(layout(after))
+  prove is_each_key_reached(layout(after), capacity)
+  each_entry_is_the_value(layout(before), capacity)
+  if view(after) == view(before) { prove layout(after) == layout(before) }
+}

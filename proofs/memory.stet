@@ -77,6 +77,20 @@ proof fn layout_follows_group(before: [Group], after: [Group], index: Int) {
   layout_follows_view(after)
 }
 
+proof fn damage_shows_in_view(before: [Group], after: [Group], index: Int) {
+  require after.size == before.size, 0 <= index < before.size, shows_its_damage(before)
+  require every other in 0..before.size { other == index or after[other] == before[other] }
+  require after[index].is_damaged_from(before[index])
+
+  claim is_only_damaged(before, after)
+
+  cells_are_readings(before[index])
+  cells_are_readings(after[index])
+  view_follows_group(before, after, index)
+  totals_follow_group(before, after, index)
+  total_has_each_loss(health_of(after), index)
+}
+
 pub proof fn new_groups_are_empty(groups: [Group]) {
   require groups.size > 0, every group in groups { group == Group.new() }
 
