@@ -12,8 +12,8 @@ import ./books {
 }
 import ./group { Group, data_slots }
 import ./layout {
-  damage_changes_no_value, damage_hides_no_key, shows_its_damage, is_consistent, layout,
-  reached_is_stored, value_of,
+  damage_changes_no_value, damage_hides_no_key, shows_its_damage, held_is_stored, is_consistent,
+  layout, reached_is_stored, value_of,
 }
 import ./ledger { Ledger }
 import ./memory
@@ -287,7 +287,13 @@ pub spec fn ParamTable.may_have<n>(self, key: u32) -> Bool {
 pub spec fn ParamTable.is_consistent<n>(self) -> Bool { is_consistent(@groups) }
 
 // The key's value, if any slot that's intact or can be repaired has the key.
-pub spec fn ParamTable.value_of<n>(self, key: u32) -> u64? { value_of(layout(@groups), key) }
+pub spec fn ParamTable.value_of<n>(self, key: u32) -> u64? {
+  claim if @is_consistent() { (result is not none) == @is_stored(key) } by {
+    held_is_stored(@groups, key)
+  }
+
+  value_of(layout(@groups), key)
+}
 
 pub spec fn ParamTable.has_the_doubts_of<n>(self, before: ParamTable<n>) -> Bool {
   has_same_doubts(view(before.groups), view(@groups))

@@ -1,6 +1,6 @@
 // Laws about several calls. This file is only here for its proofs, and users can't import it.
 
-import ./group { Group, GroupBit }
+import ./group { Group, GroupBit, group_bits }
 import ./ledger { Counts }
 import ./paramtable { Lookup, ParamTable, Report }
 
@@ -111,5 +111,94 @@ pub fn flip_then_patrol(edit params: Params, bit: Size) -> Report {
   patrol_then_report(edit params)
 }
 
-// A generic method's `never allocates` is only checked if something calls it.
-pub fn forget_losses(edit params: Params) { params.forget_losses() }
+// Anything that can happen to a table.
+pub type Event = call(Call) | forget_losses | flip(Bit)
+pub type Bit = Int where 0 <= it < 16 * group_bits
+
+pub proof fn any_bit_can_flip(params: Params) { claim params.bit_count() == 16 * group_bits }
+
+// What a program knows of one key, from its own calls and their results alone.
+data Diary {
+  stored: u64? = none,
+
+  // Since the key was stored: a report has had a loss, and after that the program has forgotten it.
+  has_seen_loss: Bool = false,
+  has_forgotten_loss: Bool = false,
+}
+
+inline fn live_through(edit params: Params, edit diary: Diary, event: Event, key: u32) {
+  match event {
+    :call(:put(other, value)) => {
+      params.put(other, value) catch _ { return }
+      if other == key { diary = Diary { stored: value } }
+    }
+    :call(:remove(other)) => {
+      _ = params.remove(other)
+      if other == key { diary = Diary {} }
+    }
+    :call(:take_report) => if params.take_report().losses > 0 { diary.has_seen_loss = true }
+    :call(:get(other)) => _ = params.get(other)
+    :call(:patrol) => params.patrol()
+    :forget_losses => {
+      params.forget_losses() catch _ { return }
+      diary.has_forgotten_loss = diary.has_seen_loss
+    }
+    :flip(bit) => params.flip_bit(bit)
+  }
+}
+
+// A table's whole life, in which no group of parameters is hit again before it's mended. It gives
+// each key's last value, says that any other key is absent, and is never uncertain.
+pub fn life_with_single_flips(events: [Event], key: u32) -> ProofOnly<Bool> {
+  claim result
+
+  var params = Params.new(), diary = Diary {}
+  spec var is_light = true
+  for event in events {
+    invariant if is_light {
+      params.is_consistent()
+        and params.is_repairable()
+        and not params.is_doubted(key)
+        and params.value_of(key) == diary.stored
+    }
+
+    spec is_light = is_light and if event is :flip(bit) { params.is_sound_at(bit) }
+    live_through(edit params, edit diary, event, key)
+  }
+
+  answer = params.get(key)
+  proof_only(if is_light { answer != :uncertain and answer.value() == diary.stored })
+}
+
+// A table's whole life, with any damage at all, if each flip leaves its slot failing its check. It
+// never gives a wrong or stale value, and never brings a removed key back. It only calls a stored
+// key absent if the program has been told of a loss, and has then chosen to forget it.
+pub fn life_with_any_flips(events: [Event], key: u32) -> ProofOnly<Bool> {
+  claim result
+
+  var params = Params.new(), diary = Diary {}
+  spec var is_noticed = true
+  for event in events {
+    invariant if is_noticed { params.is_consistent() and params.shows_its_damage() }
+    invariant if diary.has_forgotten_loss { diary.has_seen_loss }
+    invariant if is_noticed and params.value_of(key) != diary.stored {
+      params.value_of(key) is none
+        and (params.may_have(key) or diary.has_forgotten_loss)
+        and (params.unreported().losses > 0 or diary.has_seen_loss)
+    }
+
+    live_through(edit params, edit diary, event, key)
+    spec is_noticed = is_noticed and if event is :flip(bit) { not params.passes_check_at(bit) }
+  }
+
+  answer = params.get(key)
+  proof_only(
+    if is_noticed {
+      match answer {
+        :found(value) => diary.stored == value
+        :absent => diary.stored is none or diary.has_forgotten_loss
+        :uncertain => true
+      }
+    }
+  )
+}

@@ -149,3 +149,17 @@ pub proof fn damage_changes_no_value(before: [Group], after: [Group]) {
   each_entry_is_the_value(layout(before), capacity)
   if view(after) == view(before) { prove layout(after) == layout(before) }
 }
+
+pub proof fn held_is_stored(groups: [Group], key: u32) {
+  require groups.size > 0, is_consistent(groups)
+
+  spec capacity = groups.size * data_slots
+
+  claim (value_of(layout(groups), key) is not none)
+    == is_stored(view(groups), key, home_of(key, capacity))
+
+  unfold is_well_formed(layout(groups), capacity)
+  reached_is_stored(groups)
+  prove (value_of(layout(groups), key) is not none)
+    == is_reached(layout(groups), key, home_of(key, capacity))
+}
