@@ -3,7 +3,7 @@
 // A position counts data slots across all the groups, and leaves out their parity slots.
 
 import ./books {
-  health_of, keeps_books, losses_in, repairs_in, totals_follow_group, total_has_each_loss,
+  health_of, keeps_books, losses_in, repairs_in, total_has_each_loss, totals_follow_group,
 }
 import ./group { Group, GroupBit, contents_decide_the_group, data_slots }
 import ./layout {
@@ -103,7 +103,6 @@ pub fn mend(edit groups: [Group], edit ledger: Ledger, first: Size) {
   // finishes the run that leads to the last of them.
   var index = first, leads_to_loss = false
   for turn in 0..2 * groups.size {
-    invariant 0 <= index < groups.size and (turn == 0 or leads_to_loss)
     invariant first - index == turn
       or first - index + groups.size == turn
       or first - index + 2 * groups.size == turn

@@ -12,8 +12,8 @@ import ./books {
 }
 import ./group { Group, data_slots }
 import ./layout {
-  damage_changes_no_value, damage_hides_no_key, shows_its_damage, held_is_stored, is_consistent,
-  layout, reached_is_stored, value_of,
+  damage_changes_no_value, damage_hides_no_key, held_is_stored, is_consistent, layout,
+  reached_is_stored, shows_its_damage, value_of,
 }
 import ./ledger { Ledger }
 import ./memory
@@ -21,11 +21,12 @@ import ./probe
 import ./slot
 import ./view { has_same_doubts, holds, is_repairable, is_stored, may_have, view }
 
-pub type Counts = ledger.Counts
-
 pub type Lookup = probe.Lookup
 pub type Full = probe.Full
 pub type Report = ledger.Report
+
+// A report as the claims see it. Code can't use this.
+pub type Counts = ledger.Counts
 
 // There's a loss that take_report hasn't returned yet, so it's too soon to forget it.
 pub data UnreportedLoss {}

@@ -4,9 +4,9 @@
 import ./books { keeps_books }
 import ./group { Group, data_slots }
 import ./layout {
-  closing_rearranges, is_rearranged, moving_rearranges, opening_a_gap_removes, with_gap,
-  each_entry_is_the_value, has_key, is_consistent, is_open, is_updated, is_well_formed, layout,
-  layout_follows_view, shows_its_damage, storing_updates, value_of,
+  closing_rearranges, each_entry_is_the_value, has_key, is_consistent, is_open, is_rearranged,
+  is_updated, is_well_formed, layout, layout_follows_view, moving_rearranges, opening_a_gap_removes,
+  shows_its_damage, storing_updates, value_of, with_gap,
 }
 import ./ledger { Ledger }
 import ./memory { read_checked, write }
@@ -79,7 +79,6 @@ inline fn search(edit groups: [Group], edit ledger: Ledger, key: u32) -> Search 
   var at = home_of(key, capacity), vacancy: Size? = none
   for step in 0..capacity {
     invariant at < capacity and (home + step == at or home + step == at + capacity)
-    invariant if shows_its_damage(old groups) { layout(groups) == layout(old groups) }
     invariant keeps_books(old groups, old ledger, groups, ledger)
     invariant is_mended_from(view(old groups), view(groups))
 
@@ -299,8 +298,10 @@ fn vacate(edit groups: [Group], edit ledger: Ledger, start: Size) {
       steps_between(at, gap, capacity),
     )
 
-    // No other key depends on what's in the gap, and none that's been passed has to cross it.
+    // No other key depends on what's in the gap.
     invariant is_carried_over(view(old groups), start, view(groups), gap, capacity)
+
+    // No entry that's been passed has to cross the gap.
     invariant is_scanned(view(groups), gap, at, capacity)
     invariant keeps_books(old groups, old ledger, groups, ledger)
     invariant if is_repairable(old groups) {
@@ -319,7 +320,6 @@ fn vacate(edit groups: [Group], edit ledger: Ledger, start: Size) {
     home = home_of(slot.key, capacity)
     if state.is_used() and distance(home, gap, capacity) < distance(home, at, capacity) {
       proof if shows_its_damage(old groups) {
-        layout_follows_view(groups)
         moving_rearranges(layout(groups), capacity, gap, at, slot.key, slot.value)
       }
 
@@ -356,20 +356,18 @@ pub fn clear_doubts(edit groups: [Group], edit ledger: Ledger) {
   // Going backward, each gap soon meets one that was just closed. Going forward through a badly
   // damaged table, each would search all the rest for an empty slot.
   for at in reverse 0..groups.size * data_slots {
-    invariant keeps_books(old groups, old ledger, groups, ledger)
     invariant is_repairable(groups) and shows_its_damage(groups)
     invariant is_rearranged(layout(old groups), layout(groups), capacity)
+
+    // Doubt stays with a position, so closing a gap brings none back to those that were cleared.
     invariant every cleared in at..capacity { not view(groups)[cleared].state.is_doubted() }
 
     (slot, state) = read_checked(edit groups, edit ledger, at)
-    spec before = layout(groups)
     proof layout_follows_view(groups)
     if state is :doubted_used {
       write(edit groups, at, Slot.holding(slot.key, slot.value, false))
-      prove layout(groups) == before
     } else if state is :doubted_vacant {
       write(edit groups, at, Slot.vacant(false))
-      prove with_gap(layout(groups), at) == before
       vacate(edit groups, edit ledger, at)
     }
   }

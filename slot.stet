@@ -121,7 +121,4 @@ pub proof fn contents_decide_the_check(a: Slot, b: Slot) {
   require a.is_intact(), a.state() == b.state(), a.key == b.key, a.value == b.value
 
   claim a == b
-
-  prove a.syndrome() == b.syndrome()
-  prove a.check == b.check by bits
 }

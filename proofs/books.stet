@@ -13,8 +13,6 @@ pub proof fn totals_follow_group(before: [Group], after: [Group], index: Int) {
   claim repairs_in(health_of(after))
     == repairs_in(health_of(before)) - was.repairs() + now.repairs()
   claim losses_in(health_of(after)) == losses_in(health_of(before)) - was.losses() + now.losses()
-
-  prove health_of(after) == health_of(before).with_item_at(index, now)
 }
 
 pub proof fn sound_groups_owe_nothing(health: [Health]) {

@@ -74,8 +74,9 @@ proof fn xor_of_nine_is_intact(group: Group, ninth: Slot) {
   spec five = three.xor(s[3]).xor(s[4])
   spec seven = five.xor(s[5]).xor(s[6])
 
-  // Take in two more slots at a time.
   xor_of_three_is_intact(s[0], s[1], s[2])
+
+  // Take in two more slots at a time.
   xor_of_three_is_intact(three, s[3], s[4])
   xor_of_three_is_intact(five, s[5], s[6])
   xor_of_three_is_intact(seven, s[7], ninth)
@@ -127,7 +128,6 @@ pub proof fn contents_decide_the_group(a: Group, b: Group) {
 
   parity_agrees(a)
   parity_agrees(b)
-  prove a.xor_of_data() == b.xor_of_data()
 }
 
 proof fn damage_changes_no_reading(before: Group, index: Int, damaged: Slot) {
@@ -136,10 +136,6 @@ proof fn damage_changes_no_reading(before: Group, index: Int, damaged: Slot) {
   spec after = before.with_slot(index, damaged)
 
   claim after.is_damaged_from(before)
-
-  prove every other in 0..group_slots {
-    after.slots[other].is_intact() == (other != index and before.slots[other].is_intact())
-  }
 
   if every other in 0..group_slots { other == index or before.slots[other].is_intact() } {
     edit_shows_in_imbalance(before, index, damaged)
@@ -150,8 +146,6 @@ proof fn damage_changes_no_reading(before: Group, index: Int, damaged: Slot) {
     } else {
       prove before.has_one_damaged()
     }
-  } else {
-    prove not after.has_one_damaged()
   }
 }
 

@@ -23,12 +23,6 @@ pub proof fn storing_updates(spots: [Spot], capacity: Size, at: Int, key: u32, v
   spec after = spots.with_item_at(at, :entry(key, value))
 
   claim is_well_formed(after, capacity) and is_updated(spots, after, key, value)
-
-  unfold is_well_formed(spots, capacity)
-  prove has_no_key_twice(after)
-  prove is_each_key_reached(after, capacity)
-  each_entry_is_the_value(spots, capacity)
-  each_entry_is_the_value(after, capacity)
 }
 
 pub proof fn opening_a_gap_removes(spots: [Spot], capacity: Size, gap: Int, key: u32) {
@@ -37,15 +31,8 @@ pub proof fn opening_a_gap_removes(spots: [Spot], capacity: Size, gap: Int, key:
   spec after = with_gap(spots, gap)
 
   claim is_well_formed(after, capacity) and is_updated(spots, after, key, none)
-
-  unfold is_well_formed(spots, capacity)
-  prove has_no_key_twice(after)
-  prove is_each_key_reached(after, capacity)
-  each_entry_is_the_value(spots, capacity)
-  each_entry_is_the_value(after, capacity)
 }
 
-// Moving an entry back into the gap is a removal and then a store.
 pub proof fn moving_rearranges(
   spots: [Spot],
   capacity: Size,
@@ -59,19 +46,15 @@ pub proof fn moving_rearranges(
 
   spec before = with_gap(spots, gap)
   spec after = with_gap(spots.with_item_at(gap, :entry(key, value)), from)
-  spec home = home_of(key, capacity)
 
   claim is_rearranged(before, after, capacity)
 
-  prove if is_open(before, home, from) { has_key(after[gap], key) and is_open(after, home, gap) }
-  prove keeps_each_key(before, after, capacity)
   if is_well_formed(before, capacity) {
     spec removed = with_gap(before, from)
-    prove is_open(before, home, from) by { unfold is_well_formed(before, capacity) }
-    each_entry_is_the_value(before, capacity)
+
+    // Moving an entry back into the gap is a removal and then a store.
     opening_a_gap_removes(before, capacity, from, key)
     storing_updates(removed, capacity, gap, key, value)
-    prove after == removed.with_item_at(gap, :entry(key, value))
   }
 }
 
@@ -89,21 +72,6 @@ pub proof fn closing_rearranges(spots: [Spot], capacity: Size, gap: Int, end: In
   spec after = spots.with_item_at(gap, :empty)
 
   claim is_rearranged(before, after, capacity)
-
-  prove every at in 0..capacity {
-    if before[at] is :entry(key, _) and is_open(before, home_of(key, capacity), at) {
-      is_open(after, home_of(key, capacity), at)
-    }
-  }
-
-  prove keeps_each_key(before, after, capacity)
-  if is_well_formed(before, capacity) {
-    unfold is_well_formed(before, capacity)
-    prove has_no_key_twice(after)
-    prove is_each_key_reached(after, capacity)
-    each_entry_is_the_value(before, capacity)
-    each_entry_is_the_value(after, capacity)
-  }
 }
 
 pub proof fn reached_is_stored(groups: [Group]) {
@@ -112,8 +80,6 @@ pub proof fn reached_is_stored(groups: [Group]) {
       is_reached(layout(groups), key, home) == is_stored(view(groups), key, home)
     }
   }
-
-  layout_follows_view(groups)
 }
 
 pub proof fn damage_hides_no_key(before: [Group], after: [Group]) {
@@ -137,6 +103,7 @@ pub proof fn damage_changes_no_value(before: [Group], after: [Group]) {
       or (value_of(layout(after), key) is none and losses_in(health_of(after)) > 0)
   }
 
+  // Damage adds no entry and no empty slot, so the keys that are left are distinct and in reach.
   layout_follows_view(before)
   layout_follows_view(after)
   prove every at in 0..capacity {
@@ -147,7 +114,6 @@ pub proof fn damage_changes_no_value(before: [Group], after: [Group]) {
   prove has_no_key_twice(layout(after))
   prove is_each_key_reached(layout(after), capacity)
   each_entry_is_the_value(layout(before), capacity)
-  if view(after) == view(before) { prove layout(after) == layout(before) }
 }
 
 pub proof fn held_is_stored(groups: [Group], key: u32) {
@@ -158,8 +124,11 @@ pub proof fn held_is_stored(groups: [Group], key: u32) {
   claim (value_of(layout(groups), key) is not none)
     == is_stored(view(groups), key, home_of(key, capacity))
 
-  unfold is_well_formed(layout(groups), capacity)
-  reached_is_stored(groups)
+  // Every entry is in reach, so a key has a value just if its probe leads to one.
   prove (value_of(layout(groups), key) is not none)
-    == is_reached(layout(groups), key, home_of(key, capacity))
+      == is_reached(layout(groups), key, home_of(key, capacity)) by {
+    unfold is_well_formed(layout(groups), capacity)
+  }
+
+  reached_is_stored(groups)
 }

@@ -47,6 +47,7 @@ proof fn search_is_right(groups: [Group], key: u32, found: Search) {
 
   layout_follows_view(groups)
   if is_well_formed(spots, groups.size * data_slots) {
+    // Each key is in reach, so one that the search missed is nowhere.
     unfold is_well_formed(spots, groups.size * data_slots)
     each_entry_is_the_value(spots, groups.size * data_slots)
   }
