@@ -345,22 +345,27 @@ fn vacate(edit groups: [Group], edit ledger: Ledger, start: Size) {
 
 // Clears every doubt. A vacant slot then ends a probe, so it has to be closed like any other gap.
 pub fn clear_doubts(edit groups: [Group], edit ledger: Ledger) {
-  proved require groups.size > 0, is_repairable(groups)
-
   spec capacity = groups.size * data_slots
 
   claim keeps_books(old groups, old ledger, groups, ledger)
-  claim is_rearranged(layout(old groups), layout(groups), capacity)
-  claim every at in 0..capacity { not view(groups)[at].state.is_doubted() }
+  claim if capacity > 0 and is_repairable(old groups) {
+    is_rearranged(layout(old groups), layout(groups), capacity)
+      and every at in 0..capacity { not view(groups)[at].state.is_doubted() }
+  }
 
   // Going backward, each gap soon meets one that was just closed. Going forward through a badly
   // damaged table, each would search all the rest for an empty slot.
   for at in reverse 0..groups.size * data_slots {
-    invariant is_repairable(groups) and shows_its_damage(groups)
-    invariant is_rearranged(layout(old groups), layout(groups), capacity)
+    invariant if capacity > 0 and is_repairable(old groups) {
+      is_repairable(groups)
+        and shows_its_damage(groups)
+        and is_rearranged(layout(old groups), layout(groups), capacity)
+    }
 
     // Doubt stays with a position, so closing a gap brings none back to those that were cleared.
-    invariant every cleared in at..capacity { not view(groups)[cleared].state.is_doubted() }
+    invariant if is_repairable(old groups) {
+      every cleared in at..capacity { not view(groups)[cleared].state.is_doubted() }
+    }
 
     (slot, state) = read_checked(edit groups, edit ledger, at)
     proof layout_follows_view(groups)
