@@ -86,6 +86,18 @@ test "a lost key is uncertain, and the keys beyond it are still found" {
   expect params.get(keys_at_home(each(4, 7), 21, 1)[0]) == :absent
 }
 
+test "a flip that's undone before anything meets it costs nothing, whatever was written beside it" {
+  keys = keys_at_home(0, 21, 3)
+  var params = table_with(keys)
+  bit = params.first_bit_of(keys[2]) else panic("stored")
+  params.destroy(keys[2])
+  params.put(keys[0], 9)
+  params.flip_bit(each(bit, 7 * slot_bits))
+  params.patrol_all()
+  expect params.get(keys[0]) == :found(9) and params.get(keys[2]) == :found(value_for(keys[2]))
+  expect params.take_report() == Report { repairs: 1 }
+}
+
 test "a lost key stays uncertain when another takes its slot" {
   keys = keys_at_home(5, 21, 3)
   var params = table_with(keys[..2])
