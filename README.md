@@ -89,28 +89,55 @@ It uses linear probing, so leave about a quarter of it free. A call that finds a
 to the nearest empty slot, and `forget_losses` visits the whole table.
 
 ## What's proved
-- Any single flipped bit in an undamaged group is detected, and mending restores the group bit for
-  bit. Such a flip can't hide a stored key, even before it's repaired.
-- Whatever is in memory, a key is never called absent if it's stored, if a slot that's beyond repair
-  lies on its probe, or if an earlier loss could have taken it. That stays so through any `get`,
-  `put`, `patrol`, `take_report`, and `remove` of other keys.
-- A value that `get` returns comes from a slot that has that key, and passed its check or was rebuilt.
-- While no group has more than one damaged slot, and no damage has slipped past the check, `get` and
-  `patrol` change no entry. `get` then finds any key that its probe leads to, and is only uncertain if
-  the probe starts at a slot that was already marked as doubted.
-- After a `put` succeeds, the key is stored. It only fails if every slot holds another key.
-- Whatever is in memory, no call panics, unless you give `flip_bit` a bit that's out of range. `get`,
-  `put`, `remove`, `patrol`, `take_report` and `forget_losses` always end, and never allocate.
+**Over a table's whole life,** from `new` through any calls and flips:
+- If no group of parameters is hit again before it's mended, `get` gives each key's last stored
+  value, says `:absent` of a key that was removed or never stored, and is never uncertain.
+- With any number of flips, so long as each leaves its slot failing its check, `get` never gives a
+  wrong or stale value, and a removed key never comes back. A stored key is only called absent if a
+  report has since shown a loss, and the program has then called `forget_losses`.
 
-The probing and repair code is proved for every size. The thin methods of `ParamTable` are proved for
-several sizes here, and bits are assumed to flip between calls.
+**Of each call,** until damage slips past the check, and however many slots fail it:
+- No key is held twice. `get` finds every key whose slot is intact or can be rebuilt.
+- `put` sets its key's value, and `remove` takes its key out. They change no other key's value, and
+  `get`, `patrol`, `take_report`, `forget_losses` and a `put` that fails change none at all.
+- A flip never changes a value. If it takes one away, there's a loss to report.
+
+**Whatever is in memory:**
+- A key is never called absent if its probe leads to it, or to a slot that's beyond repair, or if an
+  earlier loss could have taken it. That stays so through any `get`, `put`, `patrol`, `take_report`,
+  `remove` of other keys, and `forget_losses` that fails.
+- A value that `get` returns comes from a slot that has that key, and passed its check or was rebuilt.
+- While parity can repair every group, no call makes another key uncertain.
+- After a `put` succeeds, the key is stored. It only fails if every slot holds another key.
+- `forget_losses` fails just if there's a loss that hasn't been reported, even one that no call has
+  met yet, or one in the table's own group. If it succeeds, no key is uncertain, and every key that
+  could be found still can.
+- `patrol_steps()` calls of `patrol` leave every group with good checks and parity, whatever lookups,
+  stores, removals and reports come between them. Only `flip_bit` adds damage.
+- Every repair and loss is counted once, whichever call meets it, and is in the next report. The
+  counts stop at the largest `u64`. If one is itself lost, that's a loss, and the report is partial.
+- Flip any one bit of an undamaged table, and a round of the patrol restores its groups of
+  parameters bit for bit, and adds just one repair to the report.
+- No call panics, unless you give `flip_bit` a bit that's out of range. `get`, `put`, `remove`,
+  `patrol`, `take_report` and `forget_losses` always end, and never allocate.
+
+**Where the proofs stop.** They show that one flip makes an intact slot fail its check, and leave
+further flips in that slot to the tests. Nothing can promise the right value once damage has
+[slipped past the check](#damage-that-slips-past-the-check). Bits are assumed to flip between calls.
+The probing, repair and counting code is proved for every size, and the thin methods of `ParamTable`
+for several. The laws about several calls, such as a whole life or a round of the patrol, are in
+proved.stet, and are proved for `ParamTable<100>`.
 
 ## What's only tested
-- That a key's value is the last one stored, that a removed key is gone, and that `put` and `remove`
-  leave the other keys found and not just uncertain. The table is compared with a Map, both undamaged
-  and under storms of flips.
-- That the report's counts are right, and that the patrol reaches every slot. Each stored bit of a
-  small table is flipped in turn.
-- That `forget_losses` hides no stored key, and refuses to forget a loss that hasn't been reported.
+- That the check catches two to five flipped bits, and a wiped slot. The test of flips covers every
+  such case.
 - That a loss makes no more keys uncertain than it has to.
-- That the check catches two to five flipped bits. The test covers every such case.
+- That a lookup writes its repairs back to the slots that it passes, and doesn't leave them to the
+  patrol.
+- That all is well after a second flip undoes the first.
+- What happens to damage that slips past the check, with one example for each row of that table.
+- `first_bit_of`, and that `flip_bit` numbers the bits as this page says.
+
+The table is also compared with a Map, at four sizes and with keys from the whole range, both
+undamaged and under storms of flips. Some runs damage the table's own group, check the exact report,
+and go on to `forget_losses`.
