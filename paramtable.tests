@@ -73,6 +73,15 @@ test "a lookup repairs the slots that it passes" {
   expect params.take_report() == Report { repairs: 2 }
 }
 
+test "a value of 0 that's wiped to ones is repaired" {
+  var params = ParamTable<21>.new()
+  params.put(5, 0)
+  first = params.first_bit_of(5) else panic("stored")
+  for bit in 0..64 { params.flip_bit(first + bit) }
+  expect params.get(5) == :found(0)
+  expect params.take_report() == Report { repairs: 1 }
+}
+
 test "a lost key is uncertain, and the keys beyond it are still found" {
   keys = keys_at_home(5, 21, 4)
   var params = table_with(keys)
