@@ -1,3 +1,5 @@
+import arrays
+
 test "a new slot is in the state that it was given" (key: u32, value: u64) {
   expect Slot.vacant(false).state() == :empty
   expect Slot.vacant(true).state() == :doubted_vacant
@@ -58,4 +60,37 @@ test "no five flipped bits or fewer pass the check" {
   }
 
   expect unnoticed == 0
+}
+
+// A fault in a bus or a row of memory is regular, so the odds for random damage don't apply to it.
+// By linearity, whether flips pass the check doesn't depend on what the slot holds.
+test "no unbroken run of flipped bits passes the check" {
+  for first in 0..slot_bits {
+    var slot = Slot.vacant(false)
+    for bit in first..slot_bits {
+      slot = slot.flipped(bit)
+      expect slot.state() == :damaged
+    }
+  }
+}
+
+test "no 16-bit pattern of flips passes the check by repeating across words" {
+  for words in 1..16 {
+    for pattern in 1..1 << 16 {
+      [low, high, key, check] = arrays.map([1, 2, 4, 8], word => {
+        if (words & word) == 0 { u32(0) } else { u32(pattern) * 0x1_0001 }
+      })
+
+      flips = Slot { value: (u64(high) << 32) | u64(low), key, check }
+      expect Slot.vacant(false).xor(flips).state() == :damaged
+    }
+  }
+}
+
+test "a small value that's filled with zeros, ones or alternating bits fails the check" {
+  fill = u64(each(0x00, 0xff, 0x55, 0xaa)) * 0x0101_0101_0101_0101
+  for number in -100_000..=100_000 {
+    slot = Slot.holding(1, u64.wrap(number), false)
+    expect Slot { ..slot, value: fill }.is_intact() == (slot.value == fill)
+  }
 }
