@@ -61,10 +61,10 @@ The table guards only its own memory, which includes its counts and the patrol's
 doesn't guard code, the stack or registers, and it can't work around a bit that's stuck.
 
 ### Damage that slips past the check
-The check catches up to five flipped bits in a slot, and a slot that's wiped to zeros or ones. It
-misses about one random overwrite in a billion, and a copy of another valid slot. Lookups trust such
-a slot, so they can give a wrong value or call a stored key absent. What happens next depends on the
-rest of its group, when that's next mended:
+The check catches up to five flipped bits in a slot, any unbroken run of flipped bits, and a slot
+that's wiped to zeros or ones. It misses about one random overwrite in a billion, and a copy of
+another valid slot. Lookups trust such a slot, so they can give a wrong value or call a stored key
+absent. What happens next depends on the rest of its group, when that's next mended:
 
 | The rest of the group | What happens |
 |-|-|
@@ -129,8 +129,9 @@ for several. The laws about several calls, such as a whole life or a round of th
 proved.stet, and are proved for `ParamTable<100>`.
 
 ## What's only tested
-- That the check catches two to five flipped bits, and a wiped slot. The test of flips covers every
-  such case.
+- That the check catches two to five flipped bits, an unbroken run of them, a 16-bit pattern of them
+  that repeats across words, and a wiped slot. The tests cover every such case. They also wipe just
+  the value, for values from -100,000 to 100,000.
 - That a loss makes no more keys uncertain than it has to.
 - That a lookup writes its repairs back to the slots that it passes, and doesn't leave them to the
   patrol.

@@ -277,7 +277,7 @@ fn one_group_with(values: [u64]) -> ParamTable<7> {
 // The next four tests pin down what README.md says of damage that slips past the check.
 test "a slot that slips past its check is trusted until the patrol gives up its group" {
   var params = one_group_with([100, 200])
-  expect params.forge(1, 101) == 10
+  expect params.forge(1, 101) == 7
   expect params.get(1) == :found(101)
   params.patrol_all()
   expect params.get(each(1, 2)) == :uncertain

@@ -15,7 +15,7 @@ pub data Slot { value: u64, key: u32, check: u32 }
 pub type State = empty | used | doubted_vacant | doubted_used | damaged
 
 // The four codes XOR to zero, so the XOR of an odd number of intact slots is intact too. That is
-// what gives a parity slot its check. They were found by a search, like the checksum's rotations,
+// what gives a parity slot its check. They were found by a search, like the checksum's constants,
 // and the tests confirm the distance of six bits.
 const empty_code: u32 = 0x95e7_61d1
 const used_code: u32 = 0x7981_c656
@@ -80,16 +80,19 @@ fn only_bit(bit: SlotBit) -> Slot {
   }
 }
 
-// A linear checksum, in which each bit of the input changes nine bits of the result. It's several
-// times as fast as a CRC of the same bytes, and has no lookup table that could itself be damaged.
+// A linear checksum. It's several times as fast as a CRC of the same bytes, and has no lookup table
+// that could itself be damaged.
 fn checksum(key: u32, value: u64) -> u32 {
   low = u32.wrap(value)
   high = u32.wrap(value >> 32)
-  spread(spread(key, 7, 12) ^ spread(low, 4, 18) ^ spread(high, 3, 23), 2, 19)
+  mixed = spread(key, 29, 8) ^ spread(low, 10, 4) ^ spread(high, 17, 6)
+  mixed ^ mixed.rotate_left(11) ^ mixed.rotate_left(24)
 }
 
-inline fn spread(word: u32, first: Int, second: Int) -> u32 {
-  word ^ word.rotate_left(first) ^ word.rotate_left(second)
+// Rotations alone would leave a word of all ones as it is, so two inverted words would cancel out.
+// Each word has a shift of its own to prevent that.
+inline fn spread(word: u32, rotation: Int, shift: Int) -> u32 {
+  word ^ word.rotate_left(rotation) ^ (word >> shift)
 }
 
 spec fn is_code(word: u32) -> Bool {
