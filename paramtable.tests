@@ -248,6 +248,13 @@ test "a large, full table recovers from the loss of every slot" {
   expect params.get(5) == :absent and params.first_bit_of(5) is none
 }
 
+test "a lookup crosses a long stretch of lost slots without running out of time" {
+  var params = Box.of(ParamTable<280_000>.new())
+  for bit in group_bits..40_000 * group_bits by slot_bits { params.flip_bit(bit) }
+  expect params.get(keys_at_home(7, 280_000, 1)[0]) == :uncertain
+  expect params.take_report() == Report { losses: 279_993 }
+}
+
 // Flips just the bits that make a key's slot a valid one with another value. Returns how many.
 fn ParamTable.forge<n>(edit self, key: u32, value: u64) -> Int {
   first = @first_bit_of(key) else panic("the key should be stored")
