@@ -255,6 +255,33 @@ test "a lookup crosses a long stretch of lost slots without running out of time"
   expect params.take_report() == Report { losses: 279_993 }
 }
 
+test "no call, nor a round of the patrol, takes quadratic time after a wide loss" {
+  (key_count, groups_apart) = each((0, 1), (210_000, 1), (279_999, 2))
+  var damaged = Box.of(ParamTable<280_000>.new())
+  for key in 0..key_count { damaged.put(u32(key), 1) }
+  var losses: u64 = 0
+  for index in 1..40_000 by groups_apart {
+    for at in 0..data_slots { damaged.flip_bit(index * group_bits + at * slot_bits) }
+    losses += 7
+  }
+
+  key = keys_at_home(7, 280_000, 1)[0]
+  for call in ["get", "put", "remove", "forget_losses", "only the patrol"] {
+    var params = copy damaged
+    match call {
+      "get" => expect params.get(key) == :uncertain
+      "put" => expect params.put(key, 2) succeeds
+      "remove" => expect params.remove(key) == :uncertain
+      "forget_losses" => expect params.forget_losses() fails UnreportedLoss {}
+      else => {}
+    }
+
+    params.patrol_all()
+    expect params.take_report() == Report { losses }
+    expect params.forget_losses() succeeds
+  }
+}
+
 // Flips just the bits that make a key's slot a valid one with another value. Returns how many.
 fn ParamTable.forge<n>(edit self, key: u32, value: u64) -> Int {
   first = @first_bit_of(key) else panic("the key should be stored")

@@ -1,6 +1,7 @@
 // Linear probing over checked slots. These functions take the groups as a slice, so that tables of
 // every size share one copy of them.
 
+import cost
 import ./books { keeps_books }
 import ./group { Group, data_slots }
 import ./layout {
@@ -33,6 +34,9 @@ type Search = hit(Size, Slot) | miss(Size?)
 
 // 2^64 divided by the golden ratio, which spreads consecutive keys almost evenly.
 const hash_multiplier: u64 = 0x9e37_79b9_7f4a_7c15
+
+// For the claims about cost. Whatever the damage, a call's work grows no faster than the table.
+const steps_per_slot = 400
 
 // The position at which a key's probe starts.
 pub fn home_of(key: u32, capacity: Size) -> Size {
@@ -130,6 +134,7 @@ fn verdict_on_missing(edit groups: [Group], edit ledger: Ledger, key: u32) -> Lo
 pub fn get(edit groups: [Group], edit ledger: Ledger, key: u32) -> Lookup {
   require groups.size > 0
 
+  claim cost.steps() <= steps_per_slot * groups.size * data_slots
   claim if shows_its_damage(old groups) { layout(groups) == layout(old groups) }
   claim keeps_books(old groups, old ledger, groups, ledger)
   claim if is_consistent(old groups) { result.value() == value_of(layout(old groups), key) }
@@ -159,6 +164,7 @@ pub fn put(edit groups: [Group], edit ledger: Ledger, key: u32, value: u64) fail
 
   spec capacity = groups.size * data_slots
 
+  claim cost.steps() <= steps_per_slot * capacity
   claim keeps_books(old groups, old ledger, groups, ledger)
   claim if fails {
     every cell in view(old groups) { cell.state.is_used() and cell.key != key }
