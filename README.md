@@ -85,8 +85,8 @@ bytes. bench/main.stet measured these on a Xeon, with random keys in a table tha
 | 256 | 16 ns | 40 ns | 22 ns | 114 ns | 42 ns |
 | 65,536 | 23 ns | 56 ns | 33 ns | 172 ns | 61 ns |
 
-It uses linear probing, so leave about a quarter of it free. A call that finds a loss also walks back
-to the nearest empty slot, and `forget_losses` visits the whole table.
+It uses linear probing, so leave about a quarter of it free. A call that finds a loss may go on to
+check and mend the whole table, as `forget_losses` always does.
 
 ## What's proved
 **Over a table's whole life,** from `new` through any calls and flips:
@@ -120,6 +120,7 @@ to the nearest empty slot, and `forget_losses` visits the whole table.
   parameters bit for bit, and adds just one repair to the report.
 - No call panics, unless you give `flip_bit` a bit that's out of range. `get`, `put`, `remove`,
   `patrol`, `take_report` and `forget_losses` always end, and never allocate.
+- The work of a `get` or a `put` grows no faster than the table's size.
 
 **Where the proofs stop.** They show that one flip makes an intact slot fail its check, and leave
 further flips in that slot to the tests. Nothing can promise the right value once damage has
@@ -135,6 +136,7 @@ proved.stet, and are proved for `ParamTable<100>`.
 - That a loss makes no more keys uncertain than it has to.
 - That a lookup writes its repairs back to the slots that it passes, and doesn't leave them to the
   patrol.
+- That `remove`, `forget_losses` and a round of the patrol stay fast after a wide loss.
 - That all is well after a second flip undoes the first.
 - What happens to damage that slips past the check, with one example for each row of that table.
 - `first_bit_of`, and that `flip_bit` numbers the bits as this page says.

@@ -56,6 +56,10 @@ test "damage in that run is mended on the way" {
   expect after_reading("ux.x.uu xx..... .....uu", 7) == "U?.?.UU ??..... .....UU"
 }
 
+test "a run that leaves its group has every group mended, and casts no doubt beyond itself" {
+  expect after_reading("ux..uxx u.x...u xx..u..", 14) == "U?..U?? u.u...U ??..u.."
+}
+
 test "a run can lead all the way around" {
   expect after_reading("uuxxuuu uuuuuuu", 2) == "UU??UUU UUUUUUU"
   expect after_reading("xxuuuuu uuxx.uu", 0) == "??UUUUU UU??.UU"

@@ -136,7 +136,8 @@ pub fn ParamTable.remove<n>(edit self, key: u32) -> Lookup {
 pub fn ParamTable.patrol_steps<n>(self) -> Size { @groups.size }
 
 // One background step. It checks and mends the next group of eight slots, and the table's own
-// state, so that damage which no lookup meets is repaired before more can join it.
+// state, so that damage which no lookup meets is repaired before more can join it. If it finds a
+// loss, it may go on to mend the whole table.
 pub fn ParamTable.patrol<n>(edit self) {
   claim never allocates
   claim terminates

@@ -10,7 +10,7 @@ import ./layout {
   shows_its_damage, storing_updates, value_of, with_gap,
 }
 import ./ledger { Ledger }
-import ./memory { read_checked, write }
+import ./memory { group_steps, read_checked, walk_steps, write }
 import ./slot { Slot }
 import ./view {
   Cell, cell_of, could_be_at, has_same_doubts, holds, is_between, is_given_up, is_kept_or_doubted,
@@ -60,6 +60,8 @@ inline fn search(edit groups: [Group], edit ledger: Ledger, key: u32) -> Search 
   claim keeps_books(old groups, old ledger, groups, ledger)
   claim is_mended_from(view(old groups), view(groups))
   claim if is_repairable(old groups) { is_repairable(groups) and view(groups) == view(old groups) }
+  claim cost.steps()
+    <= (group_steps + 1) * groups.size * data_slots + walk_steps(old groups) - walk_steps(groups)
   claim if result is :hit(at, slot) {
     at < view(groups).size
       and view(groups)[at] == cell_of(slot)
@@ -85,6 +87,7 @@ inline fn search(edit groups: [Group], edit ledger: Ledger, key: u32) -> Search 
     invariant at < capacity and (home + step == at or home + step == at + capacity)
     invariant keeps_books(old groups, old ledger, groups, ledger)
     invariant is_mended_from(view(old groups), view(groups))
+    invariant cost.steps() <= (group_steps + 1) * step + walk_steps(old groups) - walk_steps(groups)
 
     invariant every passed in 0..capacity {
       if steps_between(home, passed, capacity) < step {
