@@ -8,7 +8,12 @@ SPEC.md is a short brief, so these were decided here.
   one damaged slot or none. A repair can even copy the error to a second slot (README.md has the
   cases). Refusing a repair that changes many bits would catch some of them, but would turn exact
   repairs, such as that of a wiped slot, into losses. So a lone slot that fails is always rebuilt.
-  The owner may prefer the other trade.
+  The owner may prefer the other trade, or a narrower one: refuse a repair only if the failing slot
+  is one flip away from a different valid slot.
+- **Should every call check parity?** A call checks only the slots that it passes. So until the patrol
+  comes, it can call a key absent in a group whose parity disagrees, or make a slip last (README.md
+  has the cases). Checking parity would stop a lone slip from doing that, but would add the cost of a
+  patrol step for each group that a call touches.
 - **What is a parameter?** A 32-bit key with a 64-bit value. A float is stored as its bits.
 - **How large is the table?** The program chooses when it's built, and the table never grows.
 - **Does "any stored bit" include the table's own counters?** Yes. The patrol's position and the

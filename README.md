@@ -73,8 +73,13 @@ absent. What happens next depends on the rest of its group, when that's next men
 | Two or more slots fail | Those are lost, and the wrong slot is kept for good. |
 | Another slot slipped, by the same bits | The parity agrees, so neither is ever noticed. |
 
-Frequent patrols shorten the time in which other damage can join a slip. If a wrong value would be
-dangerous, check its range as well.
+Calls that come before the patrol can also make a slip last. A `remove` can move the wrong slot to
+another group, where it's trusted for good. And if a slot slips to look empty, a `put` or `remove` of
+a key beyond it misses that key, whose old value comes back once the group is given up. Both report a
+loss, but the key isn't uncertain.
+
+Frequent patrols shorten the time in which any of this can happen. If a wrong value would be
+dangerous, check its range as well, and after a loss store every parameter again.
 
 ## Size and speed
 A group takes 128 bytes, and the table's own state takes one more, so `ParamTable<200>` is 3,840
@@ -103,9 +108,9 @@ check and mend the whole table, as `forget_losses` always does.
 - A flip never changes a value. If it takes one away, there's a loss to report.
 
 **Whatever is in memory:**
-- A key is never called absent if its probe leads to it, or to a slot that's beyond repair, or if an
-  earlier loss could have taken it. That stays so through any `get`, `put`, `patrol`, `take_report`,
-  `remove` of other keys, and `forget_losses` that fails.
+- A key is never called absent if its probe leads to it, or to a slot that fails its check and can't
+  be rebuilt, or if an earlier loss could have taken it. That stays so through any `get`, `put`,
+  `patrol`, `take_report`, `remove` of other keys, and `forget_losses` that fails.
 - A value that `get` returns comes from a slot that has that key, and passed its check or was rebuilt.
 - While parity can repair every group, no call makes another key uncertain.
 - After a `put` succeeds, the key is stored. It only fails if every slot holds another key.
@@ -138,7 +143,8 @@ proved.stet, and are proved for `ParamTable<100>`.
   patrol.
 - That `remove`, `forget_losses` and a round of the patrol stay fast after a wide loss.
 - That all is well after a second flip undoes the first.
-- What happens to damage that slips past the check, with one example for each row of that table.
+- What happens to damage that slips past the check, with one example for each case above.
+- That `ParamTable<n>` has room for n keys.
 - `first_bit_of`, and that `flip_bit` numbers the bits as this page says.
 
 The table is also compared with a Map, at four sizes and with keys from the whole range, both

@@ -308,7 +308,7 @@ fn one_group_with(values: [u64]) -> ParamTable<7> {
   params
 }
 
-// The next four tests pin down what README.md says of damage that slips past the check.
+// The rest of these tests pin down what README.md says of damage that slips past the check.
 test "a slot that slips past its check is trusted until the patrol gives up its group" {
   var params = one_group_with([100, 200])
   expect params.forge(1, 101) == 7
@@ -349,4 +349,25 @@ test "two slips that cancel in the parity are never noticed" {
   _ = params.forge(1, 101)
   _ = params.forge(2, 201)
   expect params == one_group_with([101, 201])
+}
+
+// In these two, the first key is in the last slot of one group, and the second is in the next.
+test "a removal can move a slip out of its group, where the patrol would have caught it" {
+  keys = keys_at_home(6, 21, 2)
+  var params = table_with(keys)
+  _ = params.forge(keys[1], 666)
+  _ = params.remove(keys[0])
+  params.patrol_all()
+  expect params.take_report() == Report { losses: 7 }
+  expect params.get(keys[1]) == :found(666)
+}
+
+test "a slot that slips to empty can undo a put or a remove of a key beyond it" {
+  keys = keys_at_home(6, 21, 2)
+  var params = table_with(keys)
+  params.groups[0].slots[6] = params.groups[0].slots[0]
+  if each(true, false) { params.put(keys[1], 9) } else { expect params.remove(keys[1]) == :absent }
+  params.patrol_all()
+  expect params.take_report() == Report { losses: 7 }
+  expect params.get(keys[1]) == :found(value_for(keys[1]))
 }
