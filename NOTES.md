@@ -14,6 +14,10 @@ SPEC.md is a short brief, so these were decided here.
   comes, it can call a key absent in a group whose parity disagrees, or make a slip last (README.md
   has the cases). Checking parity would stop a lone slip from doing that, but would add the cost of a
   patrol step for each group that a call touches.
+- **Does a large table have to recover quickly while it's still uncertain?** Probes cross lost slots
+  until they're forgotten, so storing everything again after a wide loss takes quadratic time. That
+  doesn't matter at a small satellite's size, and README.md gives a quick way for larger tables.
+  Avoiding it altogether would take a fifth state for a slot, which is doubted but ends a probe.
 - **What is a parameter?** A 32-bit key with a 64-bit value. A float is stored as its bits.
 - **How large is the table?** The program chooses when it's built, and the table never grows.
 - **Does "any stored bit" include the table's own counters?** Yes. The patrol's position and the

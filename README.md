@@ -55,7 +55,8 @@ demo/main.stet goes on to a loss and a recovery. Build it with `stet build demo/
 Nothing says which key a lost slot held. So any key whose probe could have reached that slot is
 `:uncertain` while it isn't in the table, even if it was never stored. Other keys are unaffected, and
 the slot can be used again. To recover from a report that has losses, `put` each of your parameters
-that's uncertain, and then call `forget_losses`.
+that's uncertain, and then call `forget_losses`. If that fails, there's been another loss, so take
+the report and go through your parameters again before you retry.
 
 The table guards only its own memory, which includes its counts and the patrol's position. It
 doesn't guard code, the stack or registers, and it can't work around a bit that's stuck.
@@ -92,6 +93,11 @@ bytes. bench/main.stet measured these on a Xeon, with random keys in a table tha
 
 It uses linear probing, so leave about a quarter of it free. A call that finds a loss may go on to
 check and mend the whole table, as `forget_losses` always does.
+
+Until a loss is forgotten, probes have to cross its slots. If most of a large table is lost, that
+makes recovery slow: 0.2 ms for 150 keys, but up to two minutes for 65,000. It takes 5 ms if you call
+`forget_losses` first, and then `put` each parameter that isn't found. Lost keys are `:absent` in
+between, so let nothing else read the table until you're done.
 
 ## What's proved
 **Over a table's whole life,** from `new` through any calls and flips:

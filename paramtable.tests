@@ -282,6 +282,20 @@ test "no call, nor a round of the patrol, takes quadratic time after a wide loss
   }
 }
 
+test "after a wide loss, it's quick to forget first and then store what's missing" {
+  var params = Box.of(ParamTable<280_000>.new())
+  for key in 0..210_000 { params.put(u32(key), 1) }
+  for bit in 10_000 * group_bits..40_000 * group_bits by slot_bits { params.flip_bit(bit) }
+  params.patrol_all()
+  expect params.take_report() == Report { losses: 210_000 }
+  params.forget_losses()
+  for key in 0..210_000 {
+    if params.get(u32(key)) is not :found(_) { params.put(u32(key), 1) }
+  }
+
+  for key in 0..210_000 { expect params.get(u32(key)) == :found(1) }
+}
+
 // Flips just the bits that make a key's slot a valid one with another value. Returns how many.
 fn ParamTable.forge<n>(edit self, key: u32, value: u64) -> Int {
   first = @first_bit_of(key) else panic("the key should be stored")
