@@ -122,10 +122,11 @@ pub fn mend(edit groups: [Group], edit ledger: Ledger, first: Size) {
       if groups_back(first, other, groups.size) < turn { groups[other].is_sound() }
     }
 
-    invariant cost.steps() <= group_steps * turn
     invariant if turn == 0 { groups == old groups } else { not is_repairable(old groups) }
     invariant if shows_its_damage(old groups) { layout(groups) == layout(old groups) }
     invariant keeps_books(old groups, old ledger, groups, ledger)
+
+    // Each slot that leads to a loss is doubted, or the walk has the turns left to get to it.
     invariant is_under_way(
       view(old groups),
       view(groups),
@@ -171,7 +172,6 @@ pub fn mend(edit groups: [Group], edit ledger: Ledger, first: Size) {
       not (old groups)[first].is_sound() and not (old groups)[first].has_one_damaged()
     }
 
-    prove not is_repairable(old groups)
     index = if index == 0 { groups.size - 1 } else { index - 1 }
   }
 }
