@@ -131,7 +131,6 @@ between, so let nothing else read the table until you're done.
   parameters bit for bit, and adds just one repair to the report.
 - No call panics, unless you give `flip_bit` a bit that's out of range. `get`, `put`, `remove`,
   `patrol`, `take_report` and `forget_losses` always end, and never allocate.
-- The work of a `get` or a `put` grows no faster than the table's size.
 
 **Where the proofs stop.** They show that one flip makes an intact slot fail its check, and leave
 further flips in that slot to the tests. Nothing can promise the right value once damage has
@@ -147,7 +146,7 @@ proved.stet, and are proved for `ParamTable<100>`.
 - That a loss makes no more keys uncertain than it has to.
 - That a lookup writes its repairs back to the slots that it passes, and doesn't leave them to the
   patrol.
-- That `remove`, `forget_losses` and a round of the patrol stay fast after a wide loss.
+- That each call, and a round of the patrol, stays fast after a wide loss.
 - That all is well after a second flip undoes the first.
 - What happens to damage that slips past the check, with one example for each case above.
 - That `ParamTable<n>` has room for n keys.

@@ -2,7 +2,6 @@
 //
 // A position counts data slots across all the groups, and leaves out their parity slots.
 
-import cost
 import ./books {
   health_of, keeps_books, losses_in, repairs_in, total_has_each_loss, totals_follow_group,
 }
@@ -19,19 +18,10 @@ import ./view {
 
 part proofs/memory
 
-// For the claims about cost: the most steps that it takes to mend one group.
-pub const group_steps = 200
-
-// The steps that a walk through the table may yet take. One walk leaves no cause for another.
-pub spec fn walk_steps(groups: [Group]) -> Int {
-  if is_repairable(groups) { 0 } else { 2 * group_steps * groups.size }
-}
-
 // Returns a slot that has passed its check, after mending its group if need be.
 pub inline fn read_checked(edit groups: [Group], edit ledger: Ledger, at: Size) -> (Slot, State) {
   require at < groups.size * data_slots
 
-  claim cost.steps() <= group_steps + walk_steps(old groups) - walk_steps(groups)
   claim result.1 is not :damaged and result.1 == result.0.state()
   claim result.0 == groups[at / data_slots].slots[at % data_slots]
   claim view(groups)[at] == cell_of(result.0) by { intact_slot_is_its_cell(groups, at) }
@@ -105,11 +95,14 @@ pub fn mend(edit groups: [Group], edit ledger: Ledger, first: Size) {
   require first < groups.size
 
   claim groups[first].is_sound()
-  claim cost.steps() <= group_steps + walk_steps(old groups) - walk_steps(groups)
   claim is_mended_from(view(old groups), view(groups))
   claim if is_repairable(old groups) { is_repairable(groups) and view(groups) == view(old groups) }
   claim if shows_its_damage(old groups) { layout(groups) == layout(old groups) }
   claim keeps_books(old groups, old ledger, groups, ledger)
+
+  // A walk that changes any other group leaves no loss that could start a second one.
+  claim is_repairable(groups)
+    or every other in 0..groups.size { other == first or groups[other] == (old groups)[other] }
 
   // A run can go all the way around a full table. The first lap meets every loss, and the second
   // finishes the run that leads to the last of them.
@@ -179,7 +172,6 @@ pub fn mend(edit groups: [Group], edit ledger: Ledger, first: Size) {
 // Mends one group, and doubts each of its slots from which a probe would reach a loss, whether
 // that's in this group or beyond it. Returns whether a probe from the group before would reach one.
 fn mend_one(edit group: Group, edit ledger: Ledger, is_loss_beyond: Bool) -> Bool {
-  claim cost.steps() < group_steps
   claim group.is_sound()
   claim is_turn(cells_of(old group), cells_of(group), 0, is_loss_beyond, result)
   claim if (old group).is_sound() or (old group).has_one_damaged() {

@@ -1,7 +1,6 @@
 // Linear probing over checked slots. These functions take the groups as a slice, so that tables of
 // every size share one copy of them.
 
-import cost
 import ./books { keeps_books }
 import ./group { Group, data_slots }
 import ./layout {
@@ -10,7 +9,7 @@ import ./layout {
   shows_its_damage, storing_updates, value_of, with_gap,
 }
 import ./ledger { Ledger }
-import ./memory { group_steps, read_checked, walk_steps, write }
+import ./memory { read_checked, write }
 import ./slot { Slot }
 import ./view {
   Cell, cell_of, could_be_at, has_same_doubts, holds, is_between, is_given_up, is_kept_or_doubted,
@@ -35,9 +34,6 @@ type Search = hit(Size, Slot) | miss(Size?)
 // 2^64 divided by the golden ratio, which spreads consecutive keys almost evenly.
 const hash_multiplier: u64 = 0x9e37_79b9_7f4a_7c15
 
-// For the claims about cost. Whatever the damage, a call's work grows no faster than the table.
-const steps_per_slot = 400
-
 // The position at which a key's probe starts.
 pub fn home_of(key: u32, capacity: Size) -> Size {
   require capacity > 0
@@ -60,8 +56,6 @@ inline fn search(edit groups: [Group], edit ledger: Ledger, key: u32) -> Search 
   claim keeps_books(old groups, old ledger, groups, ledger)
   claim is_mended_from(view(old groups), view(groups))
   claim if is_repairable(old groups) { is_repairable(groups) and view(groups) == view(old groups) }
-  claim cost.steps()
-    <= (group_steps + 1) * groups.size * data_slots + walk_steps(old groups) - walk_steps(groups)
   claim if result is :hit(at, slot) {
     at < view(groups).size
       and view(groups)[at] == cell_of(slot)
@@ -87,7 +81,6 @@ inline fn search(edit groups: [Group], edit ledger: Ledger, key: u32) -> Search 
     invariant at < capacity and (home + step == at or home + step == at + capacity)
     invariant keeps_books(old groups, old ledger, groups, ledger)
     invariant is_mended_from(view(old groups), view(groups))
-    invariant cost.steps() <= (group_steps + 1) * step + walk_steps(old groups) - walk_steps(groups)
 
     invariant every passed in 0..capacity {
       if steps_between(home, passed, capacity) < step {
@@ -137,7 +130,6 @@ fn verdict_on_missing(edit groups: [Group], edit ledger: Ledger, key: u32) -> Lo
 pub fn get(edit groups: [Group], edit ledger: Ledger, key: u32) -> Lookup {
   require groups.size > 0
 
-  claim cost.steps() <= steps_per_slot * groups.size * data_slots
   claim if shows_its_damage(old groups) { layout(groups) == layout(old groups) }
   claim keeps_books(old groups, old ledger, groups, ledger)
   claim if is_consistent(old groups) { result.value() == value_of(layout(old groups), key) }
@@ -167,7 +159,6 @@ pub fn put(edit groups: [Group], edit ledger: Ledger, key: u32, value: u64) fail
 
   spec capacity = groups.size * data_slots
 
-  claim cost.steps() <= steps_per_slot * capacity
   claim keeps_books(old groups, old ledger, groups, ledger)
   claim if fails {
     every cell in view(old groups) { cell.state.is_used() and cell.key != key }

@@ -1,5 +1,3 @@
-import arrays
-
 test "a new slot is in the state that it was given" (key: u32, value: u64) {
   expect Slot.vacant(false).state() == :empty
   expect Slot.vacant(true).state() == :doubted_vacant
@@ -77,10 +75,12 @@ test "no unbroken run of flipped bits passes the check" {
 test "no 16-bit pattern of flips passes the check by repeating across words" {
   for words in 1..16 {
     for pattern in 1..1 << 16 {
-      [low, high, key, check] = arrays.map([1, 2, 4, 8], word => {
-        if (words & word) == 0 { u32(0) } else { u32(pattern) * 0x1_0001 }
-      })
+      var masks = [u32(0); 4]
+      for word in 0..4 {
+        if (words >> word) & 1 == 1 { masks[word] = u32(pattern) * 0x1_0001 }
+      }
 
+      [low, high, key, check] = masks
       flips = Slot { value: (u64(high) << 32) | u64(low), key, check }
       expect Slot.vacant(false).xor(flips).state() == :damaged
     }
