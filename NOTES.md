@@ -1,23 +1,16 @@
 # Notes
 
 ## Open questions
-SPEC.md is a short brief, so these were decided here.
+SPEC.md and the tickets leave these open, so they were decided here.
 
-- **What of damage that passes a slot's check?** That takes at least six flipped bits in one slot.
-  Rules 3 to 5 can't be kept then, since the memory can be bit for bit that of another table, with
-  one damaged slot or none. A repair can even copy the error to a second slot (README.md has the
-  cases). Refusing a repair that changes many bits would catch some of them, but would turn exact
-  repairs, such as that of a wiped slot, into losses. So a lone slot that fails is always rebuilt.
-  The owner may prefer the other trade, or a narrower one: refuse a repair only if the failing slot
-  is one flip away from a different valid slot.
-- **Should every call check parity?** A call checks only the slots that it passes. So until the patrol
-  comes, it can call a key absent in a group whose parity disagrees, or make a slip last (README.md
-  has the cases). Checking parity would stop a lone slip from doing that, but would add the cost of a
-  patrol step for each group that a call touches.
-- **Does a large table have to recover quickly while it's still uncertain?** Probes cross lost slots
-  until they're forgotten, so storing everything again after a wide loss takes quadratic time. That
-  doesn't matter at a small satellite's size, and README.md gives a quick way for larger tables.
-  Avoiding it altogether would take a fifth state for a slot, which is doubted but ends a probe.
+- **Are an image's counts part of its framing?** No. If they're beyond repair, the image still loads,
+  and its report has that loss and is partial, as in memory. Refusing it would throw away good
+  parameters for the sake of a count.
+- **Which refusal is it, when both fit?** An image whose header is for another capacity is refused as
+  that, even if the rest is missing or torn. If two images are both refused, the refusal is "another
+  capacity" if either's is.
+- **Does a save that was cut short load with a repair?** It can. A cut that leaves just one slot of
+  the framing unlike a whole save's looks like damage to that slot, so it's repaired and counted.
 - **What is a parameter?** A 32-bit key with a 64-bit value. A float is stored as its bits.
 - **How large is the table?** The program chooses when it's built, and the table never grows.
 - **Does "any stored bit" include the table's own counters?** Yes. The patrol's position and the
@@ -34,7 +27,14 @@ SPEC.md is a short brief, so these were decided here.
 4. A lookup that finds a key gives the value that was last stored for it. A removed key doesn't come
    back.
 5. No repair or loss goes unreported, and the patrol reaches every slot.
-6. Whatever is in the table's memory, no call crashes, hangs or uses the heap.
+6. Whatever is in the table's memory, and whatever bytes it's given, no call crashes, hangs or uses
+   the heap.
+7. A loaded table never gives a value that its save didn't hold, never mixes two saves, and never
+   calls absent a key that was found or uncertain in that save.
+8. Saving and listing change no key's value, hide no key, and leave no repair or loss unreported.
+
+Rules 3 to 5 and 7 can't be kept once damage slips past a slot's check, which takes at least six
+flipped bits in one slot. README.md has the cases.
 
 ## Other rules that a user would notice
 - A loss counts slots and not keys. A lost slot may have been empty, or one of the table's own. A
@@ -42,3 +42,11 @@ SPEC.md is a short brief, so these were decided here.
 - If the patrol's position is lost, it starts again from the first group.
 - A key that a loss could have taken is uncertain after it's removed, even if it was found before.
 - A report's counts stop at the largest `u64`.
+- A lone slot that fails its check is always rebuilt, however many bits that changes.
+- `get`, `put` and `remove` check only the slots that they pass, and needn't check parity.
+- A save that's refused for its buffer checks and changes nothing.
+- Saving and listing don't move the patrol on, and a loaded table's patrol goes on from where it was.
+- A repair or loss that's unreported at a save is reported by the table that was saved, and again by
+  each table that's loaded from that image.
+- A list is incomplete while any loss among the parameters hasn't been forgotten, even if they've all
+  been stored again, since other keys are still uncertain.
