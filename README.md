@@ -43,6 +43,7 @@ demo/main.stet goes on to a loss and a recovery. Build it with `stet build demo/
 | `patrol()` | Checks and mends the next eight slots. `patrol_steps()` calls cover the whole table. |
 | `take_report()` | Returns how many slots were repaired and lost since the last report. `is_partial` is true if those counts were themselves lost. |
 | `forget_losses()` | Ends all uncertainty. It fails with `UnreportedLoss` if there's been a loss since the last report. |
+| `save(edit buffer, number)` | Checks and mends the whole table, and writes an image of `ParamTable<n>.image_size()` bytes. It fails with `ShortBuffer` if that doesn't fit. |
 | `flip_bit(bit)` | For tests: flips any one of the `bit_count()` stored bits. Aim it with `first_bit_of(key)`, `slot_bits` and `group_bits`. |
 
 ## Damage
@@ -81,6 +82,44 @@ loss, but the key isn't uncertain.
 
 Frequent patrols shorten the time in which any of this can happen. If a wrong value would be
 dangerous, check its range as well, and after a loss store every parameter again.
+
+## The image's layout
+An image of a table with capacity C has C / 7 + 3 groups of 128 bytes, so that of `ParamTable<200>`
+is 4,096 bytes. Every number is little-endian, on any machine.
+
+| Groups, in order | What their seven data slots hold |
+|-|-|
+| A frame | Slot 0 has the save's number as its value, and slot 1 has C. Both are used, with the key `0x31495450` ("PTI1"). The other five are empty. |
+| C / 7 groups of parameters | Positions 0 to C - 1 of the hash table. |
+| The table's own group | The values of slots 0 and 1 are the repairs and losses that were unreported, and the report is partial if either slot is doubted. Slot 2's value, modulo C / 7, is the next group to patrol. |
+| The frame again | The same bytes as the first. |
+
+A group is seven data slots and then their XOR, which is the parity slot. A slot is 16 bytes: a `u64`
+value, a `u32` key and a `u32` check. With `low` and `high` as the halves of the value, and `rotl` as
+a 32-bit rotation to the left:
+
+```text
+spread(word, r, s) = word ^ rotl(word, r) ^ (word >> s)
+mixed = spread(key, 29, 8) ^ spread(low, 10, 4) ^ spread(high, 17, 6)
+code  = check ^ mixed ^ rotl(mixed, 11) ^ rotl(mixed, 24)
+```
+
+| `code` | The slot |
+|-|-|
+| `0x95e761d1` | is empty. Its key and value are 0. |
+| `0x7981c656` | is used: it holds its key and value. |
+| `0xe1e485e1` | is vacant and doubted. Its key and value are 0. |
+| `0x0d822266` | is used and doubted. |
+| anything else | fails its check. |
+
+To decode an image:
+1. Mend each group as [Damage](#damage) says. A lone slot that fails is the XOR of the other seven.
+2. Refuse the image unless both frames could be mended, are as above, and are the same.
+3. Each lost slot becomes vacant and doubted. Among the parameters, so that no key is wrongly absent,
+   also doubt each slot before it, back to the nearest empty one. Position C - 1 comes before 0.
+4. A key's home is the high 64 bits of `(key * 0x9e3779b97f4a7c15 mod 2^64) * C`. Its value is in the
+   first slot that holds it, from its home up to the next empty slot, wrapping around. If none does,
+   it's uncertain if its home is doubted, and otherwise absent.
 
 ## Size and speed
 A group takes 128 bytes, and the table's own state takes one more, so `ParamTable<200>` is 3,840

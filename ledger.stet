@@ -9,7 +9,7 @@ import ./slot { Slot }
 // they started again from that loss, and `is_partial` is true.
 pub data Report { repairs: u64 = 0, losses: u64 = 0, is_partial: Bool = false }
 
-pub type Ledger { group: Group }
+pub type Ledger { pub readonly group: Group }
 
 // Where each number is kept. A vacant slot reads as 0.
 const repairs_slot = 0
@@ -85,7 +85,7 @@ pub fn Ledger.flip(edit self, bit: GroupBit) {
   @group.flip(bit)
 }
 
-fn Ledger.mend(edit self) {
+pub fn Ledger.mend(edit self) {
   claim @is_sound() and @position() == (old self).position()
   claim @counts() == (old self).counts()
 

@@ -11,6 +11,7 @@ import ./books {
   unreported,
 }
 import ./group { Group, data_slots }
+import ./image
 import ./layout {
   damage_changes_no_value, damage_hides_no_key, held_is_stored, is_consistent, layout,
   reached_is_stored, shows_its_damage, value_of,
@@ -33,6 +34,13 @@ pub data UnreportedLoss {}
 
 UnreportedLoss is Shown {
   fn text(self) -> Text { "the parameter table has a loss that hasn't been reported" }
+}
+
+// The buffer is shorter than image_size().
+pub data ShortBuffer {}
+
+ShortBuffer is Shown {
+  fn text(self) -> Text { "the buffer is too short for the parameter table's image" }
 }
 
 // How the stored bits are laid out, for tests that aim their flips. A group is seven data slots and
@@ -179,6 +187,21 @@ pub fn ParamTable.forget_losses<n>(edit self) fails UnreportedLoss {
     every key: u32 { @value_of(key) == (old self).value_of(key) }
   }
 
+  @mend_all()
+  proof sound_groups_owe_nothing(health_of(@groups))
+  if @ledger.has_unreported_losses() { fail UnreportedLoss {} }
+  proof no_losses_means_repairable(health_of(old @groups))
+  prove (old self).is_repairable()
+  proof reached_is_stored(@groups)
+  probe.clear_doubts(edit @groups, edit @ledger)
+  proof reached_is_stored(@groups)
+}
+
+// Checks and mends every group, as a round of the patrol would, but leaves the patrol where it is.
+fn ParamTable.mend_all<n>(edit self) {
+  claim @is_undamaged() and @keeps_all_of(old self)
+  claim keeps_books(old @groups, old @ledger, @groups, @ledger)
+
   for index in 0..@groups.size {
     invariant keeps_books(old @groups, old @ledger, @groups, @ledger) and @keeps_all_of(old self)
     invariant every mended in 0..index { @is_sound_group(mended) }
@@ -188,13 +211,25 @@ pub fn ParamTable.forget_losses<n>(edit self) fails UnreportedLoss {
     proof probe.mending_hides_no_key(before, view(@groups))
   }
 
-  proof sound_groups_owe_nothing(health_of(@groups))
-  if @ledger.has_unreported_losses() { fail UnreportedLoss {} }
-  proof no_losses_means_repairable(health_of(old @groups))
-  prove (old self).is_repairable()
-  proof reached_is_stored(@groups)
-  probe.clear_doubts(edit @groups, edit @ledger)
-  proof reached_is_stored(@groups)
+  @ledger.mend()
+}
+
+// How many bytes an image takes. It depends only on the capacity.
+pub fn ParamTable.image_size<n>() -> Size {
+  require n > 0
+
+  image.size_for((n + data_slots - 1) / data_slots)
+}
+
+// Checks and mends the whole table, and writes an image of it at the start of the buffer. Give each
+// save a number that's higher than the last.
+pub fn ParamTable.save<n>(edit self, edit buffer: [u8], number: u64) fails ShortBuffer {
+  claim never allocates
+  claim terminates
+
+  if buffer.size < ParamTable<n>.image_size() { fail ShortBuffer {} }
+  @mend_all()
+  image.write(edit buffer, @groups, @ledger, number)
 }
 
 // How many bits the table stores. The last group has its own state, and no parameters.
