@@ -44,6 +44,7 @@ demo/main.stet goes on to a loss and a recovery. Build it with `stet build demo/
 | `take_report()` | Returns how many slots were repaired and lost since the last report. `is_partial` is true if those counts were themselves lost. |
 | `forget_losses()` | Ends all uncertainty. It fails with `UnreportedLoss` if there's been a loss since the last report. |
 | `save(edit buffer, number)` | Checks and mends the whole table, and writes an image of `ParamTable<n>.image_size()` bytes. It fails with `ShortBuffer` if that doesn't fit. |
+| `ParamTable<n>.load(bytes)` | Returns the image's table as `params`, and its `number`. It fails with the `Refusal` `:other_capacity` or `:not_whole`. |
 | `flip_bit(bit)` | For tests: flips any one of the `bit_count()` stored bits. Aim it with `first_bit_of(key)`, `slot_bits` and `group_bits`. |
 
 ## Damage
@@ -82,6 +83,20 @@ loss, but the key isn't uncertain.
 
 Frequent patrols shorten the time in which any of this can happen. If a wrong value would be
 dangerous, check its range as well, and after a loss store every parameter again.
+
+## Saving and loading
+An image keeps the table's protection and its uncertainty, so each key of a loaded table answers as it
+did just after the save. Saving takes no report and forgets no loss. Bytes beyond the image are left
+alone by saving, and ignored by loading.
+
+Loading checks the whole image, and repairs or loses its slots [just as in memory](#damage). The
+loaded table's next report has that, and whatever was unreported at the save. If the framing at either
+end is beyond repair, the image is refused as `:not_whole`, and so is blank flash.
+
+Copy an image to flash **from its first byte to its last**, over erased bytes or an image with **another
+number**. If the power fails partway, the result is then refused, or loads as exactly the old save or
+the new one, with that save's number. Reused numbers and writes in another order aren't covered, and
+can load as a mix of two saves.
 
 ## The image's layout
 An image of a table with capacity C has C / 7 + 3 groups of 128 bytes, so that of `ParamTable<200>`

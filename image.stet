@@ -18,26 +18,79 @@ const frame_key: u32 = 0x3149_5450
 const number_slot = 0
 const capacity_slot = 1
 
+// Why bytes can't be loaded. `not_whole` covers blank flash, an image that's cut short or was only
+// partly copied, and framing that's beyond repair.
+pub type Refusal = other_capacity | not_whole
+
+Refusal is Shown {
+  fn text(self) -> Text {
+    match self {
+      :other_capacity => "the image is of a parameter table with another capacity"
+      :not_whole => "the bytes aren't a whole image of a parameter table"
+    }
+  }
+}
+
+data Frame { number: u64, capacity: u64 }
+
 // The length of an image that has this many groups of parameters.
 pub fn size_for(group_count: Size) -> Int { (group_count + 3) * group_bytes }
 
 pub fn write(edit bytes: [u8], groups: [Group], ledger: Ledger, number: u64) {
   require bytes.size >= size_for(groups.size)
 
-  frame = frame_for(number, u64(groups.size * data_slots))
+  frame = Frame { number, capacity: u64(groups.size * data_slots) }.group()
   write_group(edit bytes, 0, frame)
   for index, group in groups { write_group(edit bytes, index + 1, group) }
   write_group(edit bytes, groups.size + 1, ledger.group)
   write_group(edit bytes, groups.size + 2, frame)
 }
 
+// The save's number, if the bytes start with a whole image of this many groups. Only the frames
+// decide that.
+pub fn number_of(bytes: [u8], group_count: Size) -> u64 fails Refusal {
+  first = read_frame(bytes, 0) else fail Refusal.not_whole
+  if first.capacity != u64(group_count * data_slots) { fail Refusal.other_capacity }
+  last = read_frame(bytes, group_count + 2) else fail Refusal.not_whole
+  if last != first { fail Refusal.not_whole }
+  first.number
+}
+
+// Copies a whole image's groups as they are, damage and all. Returns its ledger, which also counts
+// any repairs of the frames.
+pub fn read(bytes: [u8], edit groups: [Group]) -> Ledger {
+  require bytes.size >= size_for(groups.size)
+
+  for index in 0..groups.size { groups[index] = read_group(bytes, index + 1) }
+  var ledger = Ledger.of(read_group(bytes, groups.size + 1))
+  for index in [0, groups.size + 2] {
+    var frame = read_group(bytes, index)
+    ledger.record(frame.mend())
+  }
+
+  ledger
+}
+
+// Returns none if the group is missing, beyond repair or not a frame.
+fn read_frame(bytes: [u8], index: Size) -> Frame? {
+  if bytes.size < (index + 1) * group_bytes { return none }
+  var group = read_group(bytes, index)
+  if group.mend() is :lost(_) { return none }
+  frame = Frame {
+    number: group.slots[number_slot].value,
+    capacity: group.slots[capacity_slot].value,
+  }
+
+  if group == frame.group() { frame } else { none }
+}
+
 // Both slots have the same key, which no table holds twice. So the parameters of a larger image
 // can't be taken for the last frame of a smaller one that was being copied over it.
-fn frame_for(number: u64, capacity: u64) -> Group {
-  var frame = Group.new()
-  frame.write(number_slot, Slot.holding(frame_key, number, false))
-  frame.write(capacity_slot, Slot.holding(frame_key, capacity, false))
-  frame
+fn Frame.group(self) -> Group {
+  var group = Group.new()
+  group.write(number_slot, Slot.holding(frame_key, @number, false))
+  group.write(capacity_slot, Slot.holding(frame_key, @capacity, false))
+  group
 }
 
 fn write_group(edit bytes: [u8], index: Size, group: Group) {
@@ -49,4 +102,20 @@ fn write_group(edit bytes: [u8], index: Size, group: Group) {
     bytes.store_le32(start + 8, slot.key)
     bytes.store_le32(start + 12, slot.check)
   }
+}
+
+fn read_group(bytes: [u8], index: Size) -> Group {
+  require (index + 1) * group_bytes <= bytes.size
+
+  var group = Group.new()
+  for at in 0..group_slots {
+    start = index * group_bytes + at * slot_bytes
+    group.slots[at] = Slot {
+      value: bytes.load_le64(start),
+      key: bytes.load_le32(start + 8),
+      check: bytes.load_le32(start + 12),
+    }
+  }
+
+  group
 }

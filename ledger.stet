@@ -22,6 +22,9 @@ pub fn Ledger.new() -> Ledger {
   Ledger { group: Group.new() }
 }
 
+// A ledger from its bits, which may be damaged.
+pub fn Ledger.of(group: Group) -> Ledger { Ledger { group } }
+
 // Counts what came of mending a group.
 pub fn Ledger.record(edit self, outcome: Outcome) {
   claim @counts() == (old self).counts().plus(outcome.repairs(), outcome.losses())

@@ -25,6 +25,7 @@ import ./view { has_same_doubts, holds, is_repairable, is_stored, may_have, view
 pub type Lookup = probe.Lookup
 pub type Full = probe.Full
 pub type Report = ledger.Report
+pub type Refusal = image.Refusal
 
 // A report as the claims see it. Code can't use this.
 pub type Counts = ledger.Counts
@@ -230,6 +231,24 @@ pub fn ParamTable.save<n>(edit self, edit buffer: [u8], number: u64) fails Short
   if buffer.size < ParamTable<n>.image_size() { fail ShortBuffer {} }
   @mend_all()
   image.write(edit buffer, @groups, @ledger, number)
+}
+
+// A table, and the number that it was saved with.
+pub data Loaded<n> { params: ParamTable<n>, number: u64 } where n > 0
+
+// Loads the image at the start of the bytes, and checks and mends all of it. The table's next
+// report has what was unreported at the save, and what loading repaired or lost.
+pub fn ParamTable.load<n>(bytes: [u8]) -> Loaded<n> fails Refusal {
+  require n > 0
+
+  claim never allocates
+  claim terminates
+
+  number = image.number_of(bytes, (n + data_slots - 1) / data_slots)
+  var params = ParamTable<n>.new()
+  params.ledger = image.read(bytes, edit params.groups)
+  params.mend_all()
+  Loaded { params, number }
 }
 
 // How many bits the table stores. The last group has its own state, and no parameters.

@@ -1,6 +1,6 @@
 // What the tests of saving, loading and listing share.
 
-import paramtable { ParamTable, group_bits, slot_bits }
+import paramtable { Lookup, ParamTable, Report, group_bits, slot_bits }
 
 pub fn table_of<n>(entries: [(u32, u64)]) -> ParamTable<n> {
   require n > 0
@@ -30,4 +30,30 @@ pub fn destroy<n>(edit params: ParamTable<n>, key: u32) {
   bit = bit_of(params, key)
   params.flip_bit(bit)
   params.flip_bit(bit - bit % group_bits + 7 * slot_bits)
+}
+
+pub fn flip(edit bytes: [u8], bit: Size) { bytes[bit / 8] ^= u8(1) << (bit % 8) }
+
+// An image has one frame before the groups of parameters.
+pub fn flip_value<n>(edit image: [u8], saved: ParamTable<n>, key: u32) {
+  flip(edit image, group_bits + bit_of(saved, key) + 3)
+}
+
+// What a lookup says of each key from 0 to 255, as a list that starts with key 0.
+pub fn answers<n>(params: ParamTable<n>) -> List<Lookup> {
+  var looked_in = copy params
+  List.filled_by(256, key => looked_in.get(u32(key)))
+}
+
+pub fn report_of<n>(params: ParamTable<n>) -> Report {
+  var reporting = copy params
+  reporting.take_report()
+}
+
+pub fn extremes<n>() -> ParamTable<n> {
+  require n > 0
+
+  var params = table_of<n>([(0, 0), (768, 437_500_000), (u32.max_value(), u64.max_value()), (9, 1)])
+  _ = params.remove(9)
+  params
 }
