@@ -45,6 +45,7 @@ demo/main.stet goes on to a loss and a recovery. Build it with `stet build demo/
 | `forget_losses()` | Ends all uncertainty. It fails with `UnreportedLoss` if there's been a loss since the last report. |
 | `save(edit buffer, number)` | Checks and mends the whole table, and writes an image of `ParamTable<n>.image_size()` bytes. It fails with `ShortBuffer` if that doesn't fit. |
 | `ParamTable<n>.load(bytes)` | Returns the image's table as `params`, and its `number`. It fails with the `Refusal` `:other_capacity` or `:not_whole`. |
+| `ParamTable<n>.load_newer(first, second)` | Loads one of two images. It also returns the `source`, which is `:first` or `:second`, and `is_other_refused`. |
 | `flip_bit(bit)` | For tests: flips any one of the `bit_count()` stored bits. Aim it with `first_bit_of(key)`, `slot_bits` and `group_bits`. |
 
 ## Damage
@@ -97,6 +98,10 @@ Copy an image to flash **from its first byte to its last**, over erased bytes or
 number**. If the power fails partway, the result is then refused, or loads as exactly the old save or
 the new one, with that save's number. Reused numbers and writes in another order aren't covered, and
 can load as a mix of two saves.
+
+So keep two images, and overwrite them in turn. Of those that aren't refused, `load_newer` takes the
+one with the higher number, or the first on a tie, even if it has losses. It takes nothing from the
+other, and fails only if both are refused. Write the next save over the one that it didn't take.
 
 ## The image's layout
 An image of a table with capacity C has C / 7 + 3 groups of 128 bytes, so that of `ParamTable<200>`

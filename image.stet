@@ -31,6 +31,11 @@ Refusal is Shown {
   }
 }
 
+// A whole image has its save's number.
+pub type Verdict = whole(u64) | refused(Refusal)
+
+pub type Source = first | second
+
 data Frame { number: u64, capacity: u64 }
 
 // The length of an image that has this many groups of parameters.
@@ -46,14 +51,22 @@ pub fn write(edit bytes: [u8], groups: [Group], ledger: Ledger, number: u64) {
   write_group(edit bytes, groups.size + 2, frame)
 }
 
-// The save's number, if the bytes start with a whole image of this many groups. Only the frames
-// decide that.
-pub fn number_of(bytes: [u8], group_count: Size) -> u64 fails Refusal {
-  first = read_frame(bytes, 0) else fail Refusal.not_whole
-  if first.capacity != u64(group_count * data_slots) { fail Refusal.other_capacity }
-  last = read_frame(bytes, group_count + 2) else fail Refusal.not_whole
-  if last != first { fail Refusal.not_whole }
-  first.number
+// Whether the bytes start with a whole image of this many groups. Only the frames decide that.
+pub fn examine(bytes: [u8], group_count: Size) -> Verdict {
+  first = read_frame(bytes, 0) else return :refused(:not_whole)
+  if first.capacity != u64(group_count * data_slots) { return :refused(:other_capacity) }
+  if read_frame(bytes, group_count + 2) != first { return :refused(:not_whole) }
+  :whole(first.number)
+}
+
+// Which of two images to load, and whether the other is refused.
+pub fn choose(first: [u8], second: [u8], group_count: Size) -> (Source, Bool) fails Refusal {
+  match (examine(first, group_count), examine(second, group_count)) {
+    (:whole(a), :whole(b)) => (if a >= b { :first } else { :second }, false)
+    (:whole(_), :refused(_)) => (:first, true)
+    (:refused(_), :whole(_)) => (:second, true)
+    (:refused(a), :refused(b)) => fail if a is :other_capacity { a } else { b }
+  }
 }
 
 // Copies a whole image's groups as they are, damage and all. Returns its ledger, which also counts

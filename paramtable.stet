@@ -26,6 +26,7 @@ pub type Lookup = probe.Lookup
 pub type Full = probe.Full
 pub type Report = ledger.Report
 pub type Refusal = image.Refusal
+pub type Source = image.Source
 
 // A report as the claims see it. Code can't use this.
 pub type Counts = ledger.Counts
@@ -244,11 +245,32 @@ pub fn ParamTable.load<n>(bytes: [u8]) -> Loaded<n> fails Refusal {
   claim never allocates
   claim terminates
 
-  number = image.number_of(bytes, (n + data_slots - 1) / data_slots)
+  number = match image.examine(bytes, (n + data_slots - 1) / data_slots) {
+    :whole(saved) => saved
+    :refused(why) => fail why
+  }
+
   var params = ParamTable<n>.new()
   params.ledger = image.read(bytes, edit params.groups)
   params.mend_all()
   Loaded { params, number }
+}
+
+// Which of two images was loaded, and whether the other was refused.
+pub data Chosen<n> { params: ParamTable<n>, number: u64, source: Source, is_other_refused: Bool }
+  where n > 0
+
+// Of the images that aren't refused, loads the one with the higher number, or the first on a tie,
+// even if it has losses. It takes nothing from the other.
+pub fn ParamTable.load_newer<n>(first: [u8], second: [u8]) -> Chosen<n> fails Refusal {
+  require n > 0
+
+  claim never allocates
+  claim terminates
+
+  (source, is_other_refused) = image.choose(first, second, (n + data_slots - 1) / data_slots)
+  Loaded { params, number } = ParamTable<n>.load(if source is :first { first } else { second })
+  Chosen { params, number, source, is_other_refused }
 }
 
 // How many bits the table stores. The last group has its own state, and no parameters.
