@@ -2,6 +2,7 @@
 
 import paramtable { Full, Lookup, ParamTable, Report, UnreportedLoss, group_bits, slot_bits }
 import random
+import ./helpers { flip, image_of }
 
 // Keys that differ only in their low bits, or only in their high bits, or at random.
 type Keys = numbered | high_bits | largest | scattered
@@ -271,4 +272,52 @@ test "it reports exactly and recovers, even if its own group is hit" (kind: Keys
   Trial<8>.new(kind, seed).run_recoveries()
   Trial<21>.new(kind, seed).run_recoveries()
   Trial<65>.new(kind, seed).run_recoveries()
+}
+
+// Each reset saves a table that may have unmet damage, and carries on with what it loads. The same
+// bits flip in the image and in the table that was saved, so the two have to stay alike.
+fn Trial.run_with_resets<n>(take self) {
+  require n > 0
+
+  bit_count = @params.bit_count()
+  for number in 0..12 {
+    for _ in 0..@rng.below(@keys.size) { _ = @expect_honest(@random_call(80)) }
+    for _ in 0..@rng.below(@params.patrol_steps() + 2) { @params.flip_bit(@rng.below(bit_count)) }
+
+    var patrolled = copy @params, image = image_of(edit @params, u64(number))
+    @expect_like(patrolled)
+
+    for _ in 0..@rng.below(2 * @params.patrol_steps() + 2) {
+      bit = @rng.below(bit_count)
+      @params.flip_bit(bit)
+      flip(edit image, group_bits + bit)
+    }
+
+    loaded = ParamTable<n>.load(image)
+    expect loaded.number == u64(number)
+    @expect_like(replace(edit @params, loaded.params))
+
+    missing = @missing_keys()
+    if @rng.below(3) == 0 {
+      _ = @params.take_report()
+      @params.forget_losses()
+      @model.retain((key, _) => not missing.has(key))
+      @expect_every_key_exact()
+    }
+  }
+}
+
+// The table has the report and the answers that the other has after a round of the patrol.
+fn Trial.expect_like<n>(self, take other: ParamTable<n>) {
+  var params = copy @params
+  expect params.take_report() == sweep(edit other)
+  expect sweep(edit params) == Report {}
+  for key in @keys { expect params.get(key) == other.get(key) }
+}
+
+test "through resets it never lies, and an image is damaged as memory is" (kind: Keys, seed: u32) {
+  Trial<1>.new(kind, seed).run_with_resets()
+  Trial<8>.new(kind, seed).run_with_resets()
+  Trial<21>.new(kind, seed).run_with_resets()
+  Trial<65>.new(kind, seed).run_with_resets()
 }
