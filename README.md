@@ -43,6 +43,7 @@ demo/main.stet goes on to a loss and a recovery. Build it with `stet build demo/
 | `patrol()` | Checks and mends the next eight slots. `patrol_steps()` calls cover the whole table. |
 | `take_report()` | Returns how many slots were repaired and lost since the last report. `is_partial` is true if those counts were themselves lost. |
 | `forget_losses()` | Ends all uncertainty. It fails with `UnreportedLoss` if there's been a loss since the last report. |
+| `list()` | Checks and mends the whole table. The result's `entries()` have each `key` that `get` would find, with its `value`, once and in any order. Its `is_complete` is true if no key is uncertain. |
 | `save(edit buffer, number)` | Checks and mends the whole table, and writes an image of `ParamTable<n>.image_size()` bytes. It fails with `ShortBuffer` if that doesn't fit. |
 | `ParamTable<n>.load(bytes)` | Returns the image's table as `params`, and its `number`. It fails with the `Refusal` `:other_capacity` or `:not_whole`. |
 | `ParamTable<n>.load_newer(first, second)` | Loads one of two images. It also returns the `source`, which is `:first` or `:second`, and `is_other_refused`. |

@@ -17,6 +17,7 @@ import ./layout {
   reached_is_stored, shows_its_damage, value_of,
 }
 import ./ledger { Ledger }
+import ./listing
 import ./memory
 import ./probe
 import ./slot
@@ -27,6 +28,7 @@ pub type Full = probe.Full
 pub type Report = ledger.Report
 pub type Refusal = image.Refusal
 pub type Source = image.Source
+pub type Entry = listing.Entry
 
 // A report as the claims see it. Code can't use this.
 pub type Counts = ledger.Counts
@@ -214,6 +216,27 @@ fn ParamTable.mend_all<n>(edit self) {
   }
 
   @ledger.mend()
+}
+
+// What a table held when it was listed. It's complete if no key was uncertain.
+pub type Listing<n> {
+  room: [Entry; (n + data_slots - 1) / data_slots * data_slots],
+  count: Size,
+  pub readonly is_complete: Bool,
+} where count <= room.size
+
+// Each key that a lookup would have found, with its value, once and in any order.
+pub fn Listing.entries<n>(self) -> [Entry] { @room[..@count] }
+
+// Checks and mends the whole table, and lists what it holds.
+pub fn ParamTable.list<n>(edit self) -> Listing<n> {
+  claim never allocates
+  claim terminates
+
+  @mend_all()
+  var room = [Entry { key: 0, value: 0 }; (n + data_slots - 1) / data_slots * data_slots]
+  count = listing.list(@groups, edit room)
+  Listing { room, count, is_complete: not listing.has_doubt(@groups) }
 }
 
 // How many bytes an image takes. It depends only on the capacity.

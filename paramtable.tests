@@ -1,3 +1,5 @@
+import random
+
 // The first few keys whose probes start at one position, so that they collide.
 fn keys_at_home(home: Size, capacity: Size, count: Size) -> List<u32> {
   var keys = List<u32>(), key: u32 = 0
@@ -296,6 +298,29 @@ test "after a wide loss, it's quick to forget first and then store what's missin
   for key in 0..210_000 { expect params.get(u32(key)) == :found(1) }
 }
 
+// Each key's probe crosses half of this table on average, so a lookup of each would run out of
+// time.
+test "saving, loading and listing don't take quadratic time in a crowded or badly damaged table" {
+  var params = Box.of(ParamTable<280_000>.new())
+  for at in 0..280_000 {
+    params.groups[at / 7].write(at % 7, slot.Slot.holding(u32(at), u64(at), false))
+  }
+
+  var image = List.filled(ParamTable<280_000>.image_size(), u8(0))
+  params.save(edit image, 1)
+  lost = each(0, 279_993)
+  image[2 * 128..(2 + lost / 7) * 128].fill(0xff)
+  var loaded = Box.of(ParamTable<280_000>.load_newer([], image))
+  expect loaded.params.take_report() == Report { losses: u64(lost) }
+  listing = Box.of(loaded.params.list())
+  expect listing.entries().size == 280_000 - lost and listing.is_complete == (lost == 0)
+  expect listing.entries().all(entry => entry.value == u64(entry.key))
+
+  for bit in group_bits..40_000 * group_bits by slot_bits { params.flip_bit(bit) }
+  params.save(edit image, 2)
+  expect params.take_report() == Report { losses: 279_993 }
+}
+
 // Flips just the bits that make a key's slot a valid one with another value. Returns how many.
 fn ParamTable.forge<n>(edit self, key: u32, value: u64) -> Int {
   first = @first_bit_of(key) else panic("the key should be stored")
@@ -384,4 +409,39 @@ test "a slot that slips to empty can undo a put or a remove of a key beyond it" 
   params.patrol_all()
   expect params.take_report() == Report { losses: 7 }
   expect params.get(keys[1]) == :found(value_for(keys[1]))
+}
+
+test "a key that a slip left in two slots is listed once, with the value that a lookup finds" {
+  keys = keys_at_home(each(6, 20), 21, 3)
+  var params = table_with(keys)
+  first = params.first_bit_of(keys[0]) else panic("stored")
+  params.groups[first / group_bits].slots[6] = slot.Slot.vacant(false)
+  params.put(keys[1], 9)
+  params.patrol_all()
+  params.put(keys[1], 10)
+  expect params.list().entries().sorted_by(entry => entry.key)
+    == [Entry { key: keys[1], value: 10 }, Entry { key: keys[2], value: value_for(keys[2]) }]
+}
+
+// Slots that pass their checks can be in any arrangement at all, in an image or after slips.
+test "whatever the slots hold, the list has just what lookups find" (seed: u32) {
+  var rng = random.new(seed)
+  for _ in 0..50 {
+    var params = ParamTable<21>.new()
+    keys = List.filled_by(1 + rng.below(30), _ => u32(rng.below(4) << rng.below(31)))
+    empty_percent = rng.below(4) * 10
+    doubt_percent = rng.below(2) * 10
+    for at in 0..21 {
+      if rng.below(100) < empty_percent { continue }
+      is_doubted = rng.below(100) < doubt_percent
+      held = slot.Slot.holding(keys[rng.below(keys.size)], u64(at), is_doubted)
+      params.groups[at / 7].write(at % 7, held)
+    }
+
+    for _ in 0..rng.below(3) { params.flip_bit(rng.below(params.bit_count())) }
+    entries = params.list().entries().sorted_by(entry => entry.key)
+    expect entries == Set.of(keys).keys().sorted().filter_map(key => {
+      if params.get(key) is :found(value) { Entry { key, value } } else { none }
+    })
+  }
 }

@@ -379,7 +379,7 @@ pub fn clear_doubts(edit groups: [Group], edit ledger: Ledger) {
 }
 
 // How many steps a probe takes from one position to another.
-fn distance(from: Size, to: Size, capacity: Size) -> Int {
+pub fn distance(from: Size, to: Size, capacity: Size) -> Int {
   if from <= to { to - from } else { capacity - from + to }
 }
 

@@ -57,3 +57,9 @@ pub fn extremes<n>() -> ParamTable<n> {
   _ = params.remove(9)
   params
 }
+
+// A list's entries in order of key, and whether it's complete.
+pub fn listed<n>(edit params: ParamTable<n>) -> (List<(u32, u64)>, Bool) {
+  listing = params.list()
+  (listing.entries().map(entry => (entry.key, entry.value)).sorted(), listing.is_complete)
+}

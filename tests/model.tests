@@ -2,7 +2,7 @@
 
 import paramtable { Full, Lookup, ParamTable, Report, UnreportedLoss, group_bits, slot_bits }
 import random
-import ./helpers { flip, image_of }
+import ./helpers { answers, flip, image_of, listed }
 
 // Keys that differ only in their low bits, or only in their high bits, or at random.
 type Keys = numbered | high_bits | largest | scattered
@@ -284,6 +284,7 @@ fn Trial.run_with_resets<n>(take self) {
     for _ in 0..@rng.below(@keys.size) { _ = @expect_honest(@random_call(80)) }
     for _ in 0..@rng.below(@params.patrol_steps() + 2) { @params.flip_bit(@rng.below(bit_count)) }
 
+    @expect_honest_list()
     var patrolled = copy @params, image = image_of(edit @params, u64(number))
     @expect_like(patrolled)
 
@@ -305,6 +306,19 @@ fn Trial.run_with_resets<n>(take self) {
       @expect_every_key_exact()
     }
   }
+}
+
+// The list has the Map's entries, less those that are lost, and listing is like a patrol.
+fn Trial.expect_honest_list<n>(self) {
+  var trial = copy self
+  (entries, is_complete) = listed(edit trial.params)
+  trial.expect_like(@params)
+  missing = @missing_keys()
+  expect entries
+    == @model.map((key, value) => (key, value)).filter(entry => not missing.has(entry.0)).sorted()
+
+  // These keys have every home, in a table of any of the sizes here.
+  expect is_complete == not answers(trial.params).has(:uncertain)
 }
 
 // The table has the report and the answers that the other has after a round of the patrol.
