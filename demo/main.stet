@@ -1,4 +1,4 @@
-// A day in orbit: one flipped bit that's repaired, and then damage that can't be.
+// A day in orbit: one flipped bit that's repaired, damage that can't be, and then a reset.
 import paramtable { Lookup, ParamTable, group_bits, slot_bits }
 
 // Every parameter, with its key and the value that it has at launch.
@@ -10,6 +10,11 @@ table Param      | key: u32 | at_launch: u64 {
 }
 
 type Params = ParamTable<56>
+
+// This stands in for two pages of flash, which start out erased and outlast a reset.
+const page_size = 2048
+type Page = [u8; page_size]
+type Flash { first: Page = [0xff; page_size], second: Page = [0xff; page_size] }
 
 fn describe(answer: Lookup) -> Text {
   match answer {
@@ -25,6 +30,12 @@ fn print_report(edit params: Params) {
 }
 
 fn main() {
+  var flash = Flash {}
+  run_until_power_fails(edit flash)
+  start_after_reset(edit flash)
+}
+
+fn run_until_power_fails(edit flash: Flash) {
   var params = Params.new()
   for param in Param.all { params.put(param.key, param.at_launch) }
   radio = Param.radio_hz.key
@@ -57,4 +68,32 @@ fn main() {
 
   params.forget_losses()
   Console.print("  radio_hz is {describe(params.get(radio))}")
+
+  Console.print("It saves to each image in turn, and the power fails halfway through save 3.")
+  params.save(edit flash.first, 1)
+  params.put(radio, 437_500_000)
+  params.save(edit flash.second, 2)
+  params.put(radio, 437_600_000)
+  var buffer = [u8(0); page_size]
+  params.save(edit buffer, 3)
+  half = Params.image_size() / 2
+  flash.first[..half].copy_from(buffer[..half])
+}
+
+fn start_after_reset(edit flash: Flash) {
+  Console.print("A bit flips in the image that's whole. After the reset, it's loaded and listed.")
+  flash.second[300] ^= 0x10
+  var chosen = Params.load_newer(flash.first, flash.second)
+  Console.print("  save {chosen.number} is in the {chosen.source.name} image")
+  if chosen.is_other_refused { Console.print("  the other image was refused") }
+  listing = chosen.params.list()
+  for entry in listing.entries() { Console.print("  0x{entry.key.hex(3)} is {entry.value}") }
+  Console.print("  the list is {if listing.is_complete { "complete" } else { "incomplete" }}")
+  print_report(edit chosen.params)
+
+  Console.print("The next save goes over the image that wasn't taken.")
+  edit spare = if chosen.source is :first { flash.second } else { flash.first }
+  chosen.params.save(edit spare, chosen.number + 1)
+  next = Params.load_newer(flash.first, flash.second)
+  Console.print("  save {next.number} is in the {next.source.name} image")
 }

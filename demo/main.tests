@@ -1,6 +1,6 @@
 import system { FakeLog, FakeStdout }
 
-test "the radio's frequency is repaired, lost and restored" {
+test "the radio's frequency is repaired, lost, restored, and loaded after a reset" {
   var stdout = FakeStdout.new()
   code = with Console = edit stdout, Log = FakeLog.new() { main() }
   expect code == 0
@@ -16,5 +16,14 @@ test "the radio's frequency is repaired, lost and restored" {
     "a key that was never stored is absent",
     "repairs: 0, losses: 1",
     "radio_hz is 437425000",
+    "save 2 is in the second image",
+    "the other image was refused",
+    "0x100 is 30",
+    "0x200 is 1850",
+    "0x201 is 6400",
+    "0x300 is 437500000",
+    "the list is complete",
+    "repairs: 1, losses: 0",
+    "save 3 is in the first image",
   ]
 }
