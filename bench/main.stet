@@ -58,6 +58,22 @@ fn measure<n>(title: Str, keys: [u32]) {
     params.forget_losses() catch _ { panic("nothing was lost") }
     1
   })
+
+  var image = List.filled(ParamTable<n>.image_size(), u8(0))
+  time_each("save", calls / params.patrol_steps(), turn => {
+    params.save(edit image, u64(turn)) catch _ { panic("the image fits") }
+    image[0]
+  })
+
+  time_each("load", calls / params.patrol_steps(), _ => {
+    var loaded = ParamTable<n>.load(image) catch _ { panic("the image is whole") }
+    loaded.params.take_report().repairs + loaded.number
+  })
+
+  time_each("list", calls / params.patrol_steps(), _ => {
+    listing = params.list()
+    listing.entries().sum(entry => entry.value % 2)
+  })
 }
 
 fn main() {
