@@ -18,6 +18,10 @@ const frame_key: u32 = 0x3149_5450
 const number_slot = 0
 const capacity_slot = 1
 
+// No slice is longer than this, so these limits only tell the prover that offsets fit.
+pub type GroupCount = Int where 0 <= it <= 1 << 48
+type GroupIndex = Int where 0 <= it <= (1 << 48) + 2
+
 // Why bytes can't be loaded. `not_whole` covers blank flash, an image that's cut short or was only
 // partly copied, and framing that's beyond repair.
 pub type Refusal = other_capacity | not_whole
@@ -39,7 +43,7 @@ pub type Source = first | second
 data Frame { number: u64, capacity: u64 }
 
 // The length of an image that has this many groups of parameters.
-pub fn size_for(group_count: Size) -> Int { (group_count + 3) * group_bytes }
+pub fn size_for(group_count: GroupCount) -> Int { (group_count + 3) * group_bytes }
 
 pub fn write(edit bytes: [u8], groups: [Group], ledger: Ledger, number: u64) {
   require bytes.size >= size_for(groups.size)
@@ -52,7 +56,7 @@ pub fn write(edit bytes: [u8], groups: [Group], ledger: Ledger, number: u64) {
 }
 
 // Whether the bytes start with a whole image of this many groups. Only the frames decide that.
-pub fn examine(bytes: [u8], group_count: Size) -> Verdict {
+pub fn examine(bytes: [u8], group_count: GroupCount) -> Verdict {
   first = read_frame(bytes, 0) else return :refused(:not_whole)
   if first.capacity != u64(group_count * data_slots) { return :refused(:other_capacity) }
   if read_frame(bytes, group_count + 2) != first { return :refused(:not_whole) }
@@ -60,7 +64,7 @@ pub fn examine(bytes: [u8], group_count: Size) -> Verdict {
 }
 
 // Which of two images to load, and whether the other is refused.
-pub fn choose(first: [u8], second: [u8], group_count: Size) -> (Source, Bool) fails Refusal {
+pub fn choose(first: [u8], second: [u8], group_count: GroupCount) -> (Source, Bool) fails Refusal {
   match (examine(first, group_count), examine(second, group_count)) {
     (:whole(a), :whole(b)) => (if a >= b { :first } else { :second }, false)
     (:whole(_), :refused(_)) => (:first, true)
@@ -85,7 +89,7 @@ pub fn read(bytes: [u8], edit groups: [Group]) -> Ledger {
 }
 
 // Returns none if the group is missing, beyond repair or not a frame.
-fn read_frame(bytes: [u8], index: Size) -> Frame? {
+fn read_frame(bytes: [u8], index: GroupIndex) -> Frame? {
   if bytes.size < (index + 1) * group_bytes { return none }
   var group = read_group(bytes, index)
   if group.mend() is :lost(_) { return none }
@@ -106,7 +110,7 @@ fn Frame.group(self) -> Group {
   group
 }
 
-fn write_group(edit bytes: [u8], index: Size, group: Group) {
+fn write_group(edit bytes: [u8], index: GroupIndex, group: Group) {
   require (index + 1) * group_bytes <= bytes.size
 
   for at, slot in group.slots {
@@ -117,7 +121,7 @@ fn write_group(edit bytes: [u8], index: Size, group: Group) {
   }
 }
 
-fn read_group(bytes: [u8], index: Size) -> Group {
+fn read_group(bytes: [u8], index: GroupIndex) -> Group {
   require (index + 1) * group_bytes <= bytes.size
 
   var group = Group.new()

@@ -5,24 +5,42 @@
 // that out, but takes quadratic time in a crowded table. So this finds the slots that are in reach
 // in one pass, and sorts them to bring the copies of a key together.
 
+import ./books { health_of }
 import ./group { Group, data_slots }
+import ./layout { each_entry_is_the_value, is_consistent, layout, layout_follows_view, value_of }
+import ./memory { intact_slot_is_its_cell }
 import ./probe { distance, home_of }
 import ./slot { Slot }
+import ./view { Cell, cell_of, holds, is_between, is_stored, reaches, view }
+
+part proofs/listing
 
 pub data Entry { key: u32, value: u64 }
 
 // Puts the entries at the start of `room`, and returns how many there are.
 pub fn list(groups: [Group], edit room: [Entry]) -> Size {
-  require room.size == groups.size * data_slots
+  require groups.size > 0, room.size == groups.size * data_slots
+  proved require is_all_sound(groups)
+
+  claim result <= room.size and is_list_of(room[..result], view(groups))
 
   count = gather_positions(groups, edit room)
+  spec gathered = room[..count]
   sort_by_key(edit room[..count])
+  spec sorted = room[..count]
+  proof reordering_keeps_positions(gathered, sorted, view(groups))
   take_nearest_values(groups, edit room[..count])
 }
 
 // Whether some key would be uncertain.
 pub fn has_doubt(groups: [Group]) -> Bool {
+  proved require is_all_sound(groups)
+
+  claim result == any at in 0..view(groups).size { view(groups)[at].state.is_doubted() }
+
   for at in 0..groups.size * data_slots {
+    invariant every passed in 0..at { not view(groups)[passed].state.is_doubted() }
+
     if slot_at(groups, at).state().is_doubted() { return true }
   }
 
@@ -32,24 +50,40 @@ pub fn has_doubt(groups: [Group]) -> Bool {
 // Makes an entry for each slot that its key's probe would reach, and returns how many there are. To
 // save memory, an entry's value is the slot's position until take_nearest_values replaces it.
 fn gather_positions(groups: [Group], edit room: [Entry]) -> Size {
-  require room.size == groups.size * data_slots
+  require groups.size > 0, room.size == groups.size * data_slots
+  proved require is_all_sound(groups)
+
+  spec cells = view(groups)
+
+  claim result <= room.size and has_positions(room[..result], cells, cells.size)
 
   // A probe can wrap around, so the nearest empty slot before the first position is the last one.
   capacity = room.size
   var last_empty: Size? = none
   for at in 0..capacity {
+    invariant if last_empty is some(empty) { empty < at and cells[empty].state is :empty }
+    invariant every other in 0..at {
+      if cells[other].state is :empty { last_empty is some(empty) and other <= empty }
+    }
+
     if slot_at(groups, at).state() is :empty { last_empty = at }
   }
 
   var count = 0
   for at in 0..capacity {
+    invariant 0 <= count <= at and has_positions(room[..count], cells, at)
+    invariant is_last_empty(cells, last_empty, at)
+
     slot = slot_at(groups, at)
     if slot.state() is :empty { last_empty = at }
     if not slot.state().is_used() { continue }
     steps = distance(home_of(slot.key, capacity), at, capacity)
+    proof last_empty_decides_reach(cells, last_empty, home_of(slot.key, capacity), at)
     if last_empty is some(empty) and distance(empty, at, capacity) <= steps { continue }
+    spec before = room[..count]
     room[count] = Entry { key: slot.key, value: u64(at) }
     count += 1
+    proof one_more_position(before, room[..count], cells, at)
   }
 
   count
@@ -57,25 +91,74 @@ fn gather_positions(groups: [Group], edit room: [Entry]) -> Size {
 
 // A radix sort, which takes linear time and no memory. Each pass orders one more bit of the keys.
 fn sort_by_key(edit entries: [Entry]) {
+  claim is_permutation(entries, old entries) and is_sorted_down_to(entries, 0)
+
   for bit in reverse 0..32 {
-    // Of the entries so far, those from `top` on are the largest, and are equal down to this bit.
-    var top = 0
-    for at in 0..entries.size {
-      if entries[at].key >> bit > entries[top].key >> bit {
-        top = at
-      } else if entries[at].key >> bit < entries[top].key >> bit {
-        entries.swap(top, at)
-        top += 1
-      }
+    invariant is_permutation(entries, old entries) and is_sorted_down_to(entries, bit)
+
+    sort_one_more_bit(edit entries, bit)
+  }
+}
+
+fn sort_one_more_bit(edit entries: [Entry], bit: Size) {
+  require bit < 32
+  proved require is_sorted_down_to(entries, bit + 1)
+
+  claim is_permutation(entries, old entries) and is_sorted_down_to(entries, bit)
+
+  // Of the entries so far, those from `top` on are the largest, and are equal down to this bit.
+  var top = 0
+  proof prefixes_halve(bit)
+  for at in 0..entries.size {
+    invariant 0 <= top <= at and (top < at or at == 0) and is_permutation(entries, old entries)
+    invariant every other in 0..entries.size {
+      prefix(entries[other].key, bit + 1) == prefix((old entries)[other].key, bit + 1)
+    }
+
+    invariant is_sorted_down_to(entries[..at], bit)
+    invariant every other in 0..at {
+      (other >= top) == (prefix(entries[other].key, bit) == prefix(entries[top].key, bit))
+    }
+
+    if prefix(entries[at].key, bit) > prefix(entries[top].key, bit) {
+      top = at
+    } else if prefix(entries[at].key, bit) < prefix(entries[top].key, bit) {
+      entries.swap(top, at)
+      top += 1
     }
   }
 }
 
+// A key without the bits below this one.
+fn prefix(key: u32, bit: Size) -> u64 {
+  require bit <= 32
+
+  u64(key) >> bit
+}
+
 // Leaves one entry for each key, with the value that its probe comes to first. Returns how many.
 fn take_nearest_values(groups: [Group], edit entries: [Entry]) -> Size {
+  require groups.size > 0
+  proved require is_all_sound(groups), is_sorted_down_to(entries, 0)
+  proved require has_positions(entries, view(groups), view(groups).size)
+
+  claim result <= entries.size and is_list_of(entries[..result], view(groups))
+
   capacity = groups.size * data_slots
   var count = 0, fewest_steps = 0
   for index in 0..entries.size {
+    invariant 0 <= count <= index and (count > 0 or index == 0)
+    invariant every later in index..entries.size { entries[later] == (old entries)[later] }
+    invariant if count > 0 { entries[count - 1].key == (old entries)[index - 1].key }
+    invariant every j in 0..count {
+      every i in 0..j { entries[i].key < entries[j].key }
+    }
+
+    invariant every i in 0..count { is_found(view(groups), entries[i]) }
+    invariant every done in 0..index {
+      any i in 0..count { entries[i].key == (old entries)[done].key }
+    }
+
     key = entries[index].key
     at = Size(entries[index].value)
     steps = distance(home_of(key, capacity), at, capacity)
@@ -93,5 +176,41 @@ fn take_nearest_values(groups: [Group], edit entries: [Entry]) -> Size {
 fn slot_at(groups: [Group], at: Size) -> Slot {
   require at < groups.size * data_slots
 
+  claim if is_all_sound(groups) { view(groups)[at] == cell_of(result) } by {
+    intact_slot_is_its_cell(groups, at)
+  }
+
   groups[at / data_slots].slots[at % data_slots]
+}
+
+pub spec fn is_all_sound(groups: [Group]) -> Bool {
+  every index in 0..groups.size { groups[index].is_sound() }
+}
+
+// This cell is used, and its key's probe would come to it.
+spec fn is_in_reach(cells: [Cell], at: Int) -> Bool {
+  opaque
+
+  0 <= at < cells.size <= 1 << 56
+    and cells[at].state.is_used()
+    and reaches(cells, home_of(cells[at].key, cells.size), at)
+}
+
+spec fn is_found(cells: [Cell], entry: Entry) -> Bool {
+  any at in 0..cells.size {
+    is_in_reach(cells, at) and cells[at].key == entry.key and cells[at].value == entry.value
+  }
+}
+
+// Each entry is in a cell that its probe reaches, each such cell's key is listed, and none twice.
+pub spec fn is_list_of(entries: [Entry], cells: [Cell]) -> Bool {
+  (every i in 0..entries.size { is_found(cells, entries[i]) })
+    and (every at in 0..cells.size {
+      if is_in_reach(cells, at) {
+        any i in 0..entries.size { entries[i].key == cells[at].key }
+      }
+    })
+    and every j in 0..entries.size {
+      every i in 0..j { entries[i].key < entries[j].key }
+    }
 }

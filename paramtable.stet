@@ -232,10 +232,30 @@ pub fn Listing.entries<n>(self) -> [Entry] { @room[..@count] }
 pub fn ParamTable.list<n>(edit self) -> Listing<n> {
   claim never allocates
   claim terminates
+  claim @is_undamaged() and @keeps_all_of(old self)
+  claim every key: u32 {
+    result.entries().any(entry => entry.key == key) == @is_stored(key)
+  }
+
+  claim every entry in result.entries() {
+    @has_entry(entry.key, entry.value)
+      and if (old self).is_consistent() { (old self).value_of(entry.key) == entry.value }
+  }
+
+  claim every at in 0..result.entries().size {
+    every other in 0..at { result.entries()[other].key != result.entries()[at].key }
+  }
+
+  claim result.is_complete == every cell in view(@groups) { not cell.state.is_doubted() }
+  claim if result.is_complete {
+    every key: u32 { not @is_doubted(key) }
+  }
 
   @mend_all()
+  proof listing.health_shows_soundness(@groups)
   var room = [Entry { key: 0, value: 0 }; (n + data_slots - 1) / data_slots * data_slots]
   count = listing.list(@groups, edit room)
+  proof listing.list_has_what_is_stored(room[..count], @groups)
   Listing { room, count, is_complete: not listing.has_doubt(@groups) }
 }
 

@@ -1,0 +1,94 @@
+// Lemmas for listing.stet's claims.
+
+part of listing
+
+pub proof fn health_shows_soundness(groups: [Group]) {
+  claim is_all_sound(groups) == every index in 0..groups.size { health_of(groups)[index] is :sound }
+}
+
+// The entries have the key and position of just the cells before `end` that are in reach.
+spec fn has_positions(entries: [Entry], cells: [Cell], end: Int) -> Bool {
+  end <= cells.size
+    and (every i in 0..entries.size {
+      entries[i].value < end
+        and is_in_reach(cells, entries[i].value)
+        and cells[Int(entries[i].value)].key == entries[i].key
+    })
+    and every at in 0..end {
+      if is_in_reach(cells, at) {
+        any i in 0..entries.size { entries[i].value == at }
+      }
+    }
+}
+
+proof fn one_more_position(before: [Entry], after: [Entry], cells: [Cell], at: Int) {
+  require 0 <= at < cells.size, has_positions(before, cells, at), is_in_reach(cells, at)
+  require after.size == before.size + 1, every i in 0..before.size { after[i] == before[i] }
+  require after[before.size].value == at, after[before.size].key == cells[at].key
+
+  claim has_positions(after, cells, at + 1)
+}
+
+proof fn reordering_keeps_positions(before: [Entry], after: [Entry], cells: [Cell]) {
+  require has_positions(before, cells, cells.size), is_permutation(after, before)
+
+  claim has_positions(after, cells, cells.size)
+
+  permutation_has_same_items(after, before)
+}
+
+// Going back from `end`, and around the table if need be, this is the first empty cell.
+spec fn is_last_empty(cells: [Cell], last: Size?, end: Int) -> Bool {
+  if last is some(empty) {
+    empty < cells.size and cells[empty].state is :empty and every at in 0..cells.size {
+      if (if empty < end { empty < at < end } else { empty < at or at < end }) {
+        cells[at].state is not :empty
+      }
+    }
+  } else {
+    every at in 0..cells.size { cells[at].state is not :empty }
+  }
+}
+
+proof fn last_empty_decides_reach(cells: [Cell], last: Size?, home: Int, at: Int) {
+  require 0 <= home < cells.size, 0 <= at < cells.size, cells[at].state is not :empty
+  require is_last_empty(cells, last, at)
+
+  claim reaches(cells, home, at) == not (last is some(empty) and is_between(home, empty, at))
+}
+
+spec fn is_sorted_down_to(entries: [Entry], bit: Int) -> Bool {
+  0 <= bit <= 32 and every j in 0..entries.size {
+    every i in 0..j { prefix(entries[i].key, bit) <= prefix(entries[j].key, bit) }
+  }
+}
+
+proof fn prefixes_halve(bit: Size) {
+  require bit < 32
+
+  claim every key: u32 { prefix(key, bit + 1) == prefix(key, bit) / 2 }
+}
+
+pub proof fn list_has_what_is_stored(entries: [Entry], groups: [Group]) {
+  require 0 < groups.size <= 1 << 48, is_list_of(entries, view(groups))
+
+  spec cells = view(groups)
+  spec capacity = groups.size * data_slots
+
+  claim every key: u32 {
+    entries.any(entry => entry.key == key) == is_stored(cells, key, home_of(key, capacity))
+  }
+
+  claim every entry in entries {
+    (any cell in cells { holds(cell, entry.key) and cell.value == entry.value })
+      and if is_consistent(groups) { value_of(layout(groups), entry.key) == entry.value }
+  }
+
+  prove every at in 0..capacity {
+    is_in_reach(cells, at)
+      == (cells[at].state.is_used() and reaches(cells, home_of(cells[at].key, capacity), at))
+  }
+
+  layout_follows_view(groups)
+  if is_consistent(groups) { each_entry_is_the_value(layout(groups), capacity) }
+}
