@@ -10,6 +10,8 @@ import ./group { Group, data_slots, group_slots }
 import ./ledger { Ledger }
 import ./slot { Slot, slot_bits }
 
+part proofs/image
+
 const slot_bytes = slot_bits / 8
 pub const group_bytes = group_slots * slot_bytes
 
@@ -48,15 +50,29 @@ pub fn size_for(group_count: GroupCount) -> Int { (group_count + 3) * group_byte
 pub fn write(edit bytes: [u8], groups: [Group], ledger: Ledger, number: u64) {
   require bytes.size >= size_for(groups.size)
 
+  claim is_image_of(bytes, groups, ledger, number)
+  claim bytes[size_for(groups.size)..] == (old bytes)[size_for(groups.size)..]
+
   frame = Frame { number, capacity: u64(groups.size * data_slots) }.group()
   write_group(edit bytes, 0, frame)
-  for index, group in groups { write_group(edit bytes, index + 1, group) }
+  for index, group in groups {
+    invariant group_in(bytes, 0) == frame
+    invariant every done in 0..index { group_in(bytes, done + 1) == groups[done] }
+    invariant every at in size_for(groups.size)..bytes.size { bytes[at] == (old bytes)[at] }
+
+    write_group(edit bytes, index + 1, group)
+  }
+
   write_group(edit bytes, groups.size + 1, ledger.group)
   write_group(edit bytes, groups.size + 2, frame)
 }
 
 // Whether the bytes start with a whole image of this many groups. Only the frames decide that.
 pub fn examine(bytes: [u8], group_count: GroupCount) -> Verdict {
+  claim number_in(bytes, group_count) == if result is :whole(number) { number } else { none }
+  claim (result == :refused(:other_capacity))
+    == (frame_in(bytes, 0) is some(frame) and frame.capacity != group_count * data_slots)
+
   first = read_frame(bytes, 0) else return :refused(:not_whole)
   if first.capacity != u64(group_count * data_slots) { return :refused(:other_capacity) }
   if read_frame(bytes, group_count + 2) != first { return :refused(:not_whole) }
@@ -78,18 +94,32 @@ pub fn choose(first: [u8], second: [u8], group_count: GroupCount) -> (Source, Bo
 pub fn read(bytes: [u8], edit groups: [Group]) -> Ledger {
   require bytes.size >= size_for(groups.size)
 
-  for index in 0..groups.size { groups[index] = read_group(bytes, index + 1) }
-  var ledger = Ledger.of(read_group(bytes, groups.size + 1))
-  for index in [0, groups.size + 2] {
-    var frame = read_group(bytes, index)
-    ledger.record(frame.mend())
+  spec stored = Ledger.of(group_in(bytes, groups.size + 1))
+
+  claim groups == groups_in(bytes, groups.size)
+  claim if number_in(bytes, groups.size) is not none {
+    result.counts() == stored.counts().plus(frame_repairs(bytes, groups.size), 0)
   }
 
+  claim result.position() == stored.position()
+
+  for index in 0..groups.size {
+    invariant every done in 0..index { groups[done] == group_in(bytes, done + 1) }
+
+    groups[index] = read_group(bytes, index + 1)
+  }
+
+  var ledger = Ledger.of(read_group(bytes, groups.size + 1))
+  var first_frame = read_group(bytes, 0), last_frame = read_group(bytes, groups.size + 2)
+  ledger.record(first_frame.mend())
+  ledger.record(last_frame.mend())
   ledger
 }
 
 // Returns none if the group is missing, beyond repair or not a frame.
 fn read_frame(bytes: [u8], index: GroupIndex) -> Frame? {
+  claim result == frame_in(bytes, index)
+
   if bytes.size < (index + 1) * group_bytes { return none }
   var group = read_group(bytes, index)
   if group.mend() is :lost(_) { return none }
@@ -104,6 +134,10 @@ fn read_frame(bytes: [u8], index: GroupIndex) -> Frame? {
 // Both slots have the same key, which no table holds twice. So the parameters of a larger image
 // can't be taken for the last frame of a smaller one that was being copied over it.
 fn Frame.group(self) -> Group {
+  claim result.is_sound()
+  claim result.slots[number_slot].value == @number
+    and result.slots[capacity_slot].value == @capacity
+
   var group = Group.new()
   group.write(number_slot, Slot.holding(frame_key, @number, false))
   group.write(capacity_slot, Slot.holding(frame_key, @capacity, false))
@@ -113,19 +147,46 @@ fn Frame.group(self) -> Group {
 fn write_group(edit bytes: [u8], index: GroupIndex, group: Group) {
   require (index + 1) * group_bytes <= bytes.size
 
+  claim group_in(bytes, index) == group
+  claim every other in 0..index { group_in(bytes, other) == group_in(old bytes, other) } by {
+    same_bytes_same_group(bytes, old bytes, other)
+  }
+
+  claim every at in (index + 1) * group_bytes..bytes.size { bytes[at] == (old bytes)[at] }
+
   for at, slot in group.slots {
+    invariant every done in 0..at {
+      slot_in(bytes, index * group_bytes + done * slot_bytes) == group.slots[done]
+    }
+
+    invariant every other in 0..bytes.size {
+      index * group_bytes <= other < (index + 1) * group_bytes or bytes[other] == (old bytes)[other]
+    }
+
     start = index * group_bytes + at * slot_bytes
+    spec before = bytes[..]
     bytes.store_le64(start, slot.value)
     bytes.store_le32(start + 8, slot.key)
     bytes.store_le32(start + 12, slot.check)
+    prove every done in 0..at {
+      slot_in(bytes, index * group_bytes + done * slot_bytes) == group.slots[done]
+    } by {
+      same_bytes_same_slot(bytes, before, index * group_bytes + done * slot_bytes)
+    }
   }
 }
 
 fn read_group(bytes: [u8], index: GroupIndex) -> Group {
   require (index + 1) * group_bytes <= bytes.size
 
+  claim result == group_in(bytes, index)
+
   var group = Group.new()
   for at in 0..group_slots {
+    invariant every done in 0..at {
+      group.slots[done] == slot_in(bytes, index * group_bytes + done * slot_bytes)
+    }
+
     start = index * group_bytes + at * slot_bytes
     group.slots[at] = Slot {
       value: bytes.load_le64(start),
@@ -135,4 +196,97 @@ fn read_group(bytes: [u8], index: GroupIndex) -> Group {
   }
 
   group
+}
+
+// The slot whose bytes start here. It's all zeros if they're out of range.
+spec fn slot_in(bytes: [u8], start: Int) -> Slot {
+  opaque
+
+  if start < 0 or start + slot_bytes > bytes.size { return Slot { value: 0, key: 0, check: 0 } }
+  Slot {
+    value: bytes.load_le64(start),
+    key: bytes.load_le32(start + 8),
+    check: bytes.load_le32(start + 12),
+  }
+}
+
+// The group at this index of an image, damage and all.
+pub spec fn group_in(bytes: [u8], index: Int) -> Group {
+  opaque
+
+  claim every at in 0..group_slots {
+    result.slots[at] == slot_in(bytes, index * group_bytes + at * slot_bytes)
+  }
+
+  start = index * group_bytes
+  Group {
+    slots: [
+      slot_in(bytes, start),
+      slot_in(bytes, start + 16),
+      slot_in(bytes, start + 32),
+      slot_in(bytes, start + 48),
+      slot_in(bytes, start + 64),
+      slot_in(bytes, start + 80),
+      slot_in(bytes, start + 96),
+      slot_in(bytes, start + 112),
+    ],
+  }
+}
+
+// An image's groups of parameters.
+pub spec fn groups_in(bytes: [u8], count: Size) -> [Group] {
+  opaque
+
+  claim result.size == count
+  claim every index in 0..count { result[index] == group_in(bytes, index + 1) }
+
+  range_list(0, count).map(index => group_in(bytes, index + 1))
+}
+
+// The bytes start with an undamaged image of just this table and number.
+pub spec fn is_image_of(bytes: [u8], groups: [Group], ledger: Ledger, number: u64) -> Bool {
+  groups.size <= 1 << 48
+    and bytes.size >= (groups.size + 3) * group_bytes
+    and group_in(bytes, 0) == Frame { number, capacity: u64(groups.size * data_slots) }.group()
+    and groups_in(bytes, groups.size) == groups
+    and group_in(bytes, groups.size + 1) == ledger.group
+    and group_in(bytes, groups.size + 2) == group_in(bytes, 0)
+}
+
+// The frame that this group is, or is repaired to.
+spec fn frame_of(group: Group) -> Frame? {
+  opaque
+
+  frame = Frame {
+    number: group.restored(number_slot).value,
+    capacity: group.restored(capacity_slot).value,
+  }
+
+  is_frame = (group.is_sound() or group.has_one_damaged())
+    and every at in 0..group_slots { group.restored(at) == frame.group().slots[at] }
+  if is_frame { frame } else { none }
+}
+
+spec fn frame_in(bytes: [u8], index: Int) -> Frame? {
+  if bytes.size >= (index + 1) * group_bytes { frame_of(group_in(bytes, index)) } else { none }
+}
+
+// The number that the frames at both ends have, if they agree and are for this many groups.
+pub spec fn number_in(bytes: [u8], group_count: Size) -> u64? {
+  opaque
+
+  claim if result is not none {
+    bytes.size >= (group_count + 3) * group_bytes
+      and group_in(bytes, 0).health() is :sound | :repairable
+      and group_in(bytes, group_count + 2).health() is :sound | :repairable
+  }
+
+  frame = try frame_in(bytes, 0)
+  is_whole =
+    frame.capacity == group_count * data_slots and frame_in(bytes, group_count + 2) == frame
+  if is_whole { frame.number } else { none }
+}
+
+pub spec fn frame_repairs(bytes: [u8], group_count: Size) -> Int {
+  group_in(bytes, 0).health().repairs() + group_in(bytes, group_count + 2).health().repairs()
 }

@@ -271,6 +271,14 @@ pub fn ParamTable.image_size<n>() -> Size {
 pub fn ParamTable.save<n>(edit self, edit buffer: [u8], number: u64) fails ShortBuffer {
   claim never allocates
   claim terminates
+  claim fails == (buffer.size < (@patrol_steps() + 3) * 128)
+  claim if fails { buffer == old buffer and self == old self }
+  claim @keeps_all_of(old self)
+  claim if succeeds {
+    @is_undamaged()
+      and @is_saved_in(buffer, number)
+      and buffer[ParamTable<n>.image_size()..] == (old buffer)[ParamTable<n>.image_size()..]
+  }
 
   if buffer.size < ParamTable<n>.image_size() { fail ShortBuffer {} }
   @mend_all()
@@ -287,6 +295,8 @@ pub fn ParamTable.load<n>(bytes: [u8]) -> Loaded<n> fails Refusal {
 
   claim never allocates
   claim terminates
+  claim ParamTable<n>.number_in(bytes) == if succeeds { result.number } else { none }
+  claim if succeeds { result.params.is_loaded_from(bytes) }
 
   number = match image.examine(bytes, (n + data_slots - 1) / data_slots) {
     :whole(saved) => saved
@@ -295,6 +305,10 @@ pub fn ParamTable.load<n>(bytes: [u8]) -> Loaded<n> fails Refusal {
 
   var params = ParamTable<n>.new()
   params.ledger = image.read(bytes, edit params.groups)
+  spec stored = ParamTable<n>.in_image(bytes)
+  prove params.groups == stored.groups
+  prove params.unreported()
+    == stored.unreported().plus(image.frame_repairs(bytes, params.groups.size), 0)
   params.mend_all()
   Loaded { params, number }
 }
@@ -310,6 +324,26 @@ pub fn ParamTable.load_newer<n>(first: [u8], second: [u8]) -> Chosen<n> fails Re
 
   claim never allocates
   claim terminates
+
+  spec in_first = ParamTable<n>.number_in(first)
+  spec in_second = ParamTable<n>.number_in(second)
+
+  claim fails == (in_first is none and in_second is none)
+  claim if succeeds {
+    result.is_other_refused == (in_first is none or in_second is none)
+  }
+
+  claim if succeeds and result.source is :first {
+    in_first == result.number
+      and result.params.is_loaded_from(first)
+      and if in_second is some(other) { other <= result.number }
+  }
+
+  claim if succeeds and result.source is :second {
+    in_second == result.number
+      and result.params.is_loaded_from(second)
+      and if in_first is some(other) { other < result.number }
+  }
 
   (source, is_other_refused) = image.choose(first, second, (n + data_slots - 1) / data_slots)
   Loaded { params, number } = ParamTable<n>.load(if source is :first { first } else { second })
@@ -479,6 +513,48 @@ pub spec fn ParamTable.next_to_patrol<n>(self) -> Int { @ledger.position() % @gr
 // Every bit of every group of parameters is the same.
 pub spec fn ParamTable.has_the_bits_of<n>(self, other: ParamTable<n>) -> Bool {
   @groups == other.groups
+}
+
+// The bytes start with an undamaged image of this table, with this number.
+pub spec fn ParamTable.is_saved_in<n>(self, bytes: [u8], number: u64) -> Bool {
+  image.is_image_of(bytes, @groups, @ledger, number)
+}
+
+// The number that both of an image's frames have once they're repaired, if they're for this
+// capacity.
+pub spec fn ParamTable.number_in<n>(bytes: [u8]) -> u64? {
+  require n > 0
+
+  image.number_in(bytes, (n + data_slots - 1) / data_slots)
+}
+
+// The table whose memory has just the bits of an image's groups, damage and all.
+pub spec fn ParamTable.in_image<n>(bytes: [u8]) -> ParamTable<n> {
+  opaque
+
+  require n > 0
+
+  claim result.groups[..] == image.groups_in(bytes, result.groups.size)
+  claim result.ledger.group == image.group_in(bytes, result.groups.size + 1)
+
+  var groups = [Group.new(); (n + data_slots - 1) / data_slots]
+  for index in 0..groups.size {
+    invariant every done in 0..index { groups[done] == image.group_in(bytes, done + 1) }
+
+    groups[index] = image.group_in(bytes, index + 1)
+  }
+
+  ParamTable { groups, ledger: Ledger.of(image.group_in(bytes, groups.size + 1)) }
+}
+
+// The table is the image's, mended as it would be in memory, and its report has each repair of a
+// frame too.
+pub spec fn ParamTable.is_loaded_from<n>(self, bytes: [u8]) -> Bool {
+  stored = ParamTable<n>.in_image(bytes)
+  @is_undamaged()
+    and @keeps_all_of(stored)
+    and @counted() == stored.unreported().plus(image.frame_repairs(bytes, @groups.size), 0)
+    and @next_to_patrol() == stored.next_to_patrol()
 }
 
 internal proof fn ParamTable.mending_is_exact<n>(self, before: ParamTable<n>) {
