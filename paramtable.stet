@@ -564,3 +564,19 @@ internal proof fn ParamTable.mending_is_exact<n>(self, before: ParamTable<n>) {
 
   memory.view_decides_the_bits(before.groups, @groups)
 }
+
+internal proof fn ParamTable.image_is_whole<n>(self, bytes: [u8], number: u64) {
+  require @is_saved_in(bytes, number)
+
+  claim ParamTable<n>.number_in(bytes) == number and ParamTable<n>.in_image(bytes) == self
+  claim image.frame_repairs(bytes, @groups.size) == 0
+  claim image.ends_with_number(bytes, @groups.size) == number
+
+  image.image_is_whole(bytes, @groups, @ledger, number)
+}
+
+internal proof fn ParamTable.same_image_same_table<n>(a: [u8], b: [u8]) {
+  require n > 0, image.has_same_table(a, b, (n + data_slots - 1) / data_slots)
+
+  claim ParamTable<n>.in_image(a) == ParamTable<n>.in_image(b)
+}

@@ -1,8 +1,9 @@
 // Laws about several calls. This file is only here for its proofs, and users can't import it.
 
 import ./group { Group, GroupBit, group_bits }
+import ./image { cut_shows_in_frames, erased_bytes_have_no_frame, frame_repairs }
 import ./ledger { Counts }
-import ./paramtable { Lookup, ParamTable, Report }
+import ./paramtable { Loaded, Lookup, ParamTable, Report }
 
 // The code under the table's methods is proved for every size, and these laws for this one.
 pub type Params = ParamTable<100>
@@ -201,4 +202,99 @@ pub fn life_with_any_flips(events: [Event], key: u32) -> ProofOnly<Bool> {
       }
     }
   )
+}
+
+const group_count = 15
+const image_size = 18 * 128
+
+pub type Image = [u8; image_size]
+
+// This is that save: its number, every bit of its parameters, and its counts with this many more
+// repairs.
+spec fn is_save(loaded: Loaded<100>, saved: Params, number: u64, repairs: Int) -> Bool {
+  loaded.number == number
+    and loaded.params.is_undamaged()
+    and loaded.params.has_the_bits_of(saved)
+    and loaded.params.counted() == saved.counted().plus(repairs, 0)
+}
+
+// Whatever is in memory, a save loads as the table that it left behind.
+pub fn save_then_load(edit params: Params, edit buffer: [u8], number: u64) -> ProofOnly<Bool> {
+  claim (old buffer).size < image_size or (succeeds and result)
+
+  params.save(edit buffer, number)
+  proof params.image_is_whole(buffer, number)
+  loaded = Params.load(buffer)
+  proof loaded.params.mending_is_exact(params)
+  proof_only(is_save(loaded, params, number, 0))
+}
+
+// A save is copied over one with another number, and the power fails. What loads is one of the two.
+pub fn cut_over_image(
+  edit older: Params,
+  older_number: u64,
+  edit newer: Params,
+  newer_number: u64,
+  cut: Size,
+) -> ProofOnly<Bool> {
+  require older_number != newer_number, cut <= image_size
+
+  claim succeeds and result
+
+  var flash: Image = [0; image_size], buffer: Image = [0; image_size]
+  older.save(edit flash, older_number)
+  newer.save(edit buffer, newer_number)
+  spec behind = flash
+  flash[..cut].copy_from(buffer[..cut])
+  loaded = Params.load(flash) catch _ { return proof_only(true) }
+  proof {
+    older.image_is_whole(behind, older_number)
+    newer.image_is_whole(buffer, newer_number)
+    cut_shows_in_frames(flash, buffer, behind, group_count, cut)
+    if loaded.number == newer_number {
+      Params.same_image_same_table(flash, buffer)
+      loaded.params.mending_is_exact(newer)
+    } else {
+      Params.same_image_same_table(flash, behind)
+      loaded.params.mending_is_exact(older)
+    }
+  }
+
+  spec repairs = frame_repairs(flash, group_count)
+  proof_only(
+    is_save(loaded, older, older_number, repairs) or is_save(loaded, newer, newer_number, repairs)
+  )
+}
+
+// The same over erased flash. What loads is the new save.
+pub fn cut_over_erased(edit params: Params, number: u64, fill: u8, cut: Size) -> ProofOnly<Bool> {
+  require fill is 0x00 | 0xff, cut <= image_size
+
+  claim succeeds and result
+
+  var flash: Image = [fill; image_size], buffer: Image = [0; image_size]
+  params.save(edit buffer, number)
+  spec behind = flash
+  flash[..cut].copy_from(buffer[..cut])
+  loaded = Params.load(flash) catch _ { return proof_only(true) }
+  proof {
+    erased_bytes_have_no_frame(behind, group_count, fill)
+    params.image_is_whole(buffer, number)
+    cut_shows_in_frames(flash, buffer, behind, group_count, cut)
+    Params.same_image_same_table(flash, buffer)
+    loaded.params.mending_is_exact(params)
+  }
+
+  proof_only(is_save(loaded, params, number, frame_repairs(flash, group_count)))
+}
+
+// Blank flash is refused, whatever its length.
+pub fn load_erased(bytes: [u8], fill: u8) {
+  claim if fill is 0x00 | 0xff and bytes.all(byte => byte == fill) { fails }
+
+  proof if fill is 0x00 | 0xff and bytes.all(byte => byte == fill) {
+    erased_bytes_have_no_frame(bytes, group_count, fill)
+  }
+
+  _ = Params.load(bytes)
 }
