@@ -258,3 +258,10 @@ pub spec fn Group.is_damaged_from(self, before: Group) -> Bool {
     :sound | :unbalanced => false
   }
 }
+
+// Each slot is as it was, or fails its check.
+pub spec fn Group.has_no_slip_from(self, before: Group) -> Bool {
+  every index in 0..group_slots {
+    @slots[index] == before.slots[index] or not @slots[index].is_intact()
+  }
+}

@@ -547,6 +547,11 @@ pub spec fn ParamTable.in_image<n>(bytes: [u8]) -> ParamTable<n> {
   ParamTable { groups, ledger: Ledger.of(image.group_in(bytes, groups.size + 1)) }
 }
 
+// Each slot in the groups of parameters is as it was, or fails its check.
+pub spec fn ParamTable.has_no_slip_from<n>(self, before: ParamTable<n>) -> Bool {
+  every index in 0..@groups.size { @groups[index].has_no_slip_from(before.groups[index]) }
+}
+
 // The table is the image's, mended as it would be in memory, and its report has each repair of a
 // frame too.
 pub spec fn ParamTable.is_loaded_from<n>(self, bytes: [u8]) -> Bool {
@@ -579,4 +584,23 @@ internal proof fn ParamTable.same_image_same_table<n>(a: [u8], b: [u8]) {
   require n > 0, image.has_same_table(a, b, (n + data_slots - 1) / data_slots)
 
   claim ParamTable<n>.in_image(a) == ParamTable<n>.in_image(b)
+}
+
+internal proof fn ParamTable.damage_tells_no_lie<n>(self, before: ParamTable<n>) {
+  require before.is_undamaged(), @has_no_slip_from(before)
+
+  claim every key: u32 {
+    if before.may_have(key) { @may_have(key) }
+  }
+
+  claim if before.is_consistent() {
+    @is_consistent() and every key: u32 {
+      @value_of(key) == before.value_of(key)
+        or (@value_of(key) is none and @unreported().losses > 0)
+    }
+  }
+
+  memory.failing_slots_show_in_view(before.groups, @groups)
+  damage_hides_no_key(before.groups, @groups)
+  if before.is_consistent() { damage_changes_no_value(before.groups, @groups) }
 }

@@ -298,3 +298,30 @@ pub fn load_erased(bytes: [u8], fill: u8) {
 
   _ = Params.load(bytes)
 }
+
+// Any damage at all to an image, if each slot of parameters that's hit fails its check. The loaded
+// table gives no value that the save didn't hold, and calls no key absent that the save wouldn't
+// have. If a value is gone, the report has a loss.
+pub fn load_damaged(saved: Params, bytes: [u8], key: u32) -> ProofOnly<Bool> {
+  claim if saved.is_undamaged()
+      and saved.is_consistent()
+      and Params.in_image(bytes).has_no_slip_from(saved) {
+    result
+  }
+
+  spec stored = Params.in_image(bytes)
+  var loaded = Params.load(bytes) catch _ { return proof_only(true) }
+  proof if saved.is_undamaged() and stored.has_no_slip_from(saved) {
+    stored.damage_tells_no_lie(saved)
+  }
+
+  answer = loaded.params.get(key)
+  report = loaded.params.take_report()
+  proof_only(
+    match answer {
+      :found(value) => saved.value_of(key) == value
+      :absent => not saved.may_have(key)
+      :uncertain => saved.value_of(key) is none or report.losses > 0
+    }
+  )
+}

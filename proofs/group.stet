@@ -152,3 +152,19 @@ proof fn damage_changes_no_reading(before: Group, index: Int, damaged: Slot) {
 proof fn more_damage_cancels(total: Slot, before: Slot, after: Slot) {
   claim after.xor(total.xor(before.xor(after))) == before.xor(total) by bits
 }
+
+// Any number of slots can be hit at once, so long as each of them fails its check.
+pub proof fn failing_slots_are_only_damage(before: Group, after: Group) {
+  require before.is_sound(), after.has_no_slip_from(before)
+
+  claim after == before or after.is_damaged_from(before)
+
+  if after.slots.find_where(slot => not slot.is_intact()) is some(index) {
+    if after.has_one_damaged() {
+      prove after == before.with_slot(index, after.slots[index])
+      flip_is_restorable(before, index, after.slots[index])
+    } else {
+      prove after.health() is :ruined(_)
+    }
+  }
+}

@@ -91,6 +91,35 @@ proof fn damage_shows_in_view(before: [Group], after: [Group], index: Int) {
   total_has_each_loss(health_of(after), index)
 }
 
+pub proof fn failing_slots_show_in_view(before: [Group], after: [Group]) {
+  require after.size == before.size
+  require every index in 0..before.size {
+    health_of(before)[index] is :sound and after[index].has_no_slip_from(before[index])
+  }
+
+  claim is_only_damaged(before, after)
+
+  prove every index in 0..before.size {
+    before[index].is_sound() and health_of(after)[index] == after[index].health()
+  }
+
+  prove every index in 0..before.size {
+    after[index] == before[index] or after[index].is_damaged_from(before[index])
+  } by {
+    failing_slots_are_only_damage(before[index], after[index])
+  }
+
+  sound_groups_owe_nothing(health_of(before))
+  no_losses_means_repairable(health_of(after))
+  prove every at in 0..before.size * data_slots {
+    view(after)[at] == view(before)[at]
+      or (view(after)[at].state is :damaged and losses_in(health_of(after)) > 0)
+  } by {
+    cells_are_readings(before[at / data_slots])
+    cells_are_readings(after[at / data_slots])
+  }
+}
+
 pub proof fn new_groups_are_empty(groups: [Group]) {
   require groups.size > 0, every group in groups { group == Group.new() }
 
