@@ -265,3 +265,15 @@ pub spec fn Group.has_no_slip_from(self, before: Group) -> Bool {
     @slots[index] == before.slots[index] or not @slots[index].is_intact()
   }
 }
+
+// The group as `flip` would leave it.
+pub spec fn Group.flipped(self, bit: GroupBit) -> Group {
+  claim if @is_sound() {
+    result.has_one_damaged()
+      and every index in 0..group_slots { result.restored(index) == @slots[index] }
+  } by {
+    flip_is_restorable(self, bit / slot_bits, result.slots[bit / slot_bits])
+  }
+
+  @with_slot(bit / slot_bits, @slots[bit / slot_bits].flipped(bit % slot_bits))
+}

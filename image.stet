@@ -6,7 +6,7 @@
 // frame and not in its last, so it shows without a checksum over everything, which one lost
 // parameter would spoil.
 
-import ./group { Group, data_slots, group_slots }
+import ./group { Group, data_slots, group_bits, group_slots }
 import ./ledger { Ledger }
 import ./slot { Slot, slot_bits }
 

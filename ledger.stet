@@ -172,3 +172,9 @@ pub spec fn Ledger.counts(self) -> Counts {
 
   kept.plus(@group.health().repairs(), @group.health().losses())
 }
+
+pub proof fn Ledger.flip_is_one_repair(self, after: Ledger, bit: GroupBit) {
+  require @is_sound(), after.group == @group.flipped(bit)
+
+  claim after.counts() == @counts().plus(1, 0)
+}

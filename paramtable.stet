@@ -604,3 +604,33 @@ internal proof fn ParamTable.damage_tells_no_lie<n>(self, before: ParamTable<n>)
   damage_hides_no_key(before.groups, @groups)
   if before.is_consistent() { damage_changes_no_value(before.groups, @groups) }
 }
+
+internal proof fn ParamTable.flip_in_image_is_repairable<n>(
+  self,
+  saved: [u8],
+  hit: [u8],
+  number: u64,
+  bit: Size,
+) {
+  require @is_undamaged(), @is_saved_in(saved, number), image.is_flipped(saved, hit, bit)
+  require bit < (@groups.size + 3) * group_bits
+
+  spec stored = ParamTable<n>.in_image(hit)
+
+  claim ParamTable<n>.number_in(hit) == number
+  claim stored.is_repairable() and view(stored.groups) == view(@groups)
+  claim stored.unreported().plus(image.frame_repairs(hit, @groups.size), 0) == @counted().plus(1, 0)
+
+  spec index = bit / group_bits - 1
+
+  @image_is_whole(saved, number)
+  image.flip_shows_in_group(saved, hit, bit, @groups.size)
+  image.flip_keeps_the_frames(saved, hit, bit, @groups.size)
+  listing.health_shows_soundness(@groups)
+  sound_groups_owe_nothing(health_of(@groups))
+  if 0 <= index < @groups.size {
+    memory.flipped_group_is_repairable(@groups, stored.groups, index, bit % group_bits)
+  } else if index == @groups.size {
+    @ledger.flip_is_one_repair(stored.ledger, bit % group_bits)
+  }
+}

@@ -229,6 +229,22 @@ pub fn save_then_load(edit params: Params, edit buffer: [u8], number: u64) -> Pr
   proof_only(is_save(loaded, params, number, 0))
 }
 
+// Flip any bit of an image. It loads as it was saved, with one more repair.
+pub fn flip_then_load(edit params: Params, number: u64, bit: Size) -> ProofOnly<Bool> {
+  require bit < image_size * 8
+
+  claim succeeds and result
+
+  var flash: Image = [0; image_size]
+  params.save(edit flash, number)
+  spec saved = flash
+  flash[bit / 8] ^= u8(1) << (bit % 8)
+  proof params.flip_in_image_is_repairable(saved, flash, number, bit)
+  loaded = Params.load(flash)
+  proof loaded.params.mending_is_exact(params)
+  proof_only(is_save(loaded, params, number, 1))
+}
+
 // A save is copied over one with another number, and the power fails. What loads is one of the two.
 pub fn cut_over_image(
   edit older: Params,

@@ -114,3 +114,88 @@ pub proof fn cut_shows_in_frames(flash: [u8], image: [u8], behind: [u8], count: 
     prove number_in(flash, count) is none
   }
 }
+
+// Just this bit differs, counting from the lowest bit of the first byte.
+pub spec fn is_flipped(before: [u8], after: [u8], bit: Int) -> Bool {
+  0 <= bit < before.size * 8
+    and after == before.with_item_at(bit / 8, before[bit / 8] ^ (u8(1) << (bit % 8)))
+}
+
+proof fn flip_shows_in_word(before: [u8], after: [u8], bit: Int, start: Int) {
+  require is_flipped(before, after, bit), 0 <= start, start + 4 <= before.size
+
+  spec offset = bit - start * 8
+
+  claim after.load_le32(start)
+      == before.load_le32(start) ^ (if 0 <= offset < 32 { u32(1) << offset } else { 0 }) by {
+    if 0 <= offset < 32 {
+      prove after.load_le32(start) == before.load_le32(start) ^ (u32(1) << offset) by {
+        cases offset
+      }
+    }
+  }
+}
+
+proof fn flip_shows_in_long_word(before: [u8], after: [u8], bit: Int, start: Int) {
+  require is_flipped(before, after, bit), 0 <= start, start + 8 <= before.size
+
+  spec offset = bit - start * 8
+
+  claim after.load_le64(start)
+      == before.load_le64(start) ^ (if 0 <= offset < 64 { u64(1) << offset } else { 0 }) by {
+    cases 0 <= offset < 64
+  }
+}
+
+proof fn flip_shows_in_slot(before: [u8], after: [u8], bit: Int) {
+  spec start = bit / slot_bits * slot_bytes
+
+  require is_flipped(before, after, bit), start + slot_bytes <= before.size
+
+  claim slot_in(after, start) == slot_in(before, start).flipped(bit % slot_bits)
+
+  flip_shows_in_long_word(before, after, bit, start)
+  flip_shows_in_word(before, after, bit, start + 8)
+  flip_shows_in_word(before, after, bit, start + 12)
+}
+
+// A flip in the bytes is a flip in one group, just as it would be in memory.
+pub proof fn flip_shows_in_group(before: [u8], after: [u8], bit: Int, group_count: Size) {
+  require is_flipped(before, after, bit), bit < (group_count + 3) * group_bits
+  require before.size >= (group_count + 3) * group_bytes
+
+  spec hit = bit / group_bits
+
+  claim every index in 0..group_count + 3 {
+    if index != hit { group_in(after, index) == group_in(before, index) }
+  } by {
+    same_bytes_same_group(after, before, index)
+  }
+
+  claim group_in(after, hit) == group_in(before, hit).flipped(bit % group_bits)
+
+  flip_shows_in_slot(before, after, bit)
+  prove every at in 0..group_slots {
+    if at != bit % group_bits / slot_bits {
+      group_in(after, hit).slots[at] == group_in(before, hit).slots[at]
+    }
+  } by {
+    same_bytes_same_slot(after, before, hit * group_bytes + at * slot_bytes)
+  }
+}
+
+pub proof fn flip_keeps_the_frames(before: [u8], after: [u8], bit: Int, group_count: Size) {
+  require is_flipped(before, after, bit), bit < (group_count + 3) * group_bits
+  require number_in(before, group_count) is not none, frame_repairs(before, group_count) == 0
+
+  spec hit = bit / group_bits
+
+  claim number_in(after, group_count) == number_in(before, group_count)
+  claim frame_repairs(after, group_count) == if hit == 0 or hit == group_count + 2 { 1 } else { 0 }
+
+  flip_shows_in_group(before, after, bit, group_count)
+  if hit == 0 or hit == group_count + 2 {
+    prove group_in(before, hit).is_sound()
+    prove frame_of(group_in(after, hit)) == frame_of(group_in(before, hit))
+  }
+}

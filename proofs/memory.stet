@@ -120,6 +120,28 @@ pub proof fn failing_slots_show_in_view(before: [Group], after: [Group]) {
   }
 }
 
+pub proof fn flipped_group_is_repairable(
+  before: [Group],
+  after: [Group],
+  index: Int,
+  bit: GroupBit,
+) {
+  require after.size == before.size, 0 <= index < before.size
+  require every other in 0..before.size {
+    before[other].is_sound()
+      and after[other] == if other == index { before[other].flipped(bit) } else { before[other] }
+  }
+
+  claim is_repairable(after) and view(after) == view(before)
+  claim repairs_in(health_of(after)) == repairs_in(health_of(before)) + 1
+  claim losses_in(health_of(after)) == losses_in(health_of(before))
+
+  cells_are_readings(before[index])
+  cells_are_readings(after[index])
+  totals_follow_group(before, after, index)
+  view_follows_group(before, after, index)
+}
+
 pub proof fn new_groups_are_empty(groups: [Group]) {
   require groups.size > 0, every group in groups { group == Group.new() }
 
