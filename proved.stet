@@ -304,6 +304,25 @@ pub fn cut_over_erased(edit params: Params, number: u64, fill: u8, cut: Size) ->
   proof_only(is_save(loaded, params, number, frame_repairs(flash, group_count)))
 }
 
+// Whatever becomes of the other image, a whole one is only passed over for a number that's as high.
+pub fn load_beside(
+  edit params: Params,
+  number: u64,
+  other: [u8],
+  is_first: Bool,
+) -> ProofOnly<Bool> {
+  claim succeeds and result
+
+  var flash: Image = [0; image_size]
+  params.save(edit flash, number)
+  proof params.image_is_whole(flash, number)
+  chosen = if is_first { Params.load_newer(flash, other) } else { Params.load_newer(other, flash) }
+  is_taken = (chosen.source is :first) == is_first
+  proof if is_taken { chosen.params.mending_is_exact(params) }
+  loaded = Loaded { params: chosen.params, number: chosen.number }
+  proof_only(if is_taken { is_save(loaded, params, number, 0) } else { chosen.number >= number })
+}
+
 // Blank flash is refused, whatever its length.
 pub fn load_erased(bytes: [u8], fill: u8) {
   claim if fill is 0x00 | 0xff and bytes.all(byte => byte == fill) { fails }

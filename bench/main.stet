@@ -65,8 +65,8 @@ fn measure<n>(title: Str, keys: [u32]) {
     image[0]
   })
 
-  time_each("load", calls / params.patrol_steps(), _ => {
-    var loaded = ParamTable<n>.load(image) catch _ { panic("the image is whole") }
+  time_each("load_newer", calls / params.patrol_steps(), _ => {
+    var loaded = ParamTable<n>.load_newer(image, image) catch _ { panic("the image is whole") }
     loaded.params.take_report().repairs + loaded.number
   })
 
