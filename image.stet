@@ -103,11 +103,7 @@ pub fn read(bytes: [u8], edit groups: [Group]) -> Ledger {
 
   claim result.position() == stored.position()
 
-  for index in 0..groups.size {
-    invariant every done in 0..index { groups[done] == group_in(bytes, done + 1) }
-
-    groups[index] = read_group(bytes, index + 1)
-  }
+  for index in 0..groups.size { groups[index] = read_group(bytes, index + 1) }
 
   var ledger = Ledger.of(read_group(bytes, groups.size + 1))
   var first_frame = read_group(bytes, 0), last_frame = read_group(bytes, groups.size + 2)

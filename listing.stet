@@ -7,11 +7,11 @@
 
 import ./books { health_of }
 import ./group { Group, data_slots }
-import ./layout { each_entry_is_the_value, is_consistent, layout, layout_follows_view, value_of }
+import ./layout { is_consistent, layout, value_of }
 import ./memory { intact_slot_is_its_cell }
 import ./probe { distance, home_of }
 import ./slot { Slot }
-import ./view { Cell, cell_of, holds, is_between, is_stored, reaches, view }
+import ./view { Cell, cell_of, holds, is_stored, reaches, view }
 
 part proofs/listing
 
@@ -39,8 +39,6 @@ pub fn has_doubt(groups: [Group]) -> Bool {
   claim result == any at in 0..view(groups).size { view(groups)[at].state.is_doubted() }
 
   for at in 0..groups.size * data_slots {
-    invariant every passed in 0..at { not view(groups)[passed].state.is_doubted() }
-
     if slot_at(groups, at).state().is_doubted() { return true }
   }
 
@@ -78,12 +76,9 @@ fn gather_positions(groups: [Group], edit room: [Entry]) -> Size {
     if slot.state() is :empty { last_empty = at }
     if not slot.state().is_used() { continue }
     steps = distance(home_of(slot.key, capacity), at, capacity)
-    proof last_empty_decides_reach(cells, last_empty, home_of(slot.key, capacity), at)
     if last_empty is some(empty) and distance(empty, at, capacity) <= steps { continue }
-    spec before = room[..count]
     room[count] = Entry { key: slot.key, value: u64(at) }
     count += 1
-    proof one_more_position(before, room[..count], cells, at)
   }
 
   count
@@ -93,13 +88,11 @@ fn gather_positions(groups: [Group], edit room: [Entry]) -> Size {
 fn sort_by_key(edit entries: [Entry]) {
   claim is_permutation(entries, old entries) and is_sorted_down_to(entries, 0)
 
-  for bit in reverse 0..32 {
-    invariant is_permutation(entries, old entries) and is_sorted_down_to(entries, bit)
-
-    sort_one_more_bit(edit entries, bit)
-  }
+  for bit in reverse 0..32 { sort_one_more_bit(edit entries, bit) }
 }
 
+// The entries are in order by their higher bits, so one that's too small is only just too small,
+// and belongs right before the largest so far.
 fn sort_one_more_bit(edit entries: [Entry], bit: Size) {
   require bit < 32
   proved require is_sorted_down_to(entries, bit + 1)
@@ -147,14 +140,10 @@ fn take_nearest_values(groups: [Group], edit entries: [Entry]) -> Size {
   capacity = groups.size * data_slots
   var count = 0, fewest_steps = 0
   for index in 0..entries.size {
-    invariant 0 <= count <= index and (count > 0 or index == 0)
     invariant every later in index..entries.size { entries[later] == (old entries)[later] }
     invariant if count > 0 { entries[count - 1].key == (old entries)[index - 1].key }
-    invariant every j in 0..count {
-      every i in 0..j { entries[i].key < entries[j].key }
-    }
 
-    invariant every i in 0..count { is_found(view(groups), entries[i]) }
+    // Each key that's been passed has an entry.
     invariant every done in 0..index {
       any i in 0..count { entries[i].key == (old entries)[done].key }
     }

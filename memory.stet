@@ -3,8 +3,8 @@
 // A position counts data slots across all the groups, and leaves out their parity slots.
 
 import ./books {
-  health_of, keeps_books, losses_in, no_losses_means_repairable, repairs_in,
-  sound_groups_owe_nothing, total_has_each_loss, totals_follow_group,
+  health_of, keeps_books, losses_in, no_losses_means_repairable, repairs_in, total_has_each_loss,
+  totals_follow_group,
 }
 import ./group {
   Group, GroupBit, contents_decide_the_group, data_slots, failing_slots_are_only_damage,

@@ -207,6 +207,7 @@ fn ParamTable.mend_all<n>(edit self) {
   claim keeps_books(old @groups, old @ledger, @groups, @ledger)
 
   for index in 0..@groups.size {
+    // Mending a group keeps what the earlier ones kept.
     invariant keeps_books(old @groups, old @ledger, @groups, @ledger) and @keeps_all_of(old self)
     invariant every mended in 0..index { @is_sound_group(mended) }
 
@@ -578,12 +579,6 @@ internal proof fn ParamTable.image_is_whole<n>(self, bytes: [u8], number: u64) {
   claim image.ends_with_number(bytes, @groups.size) == number
 
   image.image_is_whole(bytes, @groups, @ledger, number)
-}
-
-internal proof fn ParamTable.same_image_same_table<n>(a: [u8], b: [u8]) {
-  require n > 0, image.has_same_table(a, b, (n + data_slots - 1) / data_slots)
-
-  claim ParamTable<n>.in_image(a) == ParamTable<n>.in_image(b)
 }
 
 internal proof fn ParamTable.damage_tells_no_lie<n>(self, before: ParamTable<n>) {

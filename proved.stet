@@ -267,13 +267,9 @@ pub fn cut_over_image(
     older.image_is_whole(behind, older_number)
     newer.image_is_whole(buffer, newer_number)
     cut_shows_in_frames(flash, buffer, behind, group_count, cut)
-    if loaded.number == newer_number {
-      Params.same_image_same_table(flash, buffer)
-      loaded.params.mending_is_exact(newer)
-    } else {
-      Params.same_image_same_table(flash, behind)
-      loaded.params.mending_is_exact(older)
-    }
+
+    // The number says which save's groups are between the frames.
+    loaded.params.mending_is_exact(if loaded.number == newer_number { newer } else { older })
   }
 
   spec repairs = frame_repairs(flash, group_count)
@@ -297,7 +293,6 @@ pub fn cut_over_erased(edit params: Params, number: u64, fill: u8, cut: Size) ->
     erased_bytes_have_no_frame(behind, group_count, fill)
     params.image_is_whole(buffer, number)
     cut_shows_in_frames(flash, buffer, behind, group_count, cut)
-    Params.same_image_same_table(flash, buffer)
     loaded.params.mending_is_exact(params)
   }
 

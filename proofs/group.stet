@@ -163,8 +163,6 @@ pub proof fn failing_slots_are_only_damage(before: Group, after: Group) {
     if after.has_one_damaged() {
       prove after == before.with_slot(index, after.slots[index])
       flip_is_restorable(before, index, after.slots[index])
-    } else {
-      prove after.health() is :ruined(_)
     }
   }
 }

@@ -16,12 +16,6 @@ pub proof fn same_bytes_same_group(a: [u8], b: [u8], index: Int) {
   require every at in start..start + group_bytes { a[at] == b[at] }
 
   claim group_in(a, index) == group_in(b, index)
-
-  prove every at in 0..group_slots {
-    group_in(a, index).slots[at] == group_in(b, index).slots[at]
-  } by {
-    same_bytes_same_slot(a, b, start + at * slot_bytes)
-  }
 }
 
 pub proof fn image_is_whole(bytes: [u8], groups: [Group], ledger: Ledger, number: u64) {
@@ -49,8 +43,6 @@ pub proof fn erased_bytes_have_no_frame(bytes: [u8], group_count: Size, fill: u8
   if start + group_bytes <= bytes.size {
     filled_slot_fails(bytes, start, fill)
     filled_slot_fails(bytes, start + slot_bytes, fill)
-    prove not group_in(bytes, group_count + 2).slots[0].is_intact()
-    prove not group_in(bytes, group_count + 2).slots[1].is_intact()
   }
 }
 
@@ -63,12 +55,6 @@ proof fn filled_slot_fails(bytes: [u8], start: Int, fill: u8) {
   spec word = if fill == 0 { 0 } else { u32.max_value() }
   spec value = if fill == 0 { 0 } else { u64.max_value() }
   prove slot_in(bytes, start) == Slot { value, key: word, check: word }
-  prove not Slot { value: 0, key: 0, check: 0 }.is_intact()
-  prove not Slot {
-    value: u64.max_value(),
-    key: u32.max_value(),
-    check: u32.max_value(),
-  }.is_intact()
 }
 
 // All that's between the frames is the same.
@@ -81,13 +67,11 @@ proof fn same_bytes_same_groups(a: [u8], b: [u8], from: Int, to: Int) {
   require 0 <= from, to * group_bytes <= a.size, to * group_bytes <= b.size
   require every at in from * group_bytes..to * group_bytes { a[at] == b[at] }
 
-  claim every index in from..to { group_in(a, index) == group_in(b, index) } by {
-    same_bytes_same_group(a, b, index)
-  }
+  claim every index in from..to { group_in(a, index) == group_in(b, index) }
 }
 
-// Wherever a cut falls, one end of the flash has a whole frame and all that's between the frames
-// from one side of the cut, or else the two frames disagree.
+// A cut in one frame leaves the rest of the flash all old or all new. A cut anywhere else leaves
+// frames that disagree.
 pub proof fn cut_shows_in_frames(flash: [u8], image: [u8], behind: [u8], count: Size, cut: Int) {
   require flash.size == behind.size, 0 <= cut <= image.size, image.size <= flash.size
   require every at in 0..flash.size {
@@ -104,14 +88,11 @@ pub proof fn cut_shows_in_frames(flash: [u8], image: [u8], behind: [u8], count: 
 
   if cut < group_bytes {
     same_bytes_same_groups(flash, behind, 1, count + 3)
-    prove has_same_table(flash, behind, count)
   } else if cut >= (count + 2) * group_bytes {
     same_bytes_same_groups(flash, image, 0, count + 2)
-    prove has_same_table(flash, image, count)
   } else {
     same_bytes_same_group(flash, image, 0)
     same_bytes_same_group(flash, behind, count + 2)
-    prove number_in(flash, count) is none
   }
 }
 
@@ -142,9 +123,7 @@ proof fn flip_shows_in_long_word(before: [u8], after: [u8], bit: Int, start: Int
   spec offset = bit - start * 8
 
   claim after.load_le64(start)
-      == before.load_le64(start) ^ (if 0 <= offset < 64 { u64(1) << offset } else { 0 }) by {
-    cases 0 <= offset < 64
-  }
+    == before.load_le64(start) ^ (if 0 <= offset < 64 { u64(1) << offset } else { 0 })
 }
 
 proof fn flip_shows_in_slot(before: [u8], after: [u8], bit: Int) {
@@ -154,6 +133,7 @@ proof fn flip_shows_in_slot(before: [u8], after: [u8], bit: Int) {
 
   claim slot_in(after, start) == slot_in(before, start).flipped(bit % slot_bits)
 
+  // The flip is in the value, the key or the check.
   flip_shows_in_long_word(before, after, bit, start)
   flip_shows_in_word(before, after, bit, start + 8)
   flip_shows_in_word(before, after, bit, start + 12)

@@ -21,20 +21,10 @@ spec fn has_positions(entries: [Entry], cells: [Cell], end: Int) -> Bool {
     }
 }
 
-proof fn one_more_position(before: [Entry], after: [Entry], cells: [Cell], at: Int) {
-  require 0 <= at < cells.size, has_positions(before, cells, at), is_in_reach(cells, at)
-  require after.size == before.size + 1, every i in 0..before.size { after[i] == before[i] }
-  require after[before.size].value == at, after[before.size].key == cells[at].key
-
-  claim has_positions(after, cells, at + 1)
-}
-
 proof fn reordering_keeps_positions(before: [Entry], after: [Entry], cells: [Cell]) {
   require has_positions(before, cells, cells.size), is_permutation(after, before)
 
   claim has_positions(after, cells, cells.size)
-
-  permutation_has_same_items(after, before)
 }
 
 // Going back from `end`, and around the table if need be, this is the first empty cell.
@@ -48,13 +38,6 @@ spec fn is_last_empty(cells: [Cell], last: Size?, end: Int) -> Bool {
   } else {
     every at in 0..cells.size { cells[at].state is not :empty }
   }
-}
-
-proof fn last_empty_decides_reach(cells: [Cell], last: Size?, home: Int, at: Int) {
-  require 0 <= home < cells.size, 0 <= at < cells.size, cells[at].state is not :empty
-  require is_last_empty(cells, last, at)
-
-  claim reaches(cells, home, at) == not (last is some(empty) and is_between(home, empty, at))
 }
 
 spec fn is_sorted_down_to(entries: [Entry], bit: Int) -> Bool {
@@ -83,12 +66,4 @@ pub proof fn list_has_what_is_stored(entries: [Entry], groups: [Group]) {
     (any cell in cells { holds(cell, entry.key) and cell.value == entry.value })
       and if is_consistent(groups) { value_of(layout(groups), entry.key) == entry.value }
   }
-
-  prove every at in 0..capacity {
-    is_in_reach(cells, at)
-      == (cells[at].state.is_used() and reaches(cells, home_of(cells[at].key, capacity), at))
-  }
-
-  layout_follows_view(groups)
-  if is_consistent(groups) { each_entry_is_the_value(layout(groups), capacity) }
 }

@@ -109,7 +109,6 @@ pub proof fn failing_slots_show_in_view(before: [Group], after: [Group]) {
     failing_slots_are_only_damage(before[index], after[index])
   }
 
-  sound_groups_owe_nothing(health_of(before))
   no_losses_means_repairable(health_of(after))
   prove every at in 0..before.size * data_slots {
     view(after)[at] == view(before)[at]
