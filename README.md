@@ -103,7 +103,9 @@ can load as a mix of two saves.
 
 So keep two images, and overwrite them in turn. Of those that aren't refused, `load_newer` takes the
 one with the higher number, or the first on a tie, even if it has losses. It takes nothing from the
-other, and fails only if both are refused. Write the next save over the one that it didn't take.
+other, and fails only if both are refused. Write the next save over the one that it didn't take, with
+a higher number. If that one was refused, **erase it first**, since it may be a damaged save that has
+the very number you're about to use.
 
 ## The image's layout
 An image of a table with capacity C has C / 7 + 3 groups of 128 bytes, so that of `ParamTable<200>`

@@ -93,6 +93,9 @@ fn start_after_reset(edit flash: Flash) {
 
   Console.print("The next save goes over the image that wasn't taken.")
   edit spare = if chosen.source is :first { flash.second } else { flash.first }
+
+  // What's left of a refused image may have the next number, which mustn't be behind a cut.
+  if chosen.is_other_refused { spare.fill(0xff) }
   chosen.params.save(edit spare, chosen.number + 1)
   next = Params.load_newer(flash.first, flash.second)
   Console.print("  save {next.number} is in the {next.source.name} image")

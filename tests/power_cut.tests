@@ -128,3 +128,13 @@ test "a copy that's cut short over an image with another capacity never mixes wi
     } catch _ {}
   }
 }
+
+// This is the limit that README.md gives, and why a refused image should be erased.
+test "a cut over a refused image with the same number can mix two saves" {
+  var earlier = table_of<14>([(1, 10), (2, 20)]), later = table_of<14>([(1, 11), (2, 21)])
+  var behind = image_of(edit earlier, 8)
+  for bit in [0, 128] { flip(edit behind, bit) }
+  expect ParamTable<14>.load(behind) fails :not_whole
+  var mixed = ParamTable<14>.load(cut_copy(image_of(edit later, 8), behind, 256)).params
+  expect mixed.get(1) == :found(10) and mixed.get(2) == :found(21)
+}
