@@ -88,24 +88,24 @@ Frequent patrols shorten the time in which any of this can happen. If a wrong va
 dangerous, check its range as well, and after a loss store every parameter again.
 
 ## Saving and loading
-An image keeps the table's protection and its uncertainty, so each key of a loaded table answers as it
-did just after the save. Saving takes no report and forgets no loss. Bytes beyond the image are left
-alone by saving, and ignored by loading.
+An image keeps the table's protection and its uncertainty, so each key of a loaded table answers as
+it did just after the save. Saving takes no report and forgets no loss. Bytes beyond the image are
+left alone by saving, and ignored by loading.
 
 Loading checks the whole image, and repairs or loses its slots [just as in memory](#damage). The
 loaded table's next report has that, and whatever was unreported at the save. If the framing at either
 end is beyond repair, the image is refused as `:not_whole`, and so is blank flash.
 
-Copy an image to flash **from its first byte to its last**, over erased bytes or an image with **another
-number**. If the power fails partway, the result is then refused, or loads as exactly the old save or
-the new one, with that save's number. Reused numbers and writes in another order aren't covered, and
-can load as a mix of two saves.
+Copy an image to flash **from its first byte to its last**, over erased bytes or an image with
+**another number**. If the power fails partway, the result is then refused, or loads as exactly the
+old save or the new one, with that save's number. Reused numbers and writes in another order aren't
+covered, and can load as a mix of two saves.
 
 So keep two images, and overwrite them in turn. Of those that aren't refused, `load_newer` takes the
 one with the higher number, or the first on a tie, even if it has losses. It takes nothing from the
-other, and fails only if both are refused. Write the next save over the one that it didn't take, with
-a higher number. If that one was refused, **erase it first**, since it may be a damaged save that has
-the very number you're about to use.
+other, and fails only if both are refused. Write the next save over the one that it didn't take,
+with a higher number. If that one was refused, **erase it first**, since it may be a damaged save
+that has the very number you're about to use.
 
 ## The image's layout
 An image of a table with capacity C has C / 7 + 3 groups of 128 bytes, so that of `ParamTable<200>`
@@ -149,10 +149,14 @@ To decode an image:
 A group takes 128 bytes, and the table's own state takes one more, so `ParamTable<200>` is 3,840
 bytes. bench/main.stet measured these on a Xeon, with random keys in a table that's 75% full:
 
-| Keys | `get`, found | `get`, absent | `put`, replacing | `remove` and `put` | `patrol` |
-|-|-|-|-|-|-|
-| 256 | 16 ns | 40 ns | 22 ns | 114 ns | 42 ns |
-| 65,536 | 23 ns | 56 ns | 33 ns | 172 ns | 61 ns |
+| Keys | `get`, found | `get`, absent | `put`, replacing | `remove` and `put` | `patrol` | `save` | `load_newer` | `list` |
+|-|-|-|-|-|-|-|-|-|
+| 256 | 16 ns | 40 ns | 22 ns | 114 ns | 42 ns | 1 µs | 2 µs | 12 µs |
+| 65,536 | 23 ns | 56 ns | 33 ns | 172 ns | 61 ns | 0.5 ms | 0.6 ms | 9 ms |
+
+Saving, loading and listing take time in proportion to the table's size, however full or damaged it
+is. A loaded table is returned on the stack, and so is a list, which takes 16 bytes for each slot.
+With Stet's usual stack, that's enough for about 3.5 million slots, and `--stack` allows more.
 
 It uses linear probing, so leave about a quarter of it free. A call that finds a loss may go on to
 check and mend the whole table, as `forget_losses` always does.
@@ -173,13 +177,15 @@ between, so let nothing else read the table until you're done.
 **Of each call,** until damage slips past the check, and however many slots fail it:
 - No key is held twice. `get` finds every key whose slot is intact or can be rebuilt.
 - `put` sets its key's value, and `remove` takes its key out. They change no other key's value, and
-  `get`, `patrol`, `take_report`, `forget_losses` and a `put` that fails change none at all.
+  `get`, `patrol`, `take_report`, `forget_losses`, `save`, `list` and a `put` that fails change none
+  at all.
+- `list` gives each key's value.
 - A flip never changes a value. If it takes one away, there's a loss to report.
 
 **Whatever is in memory:**
 - A key is never called absent if its probe leads to it, or to a slot that fails its check and can't
   be rebuilt, or if an earlier loss could have taken it. That stays so through any `get`, `put`,
-  `patrol`, `take_report`, `remove` of other keys, and `forget_losses` that fails.
+  `patrol`, `take_report`, `save`, `list`, `remove` of other keys, and `forget_losses` that fails.
 - A value that `get` returns comes from a slot that has that key, and passed its check or was rebuilt.
 - While parity can repair every group, no call makes another key uncertain.
 - After a `put` succeeds, the key is stored. It only fails if every slot holds another key.
@@ -192,15 +198,34 @@ between, so let nothing else read the table until you're done.
   counts stop at the largest `u64`. If one is itself lost, that's a loss, and the report is partial.
 - Flip any one bit of an undamaged table, and a round of the patrol restores its groups of
   parameters bit for bit, and adds just one repair to the report.
-- No call panics, unless you give `flip_bit` a bit that's out of range. `get`, `put`, `remove`,
-  `patrol`, `take_report` and `forget_losses` always end, and never allocate.
+- `list` has just the keys that `get` would then find, once each. It's complete just if no slot is
+  doubted, and then no key is uncertain.
+- No call panics, whatever bytes it's given, unless you give `flip_bit` a bit that's out of range.
+  `get`, `put`, `remove`, `patrol`, `take_report`, `forget_losses`, `list`, `save`, `load` and
+  `load_newer` always end, and never allocate.
+
+**Of images:**
+- `save` fails just if the buffer is too short, and then changes nothing. Otherwise it leaves the
+  table with good checks and parity, and the bytes beyond the image alone.
+- An image loads with its number, every bit of its parameters and its unreported counts. That holds
+  with any one bit of it flipped, which adds just one repair.
+- A copy that's cut short, over an undamaged image with the same capacity and another number or over
+  erased bytes, is refused or loads as one of those saves, with that save's number. Only repairs of
+  the frames are added to its report. Blank flash is refused.
+- With any damage to an image, so long as none has slipped past a check there or before the save, the
+  loaded table gives no value that the save didn't hold, and calls no key absent that was found or
+  uncertain. If a value is gone, its report has a loss.
+- `load` accepts just the bytes whose two frames can be mended, agree, and have its capacity. The
+  report then has the image's counts, and each repair and loss in it.
+- `load_newer` fails just if `load` would refuse both images. Otherwise it loads the one with the
+  higher number, or the first on a tie, and says which, and whether the other was refused.
 
 **Where the proofs stop.** They show that one flip makes an intact slot fail its check, and leave
 further flips in that slot to the tests. Nothing can promise the right value once damage has
 [slipped past the check](#damage-that-slips-past-the-check). Bits are assumed to flip between calls.
-The probing, repair and counting code is proved for every size, and the thin methods of `ParamTable`
-for several. The laws about several calls, such as a whole life or a round of the patrol, are in
-proved.stet, and are proved for `ParamTable<100>`.
+The probing, repair, counting, listing and image code is proved for every size, and the thin methods
+of `ParamTable` for several. The laws about several calls, such as a whole life, a round of the
+patrol or a save and a load, are in proved.stet, and are proved for `ParamTable<100>`.
 
 ## What's only tested
 - That the check catches two to five flipped bits, an unbroken run of them, a 16-bit pattern of them
@@ -213,8 +238,15 @@ proved.stet, and are proved for `ParamTable<100>`.
 - That all is well after a second flip undoes the first.
 - What happens to damage that slips past the check, with one example for each case above.
 - That `ParamTable<n>` has room for n keys.
+- That an image's bytes are laid out as this page says, and which of the two refusals is given.
+- That saving, loading and listing stay fast in a crowded or badly damaged table.
+- That an incomplete list means that some key is uncertain. That would only be false if every key
+  whose probe starts at a doubted slot were stored, which takes a table of over 65,000.
+- That a key which is held in two slots is listed with the value that `get` gives.
+- A copy that's cut short over an image with another capacity, cut short twice, or has a flip too.
 - `first_bit_of`, and that `flip_bit` numbers the bits as this page says.
 
 The table is also compared with a Map, at four sizes and with keys from the whole range, both
 undamaged and under storms of flips. Some runs damage the table's own group, check the exact report,
-and go on to `forget_losses`.
+and go on to `forget_losses`. Others list, save and load it, and check that flips in an image have the
+same effect as in memory.
