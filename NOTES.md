@@ -6,9 +6,9 @@ SPEC.md and the tickets leave these open, so they were decided here.
 - **Are an image's counts part of its framing?** No. If they're beyond repair, the image still loads,
   and its report has that loss and is partial, as in memory. Refusing it would throw away good
   parameters for the sake of a count.
-- **Which refusal is it, when both fit?** An image whose header is for another capacity is refused as
-  that, even if the rest is missing or torn. If two images are both refused, the refusal is "another
-  capacity" if either's is.
+- **Which refusal is it, when both fit?** An image whose first frame is for another capacity is
+  refused as that, even if the rest is missing or torn. If two images are both refused, the refusal
+  is "another capacity" if either's is.
 - **Does a save that was cut short load with a repair?** It can. A cut that leaves just one slot of
   the framing unlike a whole save's looks like damage to that slot, so it's repaired and counted.
 - **What is a parameter?** A 32-bit key with a 64-bit value. A float is stored as its bits.
@@ -34,7 +34,8 @@ SPEC.md and the tickets leave these open, so they were decided here.
 8. Saving and listing change no key's value, hide no key, and leave no repair or loss unreported.
 
 Rules 3 to 5 and 7 can't be kept once damage slips past a slot's check, which takes at least six
-flipped bits in one slot. README.md has the cases.
+flipped bits in one slot. README.md has the cases. Rule 7 also needs each image to be copied in
+order, over erased bytes or an image with another number.
 
 ## Other rules that a user would notice
 - A loss counts slots and not keys. A lost slot may have been empty, or one of the table's own. A
