@@ -3,14 +3,12 @@
 ## Open questions
 SPEC.md and the tickets leave these open, so they were decided here.
 
-- **Are an image's counts part of its framing?** No. If they're beyond repair, the image still loads,
-  and its report has that loss and is partial, as in memory. Refusing it would throw away good
-  parameters for the sake of a count.
-- **Which refusal is it, when both fit?** An image whose first frame is for another capacity is
-  refused as that, even if the rest is missing or torn. If two images are both refused, the refusal
-  is "another capacity" if either's is.
-- **Does a save that was cut short load with a repair?** It can. A cut that leaves just one slot of
-  the framing unlike a whole save's looks like damage to that slot, so it's repaired and counted.
+- **What does adding to an uncertain key do?** It's refused, since the count may have been lost, and
+  starting from 0 would call the key absent (rule 3) and pass off a wrong total as found. That goes
+  for a counter that's new or was removed too, if a loss could have taken its key, because the table
+  can't tell them apart. The program stores a value or forgets the loss, and can then add again.
+- **Which refusal is it, when a counter is uncertain and the table is full?** Uncertain, as a lookup
+  would say. "Full" is only said of a key that's known to be new.
 - **What is a parameter?** A 32-bit key with a 64-bit value. A float is stored as its bits.
 - **How large is the table?** The program chooses when it's built, and the table never grows.
 - **Does "any stored bit" include the table's own counters?** Yes. The patrol's position and the
@@ -32,6 +30,9 @@ SPEC.md and the tickets leave these open, so they were decided here.
 7. A loaded table never gives a value that its save didn't hold, never mixes two saves, and never
    calls absent a key that was found or uncertain in that save.
 8. Saving and listing change no key's value, hide no key, and leave no repair or loss unreported.
+9. A lookup straight after an addition finds the total that it gave. That's the key's value, or 0 if
+   it's absent, plus the amount, and stops at the largest `u64`.
+10. An addition changes no other key's value, and one that's refused changes no value at all.
 
 Rules 3 to 5 and 7 can't be kept once damage slips past a slot's check, which takes at least six
 flipped bits in one slot. README.md has the cases. Rule 7 also needs each image to be copied in
@@ -44,7 +45,13 @@ order, over erased bytes or an image with another number.
 - A key that a loss could have taken is uncertain after it's removed, even if it was found before.
 - A report's counts stop at the largest `u64`.
 - A lone slot that fails its check is always rebuilt, however many bits that changes.
-- `get`, `put` and `remove` check only the slots that they pass, and needn't check parity.
+- `get`, `put`, `add` and `remove` check only the slots that they pass, and needn't check parity.
+- An addition that's refused still repairs and counts the damage that it passed.
+- An image whose counts are beyond repair still loads. Its report has that loss, and is partial.
+- An image whose first frame is for another capacity is refused as that, even if the rest is missing
+  or torn. If two images are both refused, the refusal is "another capacity" if either's is.
+- A copy that's cut short can load with a repair, if just one slot of a frame is unlike a whole
+  save's.
 - A save that's refused for its buffer checks and changes nothing.
 - Saving and listing don't move the patrol on, and a loaded table's patrol goes on from where it was.
 - A repair or loss that's unreported at a save is reported by the table that was saved, and again by
