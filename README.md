@@ -40,6 +40,7 @@ demo/main.stet goes on to a loss, a recovery, and a reset with two images. Build
 |-|-|
 | `get(key)` | Returns `:found(value)`, `:absent` or `:uncertain`. |
 | `put(key, value)` | Stores or replaces a value. It fails with `Full` if all `capacity()` slots hold other keys. |
+| `add(key, amount)` | Adds to a [counter](#counters), and stores and returns the total. It fails with `Full` if a new counter has no room, and with `Uncertain` if `get` would say `:uncertain`. |
 | `remove(key)` | Removes a key, and returns what `get` would have. |
 | `patrol()` | Checks and mends the next eight slots. `patrol_steps()` calls cover the whole table. |
 | `take_report()` | Returns how many slots were repaired and lost since the last report. `is_partial` is true if those counts were themselves lost. |
@@ -49,6 +50,16 @@ demo/main.stet goes on to a loss, a recovery, and a reset with two images. Build
 | `ParamTable<n>.load(bytes)` | Returns the image's table as `params`, and its `number`. It fails with the `Refusal` `:other_capacity` or `:not_whole`. |
 | `ParamTable<n>.load_newer(first, second)` | Loads one of two images. It also returns the `source`, which is `:first` or `:second`, and `is_other_refused`. |
 | `flip_bit(bit)` | For tests: flips any one of the `bit_count()` stored bits. Aim it with `first_bit_of(key)`, `slot_bits` and `group_bits`. |
+
+## Counters
+A counter is an ordinary parameter, and `boots = params.add(boot_count, 1)` counts with it. A key
+that's absent, because it was never stored or was removed, starts from 0, and an amount of 0 creates
+it like any other. The total stops at 18446744073709551615, which isn't a refusal. An addition is a
+lookup and then a store, so it repairs and counts the damage that it passes, even if it's refused.
+
+A key that's [uncertain](#damage) doesn't start again from 0, since its count may have been lost.
+Adding to it fails with `Uncertain`, even if it's really new or was removed, until you `put` a value
+to go on from, or call `forget_losses`. After that call, a counter that was lost starts from 0.
 
 ## Damage
 | In one group | What happens |
@@ -164,7 +175,7 @@ check and mend the whole table, as `forget_losses` always does.
 Until a loss is forgotten, probes have to cross its slots. If most of a large table is lost, that
 makes recovery slow: 0.2 ms for 150 keys, but up to two minutes for 65,000. It takes 5 ms if you call
 `forget_losses` first, and then `put` each parameter that isn't found. Lost keys are `:absent` in
-between, so let nothing else read the table until you're done.
+between, so let nothing else read the table or add to a counter until you're done.
 
 ## What's proved
 **Over a table's whole life,** from `new` through any calls and flips:

@@ -40,6 +40,13 @@ UnreportedLoss is Shown {
   fn text(self) -> Text { "the parameter table has a loss that hasn't been reported" }
 }
 
+// The key isn't in the table, but may have been in a slot that was lost, so its value is unknown.
+pub data Uncertain {}
+
+Uncertain is Shown {
+  fn text(self) -> Text { "the parameter table may have lost the counter's value" }
+}
+
 // The buffer is shorter than image_size().
 pub data ShortBuffer {}
 
@@ -121,6 +128,23 @@ pub fn ParamTable.put<n>(edit self, key: u32, value: u64) fails Full {
   }
 
   probe.put(edit @groups, edit @ledger, key, value)
+}
+
+// Adds to a counter, and returns the total that it stored, which stops at the largest u64. A key
+// that's absent starts from 0. One that's uncertain is refused, since its count may have been lost.
+pub fn ParamTable.add<n>(edit self, key: u32, amount: u64) -> u64 fails Full | Uncertain {
+  claim never allocates
+  claim terminates
+
+  count = match @get(key) {
+    :found(value) => value
+    :absent => 0
+    :uncertain => fail Uncertain {}
+  }
+
+  total = count.saturating_add(amount)
+  @put(key, total)
+  total
 }
 
 // Removes a parameter, and returns what get would have.
