@@ -1,6 +1,8 @@
 // Compares the table with a plain Map, through its public calls alone.
 
-import paramtable { Full, Lookup, ParamTable, Report, UnreportedLoss, group_bits, slot_bits }
+import paramtable {
+  Full, Lookup, ParamTable, Report, Uncertain, UnreportedLoss, group_bits, slot_bits,
+}
 import random
 import ./helpers { answers, flip, image_of, listed }
 
@@ -8,7 +10,7 @@ import ./helpers { answers, flip, image_of, listed }
 type Keys = numbered | high_bits | largest | scattered
 
 // A call names its key by its place in the trial's list.
-type Call = put(u8, u64) | get(u8) | remove(u8) | patrol
+type Call = put(u8, u64) | add(u8, u64) | get(u8) | remove(u8) | patrol
 
 type Trial<n> { params: ParamTable<n>, model: Map<u32, u64>, keys: List<u32>, rng: random.Rng }
   where n > 0
@@ -34,10 +36,12 @@ fn Trial.new<n>(kind: Keys, seed: u32) -> Trial<n> {
 
 fn Trial.key_at<n>(self, index: u8) -> u32 { @keys[index % @keys.size] }
 
-fn Trial.random_call<n>(edit self, put_percent: Int) -> Call {
+fn Trial.random_call<n>(edit self, store_percent: Int) -> Call {
   index = u8(@rng.below(@keys.size))
-  if @rng.below(100) < put_percent {
-    return :put(index, (u64(@rng.below(1 << 32)) << 32) | u64(@rng.below(1 << 32)))
+  if @rng.below(100) < store_percent {
+    // One store in four is an addition, and about half of those to a stored key reach the limit.
+    value = (u64(@rng.below(1 << 32)) << 32) | u64(@rng.below(1 << 32))
+    return if @rng.below(4) == 0 { :add(index, value) } else { :put(index, value) }
   }
 
   match @rng.below(4) {
@@ -57,6 +61,11 @@ fn Trial.expected<n>(self, key: u32) -> Lookup {
   if @model.get(key) is some(value) { :found(value) } else { :absent }
 }
 
+fn Trial.expected_total<n>(self, key: u32, amount: u64) -> u64 {
+  sum = i128(@model.get(key) else 0) + i128(amount)
+  u64(min(sum, 18_446_744_073_709_551_615))
+}
+
 fn Trial.expect_exact<n>(edit self, call: Call) {
   match call {
     :put(index, value) => {
@@ -66,6 +75,16 @@ fn Trial.expect_exact<n>(edit self, call: Call) {
         @model[key] = value
       } else {
         expect @params.put(key, value) fails Full {}
+      }
+    }
+    :add(index, amount) => {
+      key = @key_at(index)
+      if @model.has(key) or @model.size < (n + 6) / 7 * 7 {
+        total = @expected_total(key, amount)
+        expect @params.add(key, amount) == total
+        @model[key] = total
+      } else {
+        expect @params.add(key, amount) fails Full {}
       }
     }
     :get(index) => expect @params.get(@key_at(index)) == @expected(@key_at(index))
@@ -97,13 +116,13 @@ test "without damage, it's a Map" (calls: List<Call>, kind: Keys, seed: u32) {
 }
 
 fn Trial.run_with_single_flips<n>(take self) {
-  put_percent = 20 + @rng.below(70)
+  store_percent = 20 + @rng.below(70)
   for _ in 0..30 {
     for start in 0..@params.bit_count() by group_bits {
       @params.flip_bit(start + @rng.below(group_bits))
     }
 
-    for _ in 0..10 { @expect_exact(@random_call(put_percent)) }
+    for _ in 0..10 { @expect_exact(@random_call(store_percent)) }
     expect sweep(edit @params) == Report { repairs: u64((n + 6) / 7 + 1) }
   }
 
@@ -145,6 +164,21 @@ fn Trial.expect_honest<n>(edit self, call: Call) -> u32? {
       expect @params.get(key) == :found(value)
       return key
     }
+    :add(index, amount) => {
+      key = @key_at(index)
+      var looked_in = copy @params
+      is_uncertain = looked_in.get(key) == :uncertain
+      total = @params.add(key, amount) catch refusal {
+        expect @params == looked_in and (refusal is Uncertain(_)) == is_uncertain
+        expect is_uncertain or @model.size - @missing_keys().size == @params.capacity()
+        return none
+      }
+
+      expect not is_uncertain and total == @expected_total(key, amount)
+      @model[key] = total
+      expect @params.get(key) == :found(total)
+      return key
+    }
     :get(index) => expect [@expected(@key_at(index)), :uncertain].has(@params.get(@key_at(index)))
     :remove(index) => {
       key = @key_at(index)
@@ -159,14 +193,14 @@ fn Trial.expect_honest<n>(edit self, call: Call) -> u32? {
 
 fn Trial.run_with_losses<n>(take self) {
   var missing_before = List<u32>()
-  put_percent = 20 + @rng.below(70)
+  store_percent = 20 + @rng.below(70)
   groups = @params.patrol_steps()
   for _ in 0..12 {
     // The last group is spared here, so that the counts are complete.
     for _ in 0..@rng.below(groups + 3) { @params.flip_bit(@rng.below(groups * group_bits)) }
 
     for _ in 0..3 * groups {
-      if @expect_honest(@random_call(put_percent)) is some(stored) {
+      if @expect_honest(@random_call(store_percent)) is some(stored) {
         missing_before.retain(other => other != stored)
       }
     }
