@@ -33,8 +33,8 @@ fn main() {
 }
 ```
 
-demo/main.stet goes on to a loss, a recovery, and a reset with two images. Build it with
-`stet build demo/main.stet -o tmp/demo`.
+demo/main.stet goes on to a loss, a recovery, and a reset with two images, across which it counts its
+boots. Build it with `stet build demo/main.stet -o tmp/demo`.
 
 | Call | What it does |
 |-|-|

@@ -9,6 +9,9 @@ table Param      | key: u32 | at_launch: u64 {
   radio_hz       | 0x300    | 437_425_000
 }
 
+// A counter needs no value at launch.
+const boot_count: u32 = 0x001
+
 type Params = ParamTable<56>
 
 // This stands in for two pages of flash, which start out erased and outlast a reset.
@@ -29,6 +32,15 @@ fn print_report(edit params: Params) {
   Console.print("  repairs: {report.repairs}, losses: {report.losses}")
 }
 
+fn count_boot(edit params: Params) {
+  boots = params.add(boot_count, 1) catch refusal {
+    Console.print("  this boot wasn't counted: {refusal}")
+    return
+  }
+
+  Console.print("  this is boot {boots}")
+}
+
 fn main() {
   var flash = Flash {}
   run_until_power_fails(edit flash)
@@ -36,7 +48,9 @@ fn main() {
 }
 
 fn run_until_power_fails(edit flash: Flash) {
+  Console.print("The satellite starts for the first time.")
   var params = Params.new()
+  count_boot(edit params)
   for param in Param.all { params.put(param.key, param.at_launch) }
   radio = Param.radio_hz.key
   radio_bit = params.first_bit_of(radio) else panic("it was just stored")
@@ -86,6 +100,7 @@ fn start_after_reset(edit flash: Flash) {
   var chosen = Params.load_newer(flash.first, flash.second)
   Console.print("  save {chosen.number} is in the {chosen.source.name} image")
   if chosen.is_other_refused { Console.print("  the other image was refused") }
+  count_boot(edit chosen.params)
   listing = chosen.params.list()
   for entry in listing.entries() { Console.print("  0x{entry.key.hex(3)} is {entry.value}") }
   Console.print("  the list is {if listing.is_complete { "complete" } else { "incomplete" }}")

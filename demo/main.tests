@@ -1,11 +1,12 @@
 import system { FakeLog, FakeStdout }
 
-test "the radio's frequency is repaired, lost, restored, and loaded after a reset" {
+test "the radio's frequency is repaired, lost, restored and loaded, and both boots are counted" {
   var stdout = FakeStdout.new()
   code = with Console = edit stdout, Log = FakeLog.new() { main() }
   expect code == 0
   printed = stdout.out.utf8_lossy()
   expect printed.lines().filter_map(line => line.strip_prefix("  ")) == [
+    "this is boot 1",
     "radio_hz is 437425000",
     "repairs: 1, losses: 0",
     "repairs: 9, losses: 0",
@@ -18,6 +19,8 @@ test "the radio's frequency is repaired, lost, restored, and loaded after a rese
     "radio_hz is 437425000",
     "save 2 is in the second image",
     "the other image was refused",
+    "this is boot 2",
+    "0x001 is 2",
     "0x100 is 30",
     "0x200 is 1850",
     "0x201 is 6400",
