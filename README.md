@@ -54,8 +54,8 @@ boots. Build it with `stet build demo/main.stet -o tmp/demo`.
 ## Counters
 A counter is an ordinary parameter, and `boots = params.add(boot_count, 1)` counts with it. A key
 that's absent, because it was never stored or was removed, starts from 0, and an amount of 0 creates
-it like any other. The total stops at 18446744073709551615, which isn't a refusal. An addition is a
-lookup and then a store, so it repairs and counts the damage that it passes, even if it's refused.
+it like any other. The total stops at 18446744073709551615, which isn't a refusal. An addition probes
+once, and repairs and counts the damage that it passes as a lookup does, even if it's refused.
 
 A key that's [uncertain](#damage) doesn't start again from 0, since its count may have been lost.
 Adding to it fails with `Uncertain`, even if it's really new or was removed, until you `put` a value

@@ -25,6 +25,7 @@ import ./view { has_same_doubts, holds, is_repairable, is_stored, may_have, view
 
 pub type Lookup = probe.Lookup
 pub type Full = probe.Full
+pub type Uncertain = probe.Uncertain
 pub type Report = ledger.Report
 pub type Refusal = image.Refusal
 pub type Source = image.Source
@@ -38,13 +39,6 @@ pub data UnreportedLoss {}
 
 UnreportedLoss is Shown {
   fn text(self) -> Text { "the parameter table has a loss that hasn't been reported" }
-}
-
-// The key isn't in the table, but may have been in a slot that was lost, so its value is unknown.
-pub data Uncertain {}
-
-Uncertain is Shown {
-  fn text(self) -> Text { "the parameter table may have lost the counter's value" }
 }
 
 // The buffer is shorter than image_size().
@@ -136,15 +130,7 @@ pub fn ParamTable.add<n>(edit self, key: u32, amount: u64) -> u64 fails Full | U
   claim never allocates
   claim terminates
 
-  count = match @get(key) {
-    :found(value) => value
-    :absent => 0
-    :uncertain => fail Uncertain {}
-  }
-
-  total = count.saturating_add(amount)
-  @put(key, total)
-  total
+  probe.add(edit @groups, edit @ledger, key, amount)
 }
 
 // Removes a parameter, and returns what get would have.

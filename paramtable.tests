@@ -482,6 +482,9 @@ test "whatever the slots hold, a lookup finds an addition's total, and no other 
       expect now == was or (now.key == key and (was.key == key or not was.state().is_used()))
     }
 
+    var stored_in = copy looked_in
+    stored_in.put(key, total)
+    expect params == stored_in
     expect params.get(key) == :found(total)
 
     // The lookup of another key may itself meet a loss, and go on to give up a group with a slip.

@@ -28,6 +28,13 @@ Full is Shown {
   fn text(self) -> Text { "the parameter table is full" }
 }
 
+// The key isn't in the table, but may have been in a slot that was lost, so its value is unknown.
+pub data Uncertain {}
+
+Uncertain is Shown {
+  fn text(self) -> Text { "the parameter table may have lost the counter's value" }
+}
+
 // Where a probe ended: at its key, or else with the first vacant slot that it saw, if any.
 type Search = hit(Size, Slot) | miss(Size?)
 
@@ -198,6 +205,24 @@ pub fn put(edit groups: [Group], edit ledger: Ledger, key: u32, value: u64) fail
       storing_updates(layout(old groups), capacity, at, key, value)
     }
   }
+}
+
+// A get and a put that share one search.
+pub fn add(edit groups: [Group], edit ledger: Ledger, key: u32, amount: u64) -> u64
+    fails Full | Uncertain {
+  require groups.size > 0
+
+  found = search(edit groups, edit ledger, key)
+  (at, total) = match found {
+    :hit(position, slot) => (position, slot.value.saturating_add(amount))
+    :miss(vacancy) => {
+      if verdict_on_missing(edit groups, edit ledger, key) is :uncertain { fail Uncertain {} }
+      (vacancy else fail Full {}, amount)
+    }
+  }
+
+  store(edit groups, edit ledger, at, key, total)
+  total
 }
 
 // The doubt belongs to the position, so it stays whatever is stored there.

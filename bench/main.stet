@@ -36,6 +36,16 @@ fn measure<n>(title: Str, keys: [u32]) {
     1
   })
 
+  time_each("get and put", calls, turn => {
+    :found(count) = params.get(order[turn % 65536]) else panic("the key is stored")
+    params.put(order[turn % 65536], count + 1) catch _ { panic("the key has a slot") }
+    count + 1
+  })
+
+  time_each("add", calls, turn => {
+    params.add(order[turn % 65536], 1) catch _ { panic("the key is stored") }
+  })
+
   time_each("remove and put", calls, turn => {
     _ = params.remove(order[turn % 65536])
     params.put(order[turn % 65536], u64(turn)) catch _ { panic("a slot was just freed") }
