@@ -129,6 +129,41 @@ pub fn ParamTable.put<n>(edit self, key: u32, value: u64) fails Full {
 pub fn ParamTable.add<n>(edit self, key: u32, amount: u64) -> u64 fails Full | Uncertain {
   claim never allocates
   claim terminates
+  claim if succeeds { @is_stored(key) and @may_have(key) }
+  claim if fails Full(_) {
+    not (old self).may_have(key)
+      and every cell in view(old @groups) { cell.state.is_used() and cell.key != key }
+  }
+
+  claim if fails Uncertain(_) { @is_doubted(key) }
+  claim if fails and (old self).is_repairable() { not (old self).is_stored(key) }
+
+  // A count that damage could be hiding never starts again from 0.
+  claim if succeeds and (old self).may_have(key) {
+    any cell in view(old @groups) {
+      holds(cell, key) and result == probe.total_of(cell.value, amount)
+    }
+  }
+
+  claim every other: u32 {
+    if (old self).may_have(other) { @may_have(other) }
+  }
+
+  claim if (old self).is_repairable() { @is_repairable() and @has_the_doubts_of(old self) }
+  claim if (old self).is_consistent() {
+    if succeeds {
+      result == probe.total_of((old self).value_of(key) else 0, amount)
+    } else {
+      (old self).value_of(key) is none
+    }
+  }
+
+  claim if (old self).is_consistent() {
+    @is_consistent() and every other: u32 {
+      @value_of(other)
+        == if other == key and succeeds { result } else { (old self).value_of(other) }
+    }
+  }
 
   probe.add(edit @groups, edit @ledger, key, amount)
 }

@@ -212,16 +212,64 @@ pub fn add(edit groups: [Group], edit ledger: Ledger, key: u32, amount: u64) -> 
     fails Full | Uncertain {
   require groups.size > 0
 
+  spec capacity = groups.size * data_slots
+  spec home = home_of(key, capacity)
+
+  claim keeps_books(old groups, old ledger, groups, ledger)
+  claim if fails Full(_) {
+    every cell in view(old groups) { cell.state.is_used() and cell.key != key }
+  }
+
+  claim if fails Uncertain(_) { view(groups)[home].state.is_doubted() }
+  claim if fails { is_mended_from(view(old groups), view(groups)) }
+  claim if fails and is_repairable(old groups) { not is_stored(view(old groups), key, home) }
+  claim if fails Full(_) { not may_have(view(old groups), key, home) }
+  claim if succeeds { is_stored(view(groups), key, home) }
+  claim if succeeds and may_have(view(old groups), key, home) {
+    any cell in view(old groups) { holds(cell, key) and result == total_of(cell.value, amount) }
+  }
+
+  claim every other: u32 {
+    is_not_hidden(view(old groups), view(groups), other, home_of(other, capacity))
+  }
+
+  claim if is_repairable(old groups) {
+    is_repairable(groups) and has_same_doubts(view(old groups), view(groups))
+  }
+
+  claim if is_consistent(old groups) {
+    is_consistent(groups)
+      and if succeeds {
+        result == total_of(value_of(layout(old groups), key) else 0, amount)
+          and is_updated(layout(old groups), layout(groups), key, result)
+      } else {
+        value_of(layout(old groups), key) is none and layout(groups) == layout(old groups)
+      }
+  }
+
   found = search(edit groups, edit ledger, key)
+  spec searched = view(groups)
+  proof search_is_right(groups, key, found)
+  proof mending_hides_no_key(view(old groups), searched)
   (at, total) = match found {
     :hit(position, slot) => (position, slot.value.saturating_add(amount))
     :miss(vacancy) => {
-      if verdict_on_missing(edit groups, edit ledger, key) is :uncertain { fail Uncertain {} }
+      verdict = verdict_on_missing(edit groups, edit ledger, key)
+      proof mending_hides_no_key(searched, view(groups))
+      if verdict is :uncertain { fail Uncertain {} }
       (vacancy else fail Full {}, amount)
     }
   }
 
+  spec before = view(groups)
   store(edit groups, edit ledger, at, key, total)
+  proof {
+    storing_hides_no_key(before, view(groups), at, key, home)
+    if is_consistent(old groups) {
+      storing_updates(layout(old groups), capacity, at, key, total)
+    }
+  }
+
   total
 }
 
@@ -410,6 +458,11 @@ pub fn distance(from: Size, to: Size, capacity: Size) -> Int {
 
 pub spec fn Lookup.value(self) -> u64? {
   if self is :found(value) { value } else { none }
+}
+
+// The exact sum, or the largest u64 if that's less.
+pub spec fn total_of(count: u64, amount: u64) -> u64 {
+  u64(min(count + amount, 18_446_744_073_709_551_615))
 }
 
 // A lookup's answer is no lie, whatever the damage.
