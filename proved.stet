@@ -7,12 +7,13 @@ import ./paramtable { Loaded, Lookup, ParamTable, Report }
 
 // The code under the table's methods is proved for every size, and these laws for this one.
 pub type Params = ParamTable<100>
-pub type Call = get(u32) | put(u32, u64) | remove(u32) | patrol | take_report
+pub type Call = get(u32) | put(u32, u64) | add(u32, u64) | remove(u32) | patrol | take_report
 
 inline fn make(edit params: Params, call: Call) {
   match call {
     :get(key) => _ = params.get(key)
     :put(key, value) => params.put(key, value) catch _ { return }
+    :add(key, amount) => _ = params.add(key, amount) catch _ { return }
     :remove(key) => _ = params.remove(key)
     :patrol => params.patrol()
     :take_report => _ = params.take_report()
@@ -53,6 +54,19 @@ pub fn calls_then_get(edit params: Params, calls: [Call], key: u32) -> Lookup {
   }
 
   params.get(key)
+}
+
+// A lookup straight after an addition finds the total that it gave, and a count never goes down.
+pub fn add_then_get(edit params: Params, key: u32, amount: u64) -> (u64, Lookup) {
+  claim if succeeds { result.1 != :absent }
+  claim if succeeds and (old params).is_consistent() {
+    result.1 == :found(result.0)
+      and result.0 >= amount
+      and if (old params).value_of(key) is some(count) { result.0 >= count }
+  }
+
+  total = params.add(key, amount)
+  (total, params.get(key))
 }
 
 // Whatever state the memory is in, one round of the patrol leaves no damage anywhere. It doesn't
@@ -125,17 +139,31 @@ data Diary {
   // Since the key was stored: a report has had a loss, and after that the program has forgotten it.
   has_seen_loss: Bool = false,
   has_forgotten_loss: Bool = false,
+
+  // An addition has given a total that doesn't follow from what was stored. Starting again from 0
+  // is allowed once a loss has been forgotten.
+  has_miscounted: Bool = false,
 }
 
 inline fn live_through(edit params: Params, edit diary: Diary, event: Event, key: u32) {
   match event {
     :call(:put(other, value)) => {
       params.put(other, value) catch _ { return }
-      if other == key { diary = Diary { stored: value } }
+      if other == key {
+        diary = Diary { stored: value, has_miscounted: diary.has_miscounted }
+      }
+    }
+    :call(:add(other, amount)) => {
+      total = params.add(other, amount) catch _ { return }
+      is_right = total == (diary.stored else 0).saturating_add(amount)
+        or (diary.has_forgotten_loss and total == amount)
+      if other == key {
+        diary = Diary { stored: total, has_miscounted: diary.has_miscounted or not is_right }
+      }
     }
     :call(:remove(other)) => {
       _ = params.remove(other)
-      if other == key { diary = Diary {} }
+      if other == key { diary = Diary { has_miscounted: diary.has_miscounted } }
     }
     :call(:take_report) => if params.take_report().losses > 0 { diary.has_seen_loss = true }
     :call(:get(other)) => _ = params.get(other)
@@ -173,7 +201,8 @@ pub fn life_with_single_flips(events: [Event], key: u32) -> ProofOnly<Bool> {
 
 // A table's whole life, with any damage at all, if each flip leaves its slot failing its check. It
 // never gives a wrong or stale value, and never brings a removed key back. It only calls a stored
-// key absent if the program has been told of a loss, and has then chosen to forget it.
+// key absent, or starts its count again, if the program has been told of a loss, and has then
+// chosen to forget it.
 pub fn life_with_any_flips(events: [Event], key: u32) -> ProofOnly<Bool> {
   claim result
 
@@ -181,6 +210,7 @@ pub fn life_with_any_flips(events: [Event], key: u32) -> ProofOnly<Bool> {
   spec var is_noticed = true
   for event in events {
     invariant if is_noticed { params.is_consistent() and params.shows_its_damage() }
+    invariant if is_noticed { not diary.has_miscounted }
     invariant if diary.has_forgotten_loss { diary.has_seen_loss }
     invariant if is_noticed and params.value_of(key) != diary.stored {
       params.value_of(key) is none
@@ -195,7 +225,7 @@ pub fn life_with_any_flips(events: [Event], key: u32) -> ProofOnly<Bool> {
   answer = params.get(key)
   proof_only(
     if is_noticed {
-      match answer {
+      not diary.has_miscounted and match answer {
         :found(value) => diary.stored == value
         :absent => diary.stored is none or diary.has_forgotten_loss
         :uncertain => true
