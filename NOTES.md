@@ -34,7 +34,7 @@ SPEC.md and the tickets leave these open, so they were decided here.
    it's absent, plus the amount, and stops at the largest `u64`.
 10. An addition changes no other key's value, and one that's refused changes no value at all.
 
-Rules 3 to 5 and 7 can't be kept once damage slips past a slot's check, which takes at least six
+Rules 3 to 5, 7 and 10 can't be kept once damage slips past a slot's check, which takes at least six
 flipped bits in one slot. README.md has the cases. Rule 7 also needs each image to be copied in
 order, over erased bytes or an image with another number.
 

@@ -91,9 +91,9 @@ absent. What happens next depends on the rest of its group, when that's next men
 | Another slot slipped, by the same bits | The parity agrees, so neither is ever noticed. |
 
 Calls that come before the patrol can also make a slip last. A `remove` can move the wrong slot to
-another group, where it's trusted for good. And if a slot slips to look empty, a `put` or `remove` of
-a key beyond it misses that key, whose old value comes back once the group is given up. Both report a
-loss, but the key isn't uncertain.
+another group, where it's trusted for good. And if a slot slips to look empty, a `put`, `add` or
+`remove` of a key beyond it misses that key, whose old value comes back once the group is given up.
+Both report a loss, but the key isn't uncertain.
 
 Frequent patrols shorten the time in which any of this can happen. If a wrong value would be
 dangerous, check its range as well, and after a loss store every parameter again.
@@ -165,6 +165,9 @@ bytes. bench/main.stet measured these on a Xeon, with random keys in a table tha
 | 256 | 16 ns | 40 ns | 22 ns | 114 ns | 42 ns | 1 µs | 2 µs | 12 µs |
 | 65,536 | 23 ns | 56 ns | 33 ns | 172 ns | 61 ns | 0.5 ms | 0.6 ms | 9 ms |
 
+`add` takes about 2 ns more than a `put` that replaces, and about a quarter less time than a `get`
+and then a `put`.
+
 Saving, loading and listing take time in proportion to the table's size, however full or damaged it
 is. A loaded table is returned on the stack, and so is a list, which takes 16 bytes for each slot.
 With Stet's usual stack, that's enough for about 3.5 million slots, and `--stack` allows more.
@@ -178,33 +181,44 @@ makes recovery slow: 0.2 ms for 150 keys, but up to two minutes for 65,000. It t
 between, so let nothing else read the table or add to a counter until you're done.
 
 ## What's proved
-**Over a table's whole life,** from `new` through any calls and flips:
+**Over a table's whole life,** from `new` through any calls and flips, where an `add` stores the
+total that it gives:
 - If no group of parameters is hit again before it's mended, `get` gives each key's last stored
   value, says `:absent` of a key that was removed or never stored, and is never uncertain.
 - With any number of flips, so long as each leaves its slot failing its check, `get` never gives a
   wrong or stale value, and a removed key never comes back. A stored key is only called absent if a
-  report has since shown a loss, and the program has then called `forget_losses`.
+  report has since shown a loss, and the program has then called `forget_losses`. Nor does `add`
+  start a stored count again before that: each total is the last value plus the amount, up to the
+  largest `u64`.
 
 **Of each call,** until damage slips past the check, and however many slots fail it:
 - No key is held twice. `get` finds every key whose slot is intact or can be rebuilt.
 - `put` sets its key's value, and `remove` takes its key out. They change no other key's value, and
   `get`, `patrol`, `take_report`, `forget_losses`, `save`, `list` and a `put` that fails change none
   at all.
+- `add` gives its key's value, or 0 if it has none, plus the amount, up to the largest `u64`. A `get`
+  straight after finds that total. It changes no other key's value, and none at all if it fails. It
+  never fails for a key that has a value.
 - `list` gives each key's value.
 - A flip never changes a value. If it takes one away, there's a loss to report.
 
 **Whatever is in memory:**
 - A key is never called absent if its probe leads to it, or to a slot that fails its check and can't
   be rebuilt, or if an earlier loss could have taken it. That stays so through any `get`, `put`,
-  `patrol`, `take_report`, `save`, `list`, `remove` of other keys, and `forget_losses` that fails.
+  `add`, `patrol`, `take_report`, `save`, `list`, `remove` of other keys, and `forget_losses` that
+  fails.
+- `add` never starts such a key from 0. It adds to a value that a slot has for that key, or it fails
+  with `Uncertain`.
 - A value that `get` returns comes from a slot that has that key, and passed its check or was rebuilt.
 - While parity can repair every group, no call makes another key uncertain.
 - After a `put` succeeds, the key is stored. It only fails if every slot holds another key.
+- After an `add` succeeds, the key is stored. It only fails with `Full` if every slot holds another
+  key, and with `Uncertain` if a loss could have taken the key.
 - `forget_losses` fails just if there's a loss that hasn't been reported, even one that no call has
   met yet, or one in the table's own group. If it succeeds, no key is uncertain, and every key that
   could be found still can.
 - `patrol_steps()` calls of `patrol` leave every group with good checks and parity, whatever lookups,
-  stores, removals and reports come between them. Only `flip_bit` adds damage.
+  stores, additions, removals and reports come between them. Only `flip_bit` adds damage.
 - Every repair and loss is counted once, whichever call meets it, and is in the next report. The
   counts stop at the largest `u64`. If one is itself lost, that's a loss, and the report is partial.
 - Flip any one bit of an undamaged table, and a round of the patrol restores its groups of
@@ -212,8 +226,8 @@ between, so let nothing else read the table or add to a counter until you're don
 - `list` has just the keys that `get` would then find, once each. It's complete just if no slot is
   doubted, and then no key is uncertain.
 - No call panics, whatever bytes it's given, unless you give `flip_bit` a bit that's out of range.
-  `get`, `put`, `remove`, `patrol`, `take_report`, `forget_losses`, `list`, `save`, `load` and
-  `load_newer` always end, and never allocate.
+  `get`, `put`, `add`, `remove`, `patrol`, `take_report`, `forget_losses`, `list`, `save`, `load`
+  and `load_newer` always end, and never allocate.
 
 **Of images:**
 - `save` fails just if the buffer is too short, and then changes nothing. Otherwise it leaves the
@@ -245,6 +259,8 @@ patrol or a save and a load, are in proved.stet, and are proved for `ParamTable<
 - That a loss makes no more keys uncertain than it has to.
 - That a lookup writes its repairs back to the slots that it passes, and doesn't leave them to the
   patrol.
+- That `add` leaves the table just as a `get` and then a `put` would, repairs and all, and that a `get`
+  finds its total even after damage has slipped past the check. Its speed is only measured.
 - That each call, and a round of the patrol, stays fast after a wide loss.
 - That all is well after a second flip undoes the first.
 - What happens to damage that slips past the check, with one example for each case above.

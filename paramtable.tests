@@ -402,11 +402,16 @@ test "a removal can move a slip out of its group, where the patrol would have ca
   expect params.get(keys[1]) == :found(666)
 }
 
-test "a slot that slips to empty can undo a put or a remove of a key beyond it" {
+test "a slot that slips to empty can undo a put, an add or a remove of a key beyond it" {
   keys = keys_at_home(6, 21, 2)
   var params = table_with(keys)
   params.groups[0].slots[6] = params.groups[0].slots[0]
-  if each(true, false) { params.put(keys[1], 9) } else { expect params.remove(keys[1]) == :absent }
+  match each("put", "add", "remove") {
+    "put" => params.put(keys[1], 9)
+    "add" => expect params.add(keys[1], 9) == 9
+    else => expect params.remove(keys[1]) == :absent
+  }
+
   params.patrol_all()
   expect params.take_report() == Report { losses: 7 }
   expect params.get(keys[1]) == :found(value_for(keys[1]))
