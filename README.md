@@ -170,7 +170,8 @@ and then a `put`.
 
 Saving, loading and listing take time in proportion to the table's size, however full or damaged it
 is. A loaded table is returned on the stack, and so is a list, which takes 16 bytes for each slot.
-With Stet's usual stack, that's enough for about 3.5 million slots, and `--stack` allows more.
+Stet's usual stack has room for one table of about 3.5 million slots, or for a table and its list of
+about 2 million. `--stack` allows more.
 
 It uses linear probing, so leave about a quarter of it free. A call that finds a loss may go on to
 check and mend the whole table, as `forget_losses` always does.
@@ -181,15 +182,18 @@ makes recovery slow: 0.2 ms for 150 keys, but up to two minutes for 65,000. It t
 between, so let nothing else read the table or add to a counter until you're done.
 
 ## What's proved
-**Over a table's whole life,** from `new` through any calls and flips, where an `add` stores the
-total that it gives:
+To *mend* a group is to rebuild its damaged slot, or to give up as lost what can't be rebuilt. A loss
+*marks* the keys that it could have taken, and a marked key is uncertain while it isn't in the table.
+
+**Over a table's whole life,** from `new` through any flips, lookups, stores, additions, removals,
+patrols, reports and `forget_losses`. Saving, loading and listing have their own rules below.
 - If no group of parameters is hit again before it's mended, `get` gives each key's last stored
-  value, says `:absent` of a key that was removed or never stored, and is never uncertain.
-- With any number of flips, so long as each leaves its slot failing its check, `get` never gives a
-  wrong or stale value, and a removed key never comes back. A stored key is only called absent if a
-  report has since shown a loss, and the program has then called `forget_losses`. Nor does `add`
-  start a stored count again before that: each total is the last value plus the amount, up to the
-  largest `u64`.
+  value or total, says `:absent` of a key that was removed or never stored, and is never uncertain.
+- With any number of flips, so long as each leaves its slot failing its check:
+  - `get` never gives a wrong or stale value, and a removed key never comes back.
+  - Each total from `add` is the last value plus the amount, up to the largest `u64`, and a stored
+    key is never called absent. The one exception is a key that's lost and then forgotten: once a
+    report has shown a loss and you've called `forget_losses`, it's absent, and counts from 0.
 
 **Of each call,** until damage slips past the check, and however many slots fail it:
 - No key is held twice. `get` finds every key whose slot is intact or can be rebuilt.
@@ -202,41 +206,43 @@ total that it gives:
 - `list` gives each key's value.
 - A flip never changes a value. If it takes one away, there's a loss to report.
 
-**Whatever is in memory:**
-- A key is never called absent if its probe leads to it, or to a slot that fails its check and can't
-  be rebuilt, or if an earlier loss could have taken it. That stays so through any `get`, `put`,
-  `add`, `patrol`, `take_report`, `save`, `list`, `remove` of other keys, and `forget_losses` that
-  fails.
+**Whatever is in memory,** taking each slot that passes its check at its word:
+- A key is never called absent if it's marked, or if its lookup would come to it, or to a slot that
+  fails its check and can't be rebuilt. No call changes that, except a `remove` of that key, a
+  `forget_losses` that succeeds, or `flip_bit`.
 - `add` never starts such a key from 0. It adds to a value that a slot has for that key, or it fails
   with `Uncertain`.
 - A value that `get` returns comes from a slot that has that key, and passed its check or was rebuilt.
-- While parity can repair every group, no call makes another key uncertain.
-- After a `put` succeeds, the key is stored. It only fails if every slot holds another key.
-- After an `add` succeeds, the key is stored. It only fails with `Full` if every slot holds another
-  key, and with `Uncertain` if a loss could have taken the key.
+- While parity can repair every group, no more keys are marked.
+- After a `put` or an `add` succeeds, the key is in the table. They only fail with `Full` if every
+  slot holds another key.
+- `add` only fails with `Uncertain` if the key is marked. That a loss marks no key which it couldn't
+  have taken is only tested.
 - `forget_losses` fails just if there's a loss that hasn't been reported, even one that no call has
   met yet, or one in the table's own group. If it succeeds, no key is uncertain, and every key that
   could be found still can.
-- `patrol_steps()` calls of `patrol` leave every group with good checks and parity, whatever lookups,
-  stores, additions, removals and reports come between them. Only `flip_bit` adds damage.
+- If no bit flips meanwhile, `patrol_steps()` calls of `patrol` mend every group, whatever lookups,
+  stores, additions, removals and reports come between them. No call but `flip_bit` adds damage.
 - Every repair and loss is counted once, whichever call meets it, and is in the next report. The
   counts stop at the largest `u64`. If one is itself lost, that's a loss, and the report is partial.
 - Flip any one bit of an undamaged table, and a round of the patrol restores its groups of
   parameters bit for bit, and adds just one repair to the report.
-- `list` has just the keys that `get` would then find, once each. It's complete just if no slot is
-  doubted, and then no key is uncertain.
+- `list` has just the keys that `get` would then find, once each. It's complete just if the table has
+  no mark of a loss, and then no key is uncertain.
 - No call panics, whatever bytes it's given, unless you give `flip_bit` a bit that's out of range.
   `get`, `put`, `add`, `remove`, `patrol`, `take_report`, `forget_losses`, `list`, `save`, `load`
   and `load_newer` always end, and never allocate.
 
 **Of images:**
-- `save` fails just if the buffer is too short, and then changes nothing. Otherwise it leaves the
-  table with good checks and parity, and the bytes beyond the image alone.
+- `save` fails just if the buffer is too short, and then changes nothing. Otherwise it mends the
+  whole table, and leaves the bytes beyond the image alone.
 - An image loads with its number, every bit of its parameters and its unreported counts. That holds
   with any one bit of it flipped, which adds just one repair.
-- A copy that's cut short, over an undamaged image with the same capacity and another number or over
-  erased bytes, is refused or loads as one of those saves, with that save's number. Only repairs of
-  the frames are added to its report. Blank flash is refused.
+- Copy an image in order, and stop after any byte. The result is refused, or loads as exactly the old
+  save or the new one, with that save's number. Only repairs of the frames are added to its report.
+  That's proved for a copy over erased bytes, which are all 00 or all FF, and for one over an
+  undamaged image with the same capacity and another number.
+- Blank flash is refused.
 - With any damage to an image, so long as none has slipped past a check there or before the save, the
   loaded table gives no value that the save didn't hold, and calls no key absent that was found or
   uncertain. If a value is gone, its report has a loss.
@@ -245,12 +251,16 @@ total that it gives:
 - `load_newer` fails just if `load` would refuse both images. Otherwise it loads the one with the
   higher number, or the first on a tie, and says which, and whether the other was refused.
 
-**Where the proofs stop.** They show that one flip makes an intact slot fail its check, and leave
-further flips in that slot to the tests. Nothing can promise the right value once damage has
-[slipped past the check](#damage-that-slips-past-the-check). Bits are assumed to flip between calls.
-The probing, repair, counting, listing and image code is proved for every size, and the thin methods
-of `ParamTable` for several. The laws about several calls, such as a whole life, a round of the
-patrol or a save and a load, are in proved.stet, and are proved for `ParamTable<100>`.
+**Where the proofs stop:**
+- One flip is proved to make an intact slot fail its check. That more flips in it do is only tested.
+- Damage that [slips past the check](#damage-that-slips-past-the-check) is believed. It can change a
+  value, hide a key, or wipe a mark or the count of losses, and the report may show no loss.
+- Valid slots in the wrong place are a slip too. If a page in the middle of an image is left over from
+  an older save, the image can load as a mix of the two, with an empty report.
+- Bits are assumed to flip between calls, and the stack to be [large enough](#size-and-speed).
+- The probing, repair, counting, listing and image code is proved for every size, and the methods of
+  `ParamTable` that call it for only a few. The rules about several calls, such as a whole life, a
+  round of the patrol or a save and a load, are in proved.stet, and are proved for `ParamTable<100>`.
 
 ## What's only tested
 - That the check catches two to five flipped bits, an unbroken run of them, a 16-bit pattern of them
@@ -267,8 +277,8 @@ patrol or a save and a load, are in proved.stet, and are proved for `ParamTable<
 - That `ParamTable<n>` has room for n keys.
 - That an image's bytes are laid out as this page says, and which of the two refusals is given.
 - That saving, loading and listing stay fast in a crowded or badly damaged table.
-- That an incomplete list means that some key is uncertain. That would only be false if every key
-  whose probe starts at a doubted slot were stored, which takes a table of over 65,000.
+- That an incomplete list means that some key is uncertain. That would only be false if every marked
+  key were stored, which takes a table of over 65,000.
 - That a key which is held in two slots is listed with the value that `get` gives.
 - A copy that's cut short over an image with another capacity, cut short twice, or has a flip too.
 - `first_bit_of`, and that `flip_bit` numbers the bits as this page says.
