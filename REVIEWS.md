@@ -48,3 +48,69 @@ README.md or NOTES.md allows each of these, so none is counted as a bug. The wor
 7. **README.md overstated what fits on the stack,** at sizes far beyond a satellite's. 3.4 million
    slots load, but loading and listing in one function only builds with `Box`. Without it, 2 million
    work. A caller that also made a second table stopped with `Depth` at 1.8 million.
+
+## 2027-01-09, at 556bd53
+**Two bugs were found.** This review looked where the one above didn't.
+
+### Bugs, worst first
+**1. A program that calls `list`, `load` or `load_newer` can't be released.**
+- Input: make a program with `stet new app tool`, add the library as README.md says, and run
+  `stet release` with this as src/main.stet, and the starter's other sources removed:
+  ```stet
+  import sat/paramtable { ParamTable }
+
+  fn main() {
+    var params = ParamTable<200>.new()
+    params.put(1, 10)
+    Console.print("{params.list().entries().size}")
+  }
+  ```
+- Right answer: it's released, as README.md's sample is. SPEC.md asks for a package that other
+  programs import, and README.md offers these calls to them.
+- What it did: `deps/sat.paramtable/paramtable.stet:305:3: error: unproved`, with "Its author needs to
+  fix it", and nothing was built. `load` and `load_newer` give the same at 353:19. So no released
+  program can get its parameters back after a reset.
+- `list` and `load` failed for 7, 56, 100 and 200. So did the demo as a separate program, and a C
+  library. `stet prove deps`, `--thorough` and a claim in the caller didn't help. The other calls
+  release. The caller's `stet build` and `stet prove` pass, and so does releasing the package or the
+  demo inside this folder, so only a separate caller's release shows it.
+
+**2. One flip during a call can give a wrong list, or hide a loss.** README.md says that the proofs
+assume flips between calls. But SPEC.md and rules 1 to 5 in NOTES.md make no such exception, and
+radiation doesn't wait for a call to end. Each case needs a flip within that call, so they're rare
+unless a program lists often.
+
+Each starts from a table for 200, in which keys 1 to 150 hold ten times the key. A C program called a
+release build of a thin wrapper, made in a copy of this folder, and flipped a bit of the table's own
+memory. It either single-stepped the call by the trap flag, or flipped from a timer's signal.
+
+| Input | Right answer | What it did |
+|-|-|-|
+| Flip bit 20 of key 1's value during `list`. | 1 = 10, since one flip is repaired, and a failing slot is never empty or returned (rules 1 and 2). | It listed 1 = 1048586, or left key 1 out. Both lists were **complete**. One or the other happened at 81% of the instructions tried. |
+| Call `list` at full speed, and flip a random bit of a stored value at a random moment. | The same. | Of 10,000 lists, 7,072 had a wrong value, 1,645 lacked a key, and none was incomplete. |
+| Lose key 1, by a flip in its slot and one in its parity, and a `get`. Flip bit 0 of the count of losses during `take_report`. | One loss, in this report or the next (rule 5). | At 320 of 510 instructions, no report had the loss or was partial. `forget_losses` then succeeded, and key 1 was absent. |
+| The same, but flip that bit near the end of `forget_losses`, with no report taken. | `UnreportedLoss` (rule 3). | It succeeded, and key 1 was absent, at 319 of 11,727 instructions. |
+| With no loss, flip bit 20 of either count during `take_report`. | One repair, now or in the next report. | It reported 1048576 repairs, or as many losses. |
+| Flip bit 3 of key 1's value, and then bit 20 during the `get` or `add(1, 1)` that repairs it. | 10 and 11, or uncertain (rules 2, 3 and 9). | `get` said **absent**, and `add` stored and gave **1**, each at 617 of about 1,000 instructions. The report had no loss. |
+
+### A gap that could hurt a user, for the owner to decide
+The seven above are still open.
+
+8. **A stuck bit can make a stored key absent.** In that same table, hold bit 40 of key 146's value
+   at 1. `get(146)` said absent, and `add(146, 1)` gave 1 where the count was 1460. Of the 150 keys, 3
+   were absent like this, and the other 147 uncertain. README.md only says that the table "can't work
+   around" a stuck bit. Should such a key always be uncertain?
+
+### What else was tried, and held
+- One flip after each instruction of `get`, `put`, `add`, `remove` and `patrol` in an undamaged table,
+  in the value, key and check of each slot of the group in use. One flip of a value, likewise, in
+  `save` and `forget_losses`. No value was wrong or lost. A flip that the call overwrote wasn't counted.
+- Each of the 30,720 bits of a table for 200, flipped between calls in real memory and not by
+  `flip_bit`. Every answer was right, and each flip was one exact repair.
+- 600,000 random steps with flips, saves, loads and lists, in optimized, `--dev`, `--min`, JavaScript
+  and wasm builds. A digest of the answers and image bytes was the same in all five. An aarch64 build
+  compiled, but wasn't run.
+- The calls under valgrind, with a full table, a loss and a short image: no allocation, and no error.
+- 65,000 keys in 87,000 slots, as floats, four-letter names, subsystem numbers and ten strides.
+  Storing, finding or removing them all took under 20 ms, except for a stride of 46,368, which was
+  chosen to defeat the hash, and took up to 3.2 s.
