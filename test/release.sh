@@ -1,0 +1,18 @@
+#!/bin/sh
+# Releases and runs programs that add this package as README.md says. Their releases have to prove
+# its generic methods again, with less help from its claims, so a release in this folder shows nothing.
+set -eu
+
+package=$PWD
+work=$(mktemp -d)
+trap 'rm -rf "$work"' EXIT
+
+stet new "$work/app" tool empty >/dev/null
+cd "$work/app"
+stet add "$package" sat/paramtable
+
+for program in tests/caller demo; do
+  sed 's|^import paramtable |import sat/paramtable |' "$package/$program/main.stet" >src/main.stet
+  stet release
+  out/main
+done
