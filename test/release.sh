@@ -3,6 +3,11 @@
 # its generic methods again, with less help from its claims, so a release in this folder shows nothing.
 set -eu
 
+# A call that's added later has to be released too.
+for call in $(sed -n 's/^pub fn [A-Za-z]*\.\([a-z_0-9]*\).*/\1/p' paramtable.stet); do
+  grep -q "\.$call(" tests/caller/main.stet || { echo "tests/caller never calls $call"; exit 1; }
+done
+
 package=$PWD
 work=$(mktemp -d)
 trap 'rm -rf "$work"' EXIT

@@ -1,5 +1,5 @@
 // A program that test/release.sh releases apart from this package. It panics at a wrong answer.
-import paramtable { Entry, ParamTable }
+import paramtable { Entry, ParamTable, Report }
 
 fn check(is_right: Bool, what: Str) {
   if not is_right { panic("{what} is wrong") }
@@ -25,7 +25,33 @@ fn list_save_and_load<n>() {
   check(newer.number == 2 and newer.params.get(1) == :found(20), "the newer image")
 }
 
+fn make_the_other_calls<n>() {
+  require n > 0
+
+  var params = ParamTable<n>.new()
+  check(params.capacity() >= n, "the capacity")
+  check(params.add(1, 10) == 10, "the total")
+  params.flip_bit(params.first_bit_of(1) else panic("it was just stored"))
+  params.flip_bit(params.bit_count() - 1)
+  for _ in 0..params.patrol_steps() { params.patrol() }
+  check(params.take_report() == Report { repairs: 2 }, "the report")
+  params.forget_losses()
+  check(params.remove(1) == :found(10), "the removal")
+}
+
+fn make_every_call<n>() {
+  require n > 0
+
+  list_save_and_load<n>()
+  make_the_other_calls<n>()
+}
+
+// A release proves each size by itself.
 fn main() {
-  list_save_and_load<7>()
-  list_save_and_load<200>()
+  make_every_call<1>()
+  make_every_call<7>()
+  make_every_call<56>()
+  make_every_call<100>()
+  make_every_call<200>()
+  make_every_call<87_000>()
 }
