@@ -69,6 +69,7 @@ pub fn write(edit bytes: [u8], groups: [Group], ledger: Ledger, number: u64) {
 
 // Whether the bytes start with a whole image of this many groups. Only the frames decide that.
 pub fn examine(bytes: [u8], group_count: GroupCount) -> Verdict {
+  claim if result is :whole(_) { bytes.size >= size_for(group_count) }
   claim number_in(bytes, group_count) == if result is :whole(number) { number } else { none }
   claim (result == :refused(:other_capacity))
     == (frame_in(bytes, 0) is some(frame) and frame.capacity != group_count * data_slots)
@@ -114,6 +115,7 @@ pub fn read(bytes: [u8], edit groups: [Group]) -> Ledger {
 
 // Returns none if the group is missing, beyond repair or not a frame.
 fn read_frame(bytes: [u8], index: GroupIndex) -> Frame? {
+  claim if result is not none { bytes.size >= (index + 1) * group_bytes }
   claim result == frame_in(bytes, index)
 
   if bytes.size < (index + 1) * group_bytes { return none }

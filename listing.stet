@@ -22,7 +22,8 @@ pub fn list(groups: [Group], edit room: [Entry]) -> Size {
   require groups.size > 0, room.size == groups.size * data_slots
   proved require is_all_sound(groups)
 
-  claim result <= room.size and is_list_of(room[..result], view(groups))
+  claim result <= room.size
+  claim is_list_of(room[..result], view(groups))
 
   count = gather_positions(groups, edit room)
   spec gathered = room[..count]
@@ -53,7 +54,8 @@ fn gather_positions(groups: [Group], edit room: [Entry]) -> Size {
 
   spec cells = view(groups)
 
-  claim result <= room.size and has_positions(room[..result], cells, cells.size)
+  claim result <= room.size
+  claim has_positions(room[..result], cells, cells.size)
 
   // A probe can wrap around, so the nearest empty slot before the first position is the last one.
   capacity = room.size
@@ -135,7 +137,8 @@ fn take_nearest_values(groups: [Group], edit entries: [Entry]) -> Size {
   proved require is_all_sound(groups), is_sorted_down_to(entries, 0)
   proved require has_positions(entries, view(groups), view(groups).size)
 
-  claim result <= entries.size and is_list_of(entries[..result], view(groups))
+  claim result <= entries.size
+  claim is_list_of(entries[..result], view(groups))
 
   capacity = groups.size * data_slots
   var count = 0, fewest_steps = 0
