@@ -16,8 +16,14 @@ stet new "$work/app" tool empty >/dev/null
 cd "$work/app"
 stet add "$package" sat/paramtable
 
-for program in tests/caller demo; do
-  sed 's|^import paramtable |import sat/paramtable |' "$package/$program/main.stet" >src/main.stet
+# Takes a program's folder, and a line to put at its top.
+release_and_run() {
+  echo "$2" >src/main.stet
+  sed 's|^import paramtable |import sat/paramtable |' "$package/$1/main.stet" >>src/main.stet
   stet release
   out/main
-done
+}
+
+release_and_run demo ""
+release_and_run tests/caller ""
+release_and_run tests/caller "must not panic"
