@@ -27,7 +27,7 @@ pub fn list(groups: [Group], edit room: [Entry]) -> Size {
 
   count = gather_positions(groups, edit room)
   spec gathered = room[..count]
-  sort_by_key(edit room[..count])
+  sort_by_key(edit room[..count], groups.size * data_slots)
   spec sorted = room[..count]
   proof reordering_keeps_positions(gathered, sorted, view(groups))
   take_nearest_values(groups, edit room[..count])
@@ -55,6 +55,7 @@ fn gather_positions(groups: [Group], edit room: [Entry]) -> Size {
   spec cells = view(groups)
 
   claim result <= room.size
+  claim every i in 0..result { room[i].value < room.size }
   claim has_positions(room[..result], cells, cells.size)
 
   // A probe can wrap around, so the nearest empty slot before the first position is the last one.
@@ -71,7 +72,9 @@ fn gather_positions(groups: [Group], edit room: [Entry]) -> Size {
 
   var count = 0
   for at in 0..capacity {
-    invariant 0 <= count <= at and has_positions(room[..count], cells, at)
+    invariant 0 <= count <= at
+    invariant every i in 0..count { room[i].value < room.size }
+    invariant has_positions(room[..count], cells, at)
     invariant is_last_empty(cells, last_empty, at)
 
     slot = slot_at(groups, at)
@@ -86,25 +89,39 @@ fn gather_positions(groups: [Group], edit room: [Entry]) -> Size {
   count
 }
 
+// has_positions says this too, but is too long for a caller's release to prove a guard by.
+fn are_in_table(entries: [Entry], capacity: Size) -> Bool {
+  entries.all(entry => entry.value < u64(capacity))
+}
+
 // A radix sort, which takes linear time and no memory. Each pass orders one more bit of the keys.
-fn sort_by_key(edit entries: [Entry]) {
+fn sort_by_key(edit entries: [Entry], capacity: Size) {
+  require are_in_table(entries, capacity)
+
+  claim are_in_table(entries, capacity)
   claim is_permutation(entries, old entries) and is_sorted_down_to(entries, 0)
 
-  for bit in reverse 0..32 { sort_one_more_bit(edit entries, bit) }
+  for bit in reverse 0..32 {
+    invariant are_in_table(entries, capacity)
+
+    sort_one_more_bit(edit entries, bit, capacity)
+  }
 }
 
 // The entries are in order by their higher bits, so one that's too small is only just too small,
 // and belongs right before the largest so far.
-fn sort_one_more_bit(edit entries: [Entry], bit: Size) {
-  require bit < 32
+fn sort_one_more_bit(edit entries: [Entry], bit: Size, capacity: Size) {
+  require bit < 32, are_in_table(entries, capacity)
   proved require is_sorted_down_to(entries, bit + 1)
 
+  claim are_in_table(entries, capacity)
   claim is_permutation(entries, old entries) and is_sorted_down_to(entries, bit)
 
   // Of the entries so far, those from `top` on are the largest, and are equal down to this bit.
   var top = 0
   proof prefixes_halve(bit)
   for at in 0..entries.size {
+    invariant are_in_table(entries, capacity)
     invariant 0 <= top <= at and (top < at or at == 0) and is_permutation(entries, old entries)
     invariant every other in 0..entries.size {
       prefix(entries[other].key, bit + 1) == prefix((old entries)[other].key, bit + 1)
@@ -134,6 +151,7 @@ fn prefix(key: u32, bit: Size) -> u64 {
 // Leaves one entry for each key, with the value that its probe comes to first. Returns how many.
 fn take_nearest_values(groups: [Group], edit entries: [Entry]) -> Size {
   require groups.size > 0
+  require are_in_table(entries, groups.size * data_slots)
   proved require is_all_sound(groups), is_sorted_down_to(entries, 0)
   proved require has_positions(entries, view(groups), view(groups).size)
 
@@ -143,6 +161,8 @@ fn take_nearest_values(groups: [Group], edit entries: [Entry]) -> Size {
   capacity = groups.size * data_slots
   var count = 0, fewest_steps = 0
   for index in 0..entries.size {
+    invariant 0 <= count <= index
+    invariant every later in index..entries.size { entries[later].value < capacity }
     invariant every later in index..entries.size { entries[later] == (old entries)[later] }
     invariant if count > 0 { entries[count - 1].key == (old entries)[index - 1].key }
 
