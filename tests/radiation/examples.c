@@ -1,0 +1,96 @@
+// Examples of damage during a call, in a table for 200 whose keys 1 to 150 hold ten times the key.
+#include <assert.h>
+#include <stdio.h>
+#include <string.h>
+
+#include "rig.h"
+
+enum { key_count = 150, repairs_slot = 0, losses_slot = 1 };
+
+static void start(const char *title) {
+  strcpy(trying, title);
+  table_new(table);
+  for (uint32_t key = 1; key <= key_count; key++) table_put(table, key, 10 * key);
+}
+
+static void lose_key_1(void) {
+  destroy(1);
+  assert(table_get(table, 1).kind == table_Kind_uncertain);
+}
+
+// Whether each entry of the list is right, and no key is in it twice.
+static bool is_list_right(void) {
+  bool is_listed[key_count + 1] = {0};
+  for (int index = 0; index < result.listed.count; index++) {
+    table_Entry entry = result.entries[index];
+    if (entry.key < 1 || entry.key > key_count || entry.value != 10 * entry.key) return false;
+    if (is_listed[entry.key]) return false;
+    is_listed[entry.key] = true;
+  }
+
+  return true;
+}
+
+static bool lists_every_key(int bit) {
+  return result.listed.is_complete && result.listed.count == key_count && is_list_right();
+}
+
+static bool reports_one_loss(int bit) {
+  return result.report.losses + table_take_report(table).losses == 1;
+}
+
+static bool refuses_to_forget(int bit) {
+  return result.answer.kind == table_Kind_refused
+      && table_get(table, 1).kind == table_Kind_uncertain;
+}
+
+static bool reports_at_most_a_repair(int bit) {
+  table_Report first = result.report, next = table_take_report(table);
+  return first.losses == 0 && next.losses == 0 && first.repairs + next.repairs <= 1
+      && !first.is_partial && !next.is_partial;
+}
+
+static uint32_t key;
+
+static void get(void) { result.answer = table_get(table, key); }
+
+static void add_1(void) { result.answer = table_add(table, key, 1); }
+
+static bool gives_value(int bit) {
+  return is_found(result.answer, 10 * key) || result.answer.kind == table_Kind_uncertain;
+}
+
+static bool gives_total(int bit) {
+  return is_found(result.answer, 10 * key + 1) || result.answer.kind == table_Kind_uncertain;
+}
+
+int main(void) {
+  start_rig();
+
+  start("a flip in a value, key or check while listing");
+  int first = table_first_bit_of(table, 1);
+  flip_at_each_moment(list, (int[]){first + 20, first + 67, first + 99}, 3, lists_every_key);
+
+  start("a flip in the count of losses while reporting one");
+  lose_key_1();
+  flip_at_each_moment(take_report, (int[]){own_slot(losses_slot)}, 1, reports_one_loss);
+
+  start("a flip in the count of losses while forgetting one that's unreported");
+  lose_key_1();
+  flip_at_each_moment(forget_losses, (int[]){own_slot(losses_slot)}, 1, refuses_to_forget);
+
+  start("a flip in either count while reporting nothing");
+  int counts[] = {own_slot(repairs_slot) + 20, own_slot(losses_slot) + 20};
+  flip_at_each_moment(take_report, counts, 2, reports_at_most_a_repair);
+
+  key = 1;
+  start("a second flip during the lookup that repairs the first");
+  table_flip_bit(table, first + 3);
+  flip_at_each_moment(get, (int[]){first + 20}, 1, gives_value);
+
+  start("a second flip during the addition that repairs the first");
+  table_flip_bit(table, first + 3);
+  flip_at_each_moment(add_1, (int[]){first + 20}, 1, gives_total);
+
+  return failures > 0;
+}
