@@ -21,10 +21,13 @@ stet add "$package" sat/paramtable >/dev/null
 build_and_run() {
   sed -e 's|^import paramtable |import sat/paramtable |' -e "s|^const size = .*|const size = $2|" \
     "$sources/table.stet" >src/table.stet
-  stet release src/table.stet --lib c -o "$work/$1" >/dev/null
+  stet release src/table.stet --lib c -o "$work/$1"
   cc -O2 -Wall -iquote "$work/$1" "$sources/$1.c" "$sources/rig.c" \
     "$work/$1/table_rt.c" "$work/$1/libtable.a" -pthread -o "$work/$1/run"
-  "$work/$1/run"
+  "$work/$1/run" || status=1
 }
 
+status=0
 build_and_run examples 200
+build_and_run sweep 21
+exit $status
