@@ -64,8 +64,39 @@ static bool gives_total(int bit) {
   return is_found(result.answer, 10 * key + 1) || result.answer.kind == table_Kind_uncertain;
 }
 
+static bool lists_key_or_is_incomplete(int bit) {
+  bool has_key = false;
+  for (int index = 0; index < result.listed.count; index++) {
+    has_key |= result.entries[index].key == key;
+  }
+
+  return is_list_right() && (has_key || !result.listed.is_complete);
+}
+
+static void try_stuck(const char *name, void (*call)(void), bool (*judge)(int bit), int bit) {
+  run(call);
+  if (judge(bit)) return;
+  printf("%s: %s is wrong for key %u\n", trying, name, key);
+  failures++;
+}
+
+static void stick_a_bit_of_each_value(void) {
+  for (key = 1; key <= key_count; key++) {
+    start("bit 40 of a value is stuck at 1");
+    table_Table whole = *table;
+    int bit = table_first_bit_of(table, key) + 40;
+    stick(bit, 1);
+    try_stuck("get", get, gives_value, bit);
+    try_stuck("add", add_1, gives_total, bit);
+    *table = whole;
+    try_stuck("list", list, lists_key_or_is_incomplete, bit);
+    free_stuck_bit();
+  }
+}
+
 int main(void) {
   start_rig();
+  stick_a_bit_of_each_value();
 
   start("a flip in a value, key or check while listing");
   int first = table_first_bit_of(table, 1);

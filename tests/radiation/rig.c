@@ -22,6 +22,8 @@ static ucontext_t driver, stopped;
 static char *stack_in_use;
 static volatile bool is_stopping, has_returned;
 static void (*call_to_make)(void);
+static volatile bool is_stuck, stuck_level;
+static volatile int stuck_bit;
 
 static void flip(int bit) { ((uint8_t *)table)[bit / 8] ^= 1 << bit % 8; }
 
@@ -29,7 +31,17 @@ static void protect(int access) {
   if (mprotect(table, page_size, access) != 0) abort();
 }
 
-static void watch(void) { protect(is_stopping ? PROT_NONE : PROT_READ | PROT_WRITE); }
+static void hold_stuck_bit(void) {
+  if (is_stuck && (((uint8_t *)table)[stuck_bit / 8] >> stuck_bit % 8 & 1) != stuck_level) {
+    flip(stuck_bit);
+  }
+}
+
+// A stuck bit has to be put back after each write.
+static void watch(void) {
+  hold_stuck_bit();
+  protect(is_stopping ? PROT_NONE : is_stuck ? PROT_READ : PROT_READ | PROT_WRITE);
+}
 
 static void before_access(int signal, siginfo_t *info, void *context) {
   if ((uintptr_t)info->si_addr - (uintptr_t)table >= page_size) abort();
@@ -40,7 +52,7 @@ static void before_access(int signal, siginfo_t *info, void *context) {
   }
 
   // Run just that instruction, and then come back to protect the page again.
-  if (is_stopping) ((ucontext_t *)context)->uc_mcontext.gregs[REG_EFL] |= trap_flag;
+  if (is_stopping || is_stuck) ((ucontext_t *)context)->uc_mcontext.gregs[REG_EFL] |= trap_flag;
 }
 
 static void after_access(int signal, siginfo_t *info, void *context) {
@@ -64,6 +76,16 @@ static void start_call(void (*call)(void)) {
   makecontext(&stopped, make_call, 0);
   swapcontext(&driver, &stopped);
 }
+
+void stick(int bit, bool level) {
+  is_stuck = true;
+  stuck_bit = bit;
+  stuck_level = level;
+}
+
+void free_stuck_bit(void) { is_stuck = false; }
+
+void run(void (*call)(void)) { start_call(call); }
 
 // All that it takes to go back to a stop.
 static struct {
@@ -97,6 +119,7 @@ void flip_at_each_moment(void (*call)(void), const int *bits, int bit_count, boo
     is_stopping = false;
     for (int index = 0; index < bit_count; index++) {
       flip(bits[index]);
+      hold_stuck_bit();
       swapcontext(&driver, &stopped);
       if (!judge(bits[index]) && wrong++ == 0) {
         printf("%s: wrong after a flip of bit %d at moment %ld\n", trying, bits[index], moments);

@@ -29,6 +29,13 @@ void start_rig(void);
 // The judge is called once the call has returned, and says whether all is well.
 void flip_at_each_moment(void (*call)(void), const int *bits, int bit_count, bool (*judge)(int bit));
 
+// Sticks a bit at 0 or 1, and keeps it there through the calls that the rig makes, until it's freed.
+void stick(int bit, bool level);
+void free_stuck_bit(void);
+
+// Makes a call with no flip.
+void run(void (*call)(void));
+
 // Calls that leave what they give in `result`.
 void list(void);
 void take_report(void);
