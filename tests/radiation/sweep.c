@@ -1,7 +1,8 @@
-// Flips a bit of every word of a small table, at each moment of every call, in five states.
+// Flips a bit of every word of a small table, at each moment of every call, in five states. Then it
+// sticks each of those bits for the length of the call, and tries some with a flip beside them.
 //
-// The table always has to be honest. And unless the flip joins other damage in its group, all has to
-// end just as it does with no flip, apart from at most one more repair.
+// The table always has to be honest. And unless that joins other damage in its group, all has to
+// end just as it does in a calm call, apart from more repairs. A flip only adds one.
 #include <assert.h>
 #include <stdio.h>
 #include <string.h>
@@ -153,13 +154,13 @@ static bool is_honest(const Ending *ending) {
 // The ending with no damage during the call.
 static Ending calm;
 
-static bool is_calm(const Ending *ending) {
+static bool is_calm(const Ending *ending, uint64_t more_repairs) {
   return ending->answer.kind == calm.answer.kind && ending->answer.value == calm.answer.value
     && ending->listed.count == calm.listed.count
     && ending->listed.is_complete == calm.listed.is_complete
     && ending->reported.losses == calm.reported.losses
     && ending->reported.is_partial == calm.reported.is_partial
-    && ending->reported.repairs - calm.reported.repairs <= 1
+    && ending->reported.repairs - calm.reported.repairs <= more_repairs
     && memcmp(&ending->table, &calm.table, sizeof *table) == 0;
 }
 
@@ -172,20 +173,62 @@ static bool joins_damage(int bit) {
   return false;
 }
 
-static bool ends_well(bool has_to_be_calm) {
+static bool ends_well(bool has_to_be_calm, uint64_t more_repairs) {
   Ending ending = finish();
-  return is_honest(&ending) && (!has_to_be_calm || is_calm(&ending));
+  return is_honest(&ending) && (!has_to_be_calm || is_calm(&ending, more_repairs));
 }
 
 // What was saved is held to the same standard as the table.
-static bool is_well(bool has_to_be_calm) {
-  if (!ends_well(has_to_be_calm)) return false;
+static bool is_well(bool has_to_be_calm, uint64_t more_repairs) {
+  if (!ends_well(has_to_be_calm, more_repairs)) return false;
   if (call != save) return true;
   table_load(table, (table_Bytes){result.image, max_image_size});
-  return ends_well(has_to_be_calm);
+  return ends_well(has_to_be_calm, more_repairs);
 }
 
-static bool is_well_after_flip(int bit) { return is_well(!joins_damage(bit)); }
+static bool is_well_after_flip(int bit) { return is_well(!joins_damage(bit), 1); }
+
+static bool is_well_after_both(int bit) { return is_well(false, 0); }
+
+// There's a bit in each half of the value, the key and the check.
+static int bit_in_word(int word) { return word * 32 + 1; }
+
+static void try_flips(void) {
+  int bits[slot_count * 4];
+  for (int word = 0; word < count_of(bits); word++) bits[word] = bit_in_word(word);
+  set_up();
+  flip_at_each_moment(call, bits, count_of(bits), is_well_after_flip);
+}
+
+static void try_stuck_bits(void) {
+  long wrong = 0;
+  for (int word = 0; word < slot_count * 4; word++) {
+    for (int level = 0; level <= 1; level++) {
+      int bit = bit_in_word(word);
+      set_up();
+      stick(bit, level);
+      run(call);
+      free_stuck_bit();
+      if (!is_well(!joins_damage(bit), INT32_MAX) && wrong++ == 0) {
+        printf("%s: wrong with bit %d stuck at %d\n", trying, bit, level);
+      }
+    }
+  }
+
+  failures += wrong;
+}
+
+// A stuck bit has used up its group's parity, so a flip there is a loss in the middle of the call.
+static void try_flips_beside(int stuck_key, int flipped_key) {
+  set_up();
+  stick(table_first_bit_of(table, keys[stuck_key]) + 40, 1);
+  int bits[] = {table_first_bit_of(table, keys[flipped_key]) + 40};
+  int length = strlen(trying);
+  sprintf(trying + length, ", and a stuck bit in key number %d", stuck_key);
+  flip_at_each_moment(call, bits, count_of(bits), is_well_after_both);
+  trying[length] = 0;
+  free_stuck_bit();
+}
 
 static void try_call(void) {
   memset(&result, 0, sizeof result);
@@ -194,11 +237,13 @@ static void try_call(void) {
   calm = finish();
   assert(is_honest(&calm));
 
-  // There's a bit in each half of the value, the key and the check.
-  int bits[slot_count * 4];
-  for (int word = 0; word < count_of(bits); word++) bits[word] = word * 32 + 1;
-  set_up();
-  flip_at_each_moment(call, bits, count_of(bits), is_well_after_flip);
+  try_flips();
+  try_stuck_bits();
+  if (state == undamaged || state == loss_reported) {
+    try_flips_beside(0, 1);
+    try_flips_beside(3, 4);
+    try_flips_beside(4, 3);
+  }
 }
 
 int main(void) {
