@@ -1,5 +1,6 @@
 // A group of seven checked slots and their parity, which is an eighth slot that holds their XOR.
 
+import hint
 import ./slot { Slot, contents_decide_the_check, slot_bits, xor_of_three_is_intact }
 
 part proofs/group
@@ -24,6 +25,21 @@ pub fn Group.new() -> Group {
   claim every index in 0..data_slots { result.slots[index].state() is :empty }
 
   Group { slots: [Slot.vacant(false); group_slots] }
+}
+
+// A bit of the table's memory can flip at any moment, or be stuck, so checking a slot there says
+// nothing about the next read of it. So take a snapshot, check and change just that, and store it.
+// If either of these were inlined, the compiler could drop the copy and work on the original.
+pub fn Group.snapshot(self) -> Group {
+  hint.no_inline()
+  self
+}
+
+pub fn Group.store(edit self, snapshot: Group) {
+  claim self == snapshot
+
+  hint.no_inline()
+  self = snapshot
 }
 
 // Replaces an intact slot. The parity takes only the difference, so damage elsewhere in the group

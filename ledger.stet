@@ -32,19 +32,21 @@ pub fn Ledger.record(edit self, outcome: Outcome) {
   claim @is_sound() or self == old self
 
   if outcome is :sound { return }
-  @mend()
-  @count(outcome)
+  var ledger = @mended()
+  ledger.count(outcome)
+  @group.store(ledger.group)
 }
 
 pub fn Ledger.take_report(edit self) -> Report {
   claim @is_sound() and @position() == (old self).position()
   claim result.counts() == (old self).counts() and @counts() == Counts {}
 
-  @mend()
-  repairs = @group.slots[repairs_slot]
-  losses = @group.slots[losses_slot]
-  @group.write(repairs_slot, Slot.vacant(false))
-  @group.write(losses_slot, Slot.vacant(false))
+  var ledger = @mended()
+  repairs = ledger.group.slots[repairs_slot]
+  losses = ledger.group.slots[losses_slot]
+  ledger.group.write(repairs_slot, Slot.vacant(false))
+  ledger.group.write(losses_slot, Slot.vacant(false))
+  @group.store(ledger.group)
   Report {
     repairs: repairs.value,
     losses: losses.value,
@@ -56,8 +58,9 @@ pub fn Ledger.has_unreported_losses(edit self) -> Bool {
   claim @is_sound() and @position() == (old self).position()
   claim @counts() == (old self).counts() and result == (@counts().losses > 0)
 
-  @mend()
-  @group.slots[losses_slot].value > 0
+  ledger = @mended()
+  @group.store(ledger.group)
+  ledger.group.slots[losses_slot].value > 0
 }
 
 // Returns the group whose turn it is, and moves on. If the position was lost, it starts over at 0.
@@ -69,9 +72,10 @@ pub fn Ledger.next_to_patrol(edit self, group_count: Size) -> Size {
   claim @is_sound() and @position() == result + 1
   claim @counts() == (old self).counts()
 
-  @mend()
-  index = @group.slots[patrol_slot].value % u64(group_count)
-  @group.write(patrol_slot, Slot.holding(0, index + 1, false))
+  var ledger = @mended()
+  index = ledger.group.slots[patrol_slot].value % u64(group_count)
+  ledger.group.write(patrol_slot, Slot.holding(0, index + 1, false))
+  @group.store(ledger.group)
   Size(index)
 }
 
@@ -92,8 +96,19 @@ pub fn Ledger.mend(edit self) {
   claim @is_sound() and @position() == (old self).position()
   claim @counts() == (old self).counts()
 
-  outcome = @group.mend()
-  @count(outcome)
+  @group.store(@mended().group)
+}
+
+// A sound copy, which has counted its own damage. Numbers are only read and changed in such a copy,
+// which is then stored whole, so that a flip in between is just overwritten.
+fn Ledger.mended(self) -> Ledger {
+  claim result.is_sound() and result.position() == @position()
+  claim result.counts() == @counts()
+
+  var ledger = Ledger { group: @group.snapshot() }
+  outcome = ledger.group.mend()
+  ledger.count(outcome)
+  ledger
 }
 
 fn Ledger.count(edit self, outcome: Outcome) {
