@@ -64,6 +64,12 @@ pub fn Group.write(edit self, index: DataIndex, slot: Slot) {
   @slots[index] = slot
 }
 
+pub fn Group.needs_mending(self) -> Bool {
+  claim result == not @is_sound() by { parity_agrees(self) }
+
+  not @slots.all(slot => slot.is_intact()) or @xor_of_data() != @slots[parity]
+}
+
 // Checks every slot, and leaves the group sound. One damaged slot is rebuilt from the other seven.
 // Slots that can't be rebuilt become vacant and doubted, so the parity protects the rest again.
 pub fn Group.mend(edit self) -> Outcome {

@@ -21,7 +21,9 @@ import ./view {
 
 part proofs/memory
 
-// Returns a slot that has passed its check, after mending its group if need be.
+// Returns a copy of a slot that has passed its check, after mending its group if need be. It
+// doesn't read the slot back after that, since it may have been hit again, or have a bit that's
+// stuck.
 pub inline fn read_checked(edit groups: [Group], edit ledger: Ledger, at: Size) -> (Slot, State) {
   require at < groups.size * data_slots
 
@@ -37,8 +39,7 @@ pub inline fn read_checked(edit groups: [Group], edit ledger: Ledger, at: Size) 
   state = slot.state()
   if state is not :damaged { return (slot, state) }
 
-  mend(edit groups, edit ledger, at / data_slots)
-  mended = groups[at / data_slots].slots[at % data_slots]
+  mended = mend(edit groups, edit ledger, at / data_slots).slots[at % data_slots]
   (mended, mended.state())
 }
 
@@ -90,14 +91,29 @@ pub fn flip(edit groups: [Group], index: Size, bit: GroupBit) {
   }
 }
 
+// Checks a whole group, and mends it if need be. Nothing that's read here is used, so a group
+// that's undamaged needs no snapshot.
+pub fn scrub(edit groups: [Group], edit ledger: Ledger, index: Size) {
+  require index < groups.size
+
+  claim groups[index].is_sound()
+  claim is_mended_from(view(old groups), view(groups))
+  claim if is_repairable(old groups) { is_repairable(groups) and view(groups) == view(old groups) }
+  claim if shows_its_damage(old groups) { layout(groups) == layout(old groups) }
+  claim keeps_books(old groups, old ledger, groups, ledger)
+
+  if groups[index].needs_mending() { _ = mend(edit groups, edit ledger, index) }
+}
+
 // Mends a group. If a slot is lost, nobody knows which key it held, but that key's probe began
 // somewhere in the unbroken run of slots that leads up to it. So this doubts all of that run.
 // If the run reaches back past this group, it mends every other group too. Stopping where the run
 // starts would leave each later loss in that run to walk back through all of it again.
-pub fn mend(edit groups: [Group], edit ledger: Ledger, first: Size) {
+// Returns the group as it was stored.
+fn mend(edit groups: [Group], edit ledger: Ledger, first: Size) -> Group {
   require first < groups.size
 
-  claim groups[first].is_sound()
+  claim result == groups[first] and groups[first].is_sound()
   claim is_mended_from(view(old groups), view(groups))
   claim if is_repairable(old groups) { is_repairable(groups) and view(groups) == view(old groups) }
   claim if shows_its_damage(old groups) { layout(groups) == layout(old groups) }
@@ -109,7 +125,7 @@ pub fn mend(edit groups: [Group], edit ledger: Ledger, first: Size) {
 
   // A run can go all the way around a full table. The first lap meets every loss, and the second
   // finishes the run that leads to the last of them.
-  var index = first, leads_to_loss = false
+  var index = first, leads_to_loss = false, mended = Group.new()
   for turn in 0..2 * groups.size {
     invariant first - index == turn
       or first - index + groups.size == turn
@@ -119,6 +135,7 @@ pub fn mend(edit groups: [Group], edit ledger: Ledger, first: Size) {
     }
 
     invariant if turn == 0 { groups == old groups } else { not is_repairable(old groups) }
+    invariant turn == 0 or mended == groups[first]
     invariant if shows_its_damage(old groups) { layout(groups) == layout(old groups) }
     invariant keeps_books(old groups, old ledger, groups, ledger)
 
@@ -134,7 +151,10 @@ pub fn mend(edit groups: [Group], edit ledger: Ledger, first: Size) {
 
     spec before = groups
     spec was_leading = leads_to_loss
-    leads_to_loss = mend_one(edit groups[index], edit ledger, leads_to_loss)
+    var group = groups[index].snapshot()
+    leads_to_loss = mend_one(edit group, edit ledger, leads_to_loss)
+    groups[index].store(group)
+    if index == first { mended = group }
     proof {
       totals_follow_group(before, groups, index)
       view_follows_group(before, groups, index)
@@ -161,7 +181,7 @@ pub fn mend(edit groups: [Group], edit ledger: Ledger, first: Size) {
     }
 
     // Once the walk has left its first group, it does at least one whole lap.
-    if not leads_to_loss and (turn == 0 or turn + 1 >= groups.size) { return }
+    if not leads_to_loss and (turn == 0 or turn + 1 >= groups.size) { break }
 
     // The walk only goes on if the first group was beyond repair.
     prove if turn == 0 {
@@ -170,6 +190,8 @@ pub fn mend(edit groups: [Group], edit ledger: Ledger, first: Size) {
 
     index = if index == 0 { groups.size - 1 } else { index - 1 }
   }
+
+  mended
 }
 
 // Mends one group, and doubts each of its slots from which a probe would reach a loss, whether

@@ -203,7 +203,7 @@ pub fn ParamTable.patrol<n>(edit self) {
   claim @next_to_patrol() == ((old self).next_to_patrol() + 1) % @patrol_steps()
 
   index = @ledger.next_to_patrol(@groups.size)
-  memory.mend(edit @groups, edit @ledger, index)
+  memory.scrub(edit @groups, edit @ledger, index)
   proof probe.mending_hides_no_key(view(old @groups), view(@groups))
 }
 
@@ -257,7 +257,7 @@ fn ParamTable.mend_all<n>(edit self) {
     invariant every mended in 0..index { @is_sound_group(mended) }
 
     spec before = view(@groups)
-    memory.mend(edit @groups, edit @ledger, index)
+    memory.scrub(edit @groups, edit @ledger, index)
     proof probe.mending_hides_no_key(before, view(@groups))
   }
 
