@@ -42,25 +42,31 @@ pub fn Group.store(edit self, snapshot: Group) {
   self = snapshot
 }
 
-// Replaces an intact slot. The parity takes only the difference, so damage elsewhere in the group
-// stays exactly as repairable as it was.
+// Replaces an intact slot of a snapshot, or of another group that isn't in the table.
 pub fn Group.write(edit self, index: DataIndex, slot: Slot) {
+  @write_over(index, @slots[index], slot)
+}
+
+// Replaces a slot that was `checked` when it was read. The parity takes only the difference between
+// those two. So damage elsewhere in the group stays exactly as repairable as it was, and damage to
+// this slot since it was read is overwritten.
+pub fn Group.write_over(edit self, index: DataIndex, checked: Slot, slot: Slot) {
   claim @slots[index] == slot
   claim every other in 0..data_slots { other == index or @slots[other] == old @slots[other] }
-  claim @imbalance() == (old self).imbalance() by {
+  claim if checked == old @slots[index] { @imbalance() == (old self).imbalance() } by {
     edit_shows_in_imbalance(old self, parity, @slots[parity])
     edit_shows_in_imbalance((old self).with_slot(parity, @slots[parity]), index, slot)
     prove self == (old self).with_slot(parity, @slots[parity]).with_slot(index, slot)
-    write_cancels((old self).imbalance(), old @slots[parity], old @slots[index], slot)
+    write_cancels((old self).imbalance(), old @slots[parity], checked, slot)
   }
 
-  claim if (old @slots)[index].is_intact() and slot.is_intact() {
+  claim if checked.is_intact() and slot.is_intact() {
     @slots[parity].is_intact() == (old @slots)[parity].is_intact()
   } by {
-    parity_keeps_its_check(old @slots[parity], old @slots[index], slot)
+    parity_keeps_its_check(old @slots[parity], checked, slot)
   }
 
-  @slots[parity] = @slots[parity].xor(@slots[index]).xor(slot)
+  @slots[parity] = @slots[parity].xor(checked).xor(slot)
   @slots[index] = slot
 }
 

@@ -75,3 +75,20 @@ test "a wrong slot that passes its check costs the whole group" {
   expect group.mend() == :lost([true; data_slots])
   expect group.slots.all(slot => slot.state() == :doubted_vacant)
 }
+
+test "a flip between a slot's check and a write over it is overwritten or repaired" (
+  writes: List<Write>,
+  index: DataIndex,
+) {
+  slot = Slot.holding(5, 50, false)
+  var calm = group_after(writes)
+  calm.write(index, slot)
+  for bit in 0..group_bits {
+    var group = group_after(writes)
+    checked = group.slots[index]
+    group.flip(bit)
+    group.write_over(index, checked, slot)
+    expect group.mend() == if bit / slot_bits == index { :sound } else { :repaired }
+    expect group == calm
+  }
+}

@@ -43,17 +43,18 @@ pub inline fn read_checked(edit groups: [Group], edit ledger: Ledger, at: Size) 
   (mended, mended.state())
 }
 
-// Replaces a slot that has passed its check.
-pub fn write(edit groups: [Group], at: Size, slot: Slot) {
+// Replaces the slot that read_checked returned as `checked`.
+pub fn write(edit groups: [Group], at: Size, checked: Slot, slot: Slot) {
   require at < groups.size * data_slots
-  proved require slot.is_intact(), groups[at / data_slots].slots[at % data_slots].is_intact()
+  proved require slot.is_intact(), checked.is_intact()
+  proved require checked == groups[at / data_slots].slots[at % data_slots]
 
   claim view(groups) == view(old groups).with_item_at(at, cell_of(slot))
   claim layout(groups) == layout(old groups).with_item_at(at, spot_of(cell_of(slot)))
   claim if is_repairable(old groups) { is_repairable(groups) }
   claim health_of(groups) == health_of(old groups)
 
-  groups[at / data_slots].write(at % data_slots, slot)
+  groups[at / data_slots].write_over(at % data_slots, checked, slot)
   proof {
     write_changes_one_cell((old groups)[at / data_slots], groups[at / data_slots], at % data_slots)
   }

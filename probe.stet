@@ -288,8 +288,8 @@ fn store(edit groups: [Group], edit ledger: Ledger, at: Size, key: u32, value: u
     layout(groups) == layout(old groups).with_item_at(at, :entry(key, value))
   }
 
-  (_, state) = read_checked(edit groups, edit ledger, at)
-  write(edit groups, at, Slot.holding(key, value, state.is_doubted()))
+  (checked, state) = read_checked(edit groups, edit ledger, at)
+  write(edit groups, at, checked, Slot.holding(key, value, state.is_doubted()))
 }
 
 pub fn remove(edit groups: [Group], edit ledger: Ledger, key: u32) -> Lookup {
@@ -410,9 +410,9 @@ fn vacate(edit groups: [Group], edit ledger: Ledger, start: Size) {
     closing_rearranges(layout(groups), capacity, gap, at)
   }
 
-  (_, state) = read_checked(edit groups, edit ledger, gap)
+  (checked, state) = read_checked(edit groups, edit ledger, gap)
   spec mended = view(groups)
-  write(edit groups, gap, Slot.vacant(state.is_doubted()))
+  write(edit groups, gap, checked, Slot.vacant(state.is_doubted()))
   proof clearing_hides_no_key(scanned, mended, view(groups), gap, at, capacity)
 }
 
@@ -443,9 +443,9 @@ pub fn clear_doubts(edit groups: [Group], edit ledger: Ledger) {
     (slot, state) = read_checked(edit groups, edit ledger, at)
     proof layout_follows_view(groups)
     if state is :doubted_used {
-      write(edit groups, at, Slot.holding(slot.key, slot.value, false))
+      write(edit groups, at, slot, Slot.holding(slot.key, slot.value, false))
     } else if state is :doubted_vacant {
-      write(edit groups, at, Slot.vacant(false))
+      write(edit groups, at, slot, Slot.vacant(false))
       vacate(edit groups, edit ledger, at)
     }
   }
