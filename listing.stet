@@ -4,13 +4,16 @@
 // its probe's reach, or held twice, and an image can hold anything. Looking each key up would sort
 // that out, but takes quadratic time in a crowded table. So this finds the slots that are in reach
 // in one pass, and sorts them to bring the copies of a key together.
+//
+// Every read is checked all the same, since a bit may be stuck, or flip while the list is made. The
+// claims only cover a table that stays sound, which these reads leave as it is.
 
 import ./books { health_of }
 import ./group { Group, data_slots }
 import ./layout { is_consistent, layout, value_of }
-import ./memory { intact_slot_is_its_cell }
+import ./ledger { Ledger }
+import ./memory { read_checked }
 import ./probe { distance, home_of }
-import ./slot { Slot }
 import ./view { Cell, cell_of, holds, is_stored, reaches, view }
 
 part proofs/listing
@@ -18,29 +21,34 @@ part proofs/listing
 pub data Entry { key: u32, value: u64 }
 
 // Puts the entries at the start of `room`, and returns how many there are.
-pub fn list(groups: [Group], edit room: [Entry]) -> Size {
+pub fn list(edit groups: [Group], edit ledger: Ledger, edit room: [Entry]) -> Size {
   require groups.size > 0, room.size == groups.size * data_slots
   proved require is_all_sound(groups)
 
+  claim groups == old groups and ledger == old ledger
   claim result <= room.size
   claim is_list_of(room[..result], view(groups))
 
-  count = gather_positions(groups, edit room)
+  count = gather_positions(edit groups, edit ledger, edit room)
   spec gathered = room[..count]
   sort_by_key(edit room[..count], groups.size * data_slots)
   spec sorted = room[..count]
   proof reordering_keeps_positions(gathered, sorted, view(groups))
-  take_nearest_values(groups, edit room[..count])
+  take_nearest_values(edit groups, edit ledger, edit room[..count])
 }
 
-// Whether some key would be uncertain.
-pub fn has_doubt(groups: [Group]) -> Bool {
+// Whether some key would be uncertain. Ask after listing, so that it covers a loss on the way.
+pub fn has_doubt(edit groups: [Group], edit ledger: Ledger) -> Bool {
   proved require is_all_sound(groups)
 
+  claim groups == old groups and ledger == old ledger
   claim result == any at in 0..view(groups).size { view(groups)[at].state.is_doubted() }
 
   for at in 0..groups.size * data_slots {
-    if slot_at(groups, at).state().is_doubted() { return true }
+    invariant groups == old groups and ledger == old ledger
+
+    (_, state) = read_checked(edit groups, edit ledger, at)
+    if state.is_doubted() { return true }
   }
 
   false
@@ -48,12 +56,13 @@ pub fn has_doubt(groups: [Group]) -> Bool {
 
 // Makes an entry for each slot that its key's probe would reach, and returns how many there are. To
 // save memory, an entry's value is the slot's position until take_nearest_values replaces it.
-fn gather_positions(groups: [Group], edit room: [Entry]) -> Size {
+fn gather_positions(edit groups: [Group], edit ledger: Ledger, edit room: [Entry]) -> Size {
   require groups.size > 0, room.size == groups.size * data_slots
   proved require is_all_sound(groups)
 
-  spec cells = view(groups)
+  spec cells = view(old groups)
 
+  claim groups == old groups and ledger == old ledger
   claim result <= room.size
   claim every i in 0..result { room[i].value < room.size }
   claim has_positions(room[..result], cells, cells.size)
@@ -62,24 +71,27 @@ fn gather_positions(groups: [Group], edit room: [Entry]) -> Size {
   capacity = room.size
   var last_empty: Size? = none
   for at in 0..capacity {
+    invariant groups == old groups and ledger == old ledger
     invariant if last_empty is some(empty) { empty < at and cells[empty].state is :empty }
     invariant every other in 0..at {
       if cells[other].state is :empty { last_empty is some(empty) and other <= empty }
     }
 
-    if slot_at(groups, at).state() is :empty { last_empty = at }
+    (_, state) = read_checked(edit groups, edit ledger, at)
+    if state is :empty { last_empty = at }
   }
 
   var count = 0
   for at in 0..capacity {
+    invariant groups == old groups and ledger == old ledger
     invariant 0 <= count <= at
     invariant every i in 0..count { room[i].value < room.size }
     invariant has_positions(room[..count], cells, at)
     invariant is_last_empty(cells, last_empty, at)
 
-    slot = slot_at(groups, at)
-    if slot.state() is :empty { last_empty = at }
-    if not slot.state().is_used() { continue }
+    (slot, state) = read_checked(edit groups, edit ledger, at)
+    if state is :empty { last_empty = at }
+    if not state.is_used() { continue }
     steps = distance(home_of(slot.key, capacity), at, capacity)
     if last_empty is some(empty) and distance(empty, at, capacity) <= steps { continue }
     room[count] = Entry { key: slot.key, value: u64(at) }
@@ -149,18 +161,20 @@ fn prefix(key: u32, bit: Size) -> u64 {
 }
 
 // Leaves one entry for each key, with the value that its probe comes to first. Returns how many.
-fn take_nearest_values(groups: [Group], edit entries: [Entry]) -> Size {
+fn take_nearest_values(edit groups: [Group], edit ledger: Ledger, edit entries: [Entry]) -> Size {
   require groups.size > 0
   require are_in_table(entries, groups.size * data_slots)
   proved require is_all_sound(groups), is_sorted_down_to(entries, 0)
   proved require has_positions(entries, view(groups), view(groups).size)
 
+  claim groups == old groups and ledger == old ledger
   claim result <= entries.size
   claim is_list_of(entries[..result], view(groups))
 
   capacity = groups.size * data_slots
   var count = 0, fewest_steps = 0
   for index in 0..entries.size {
+    invariant groups == old groups and ledger == old ledger
     invariant 0 <= count <= index
     invariant every later in index..entries.size { entries[later].value < capacity }
     invariant every later in index..entries.size { entries[later] == (old entries)[later] }
@@ -173,26 +187,20 @@ fn take_nearest_values(groups: [Group], edit entries: [Entry]) -> Size {
 
     key = entries[index].key
     at = Size(entries[index].value)
+    (slot, state) = read_checked(edit groups, edit ledger, at)
+
+    // The slot may have been lost since it was gathered.
+    if not state.is_used() { continue }
     steps = distance(home_of(key, capacity), at, capacity)
     is_new = count == 0 or entries[count - 1].key != key
     if is_new { count += 1 }
     if is_new or steps < fewest_steps {
-      entries[count - 1] = Entry { key, value: slot_at(groups, at).value }
+      entries[count - 1] = Entry { key, value: slot.value }
       fewest_steps = steps
     }
   }
 
   count
-}
-
-fn slot_at(groups: [Group], at: Size) -> Slot {
-  require at < groups.size * data_slots
-
-  claim if is_all_sound(groups) { view(groups)[at] == cell_of(result) } by {
-    intact_slot_is_its_cell(groups, at)
-  }
-
-  groups[at / data_slots].slots[at % data_slots]
 }
 
 pub spec fn is_all_sound(groups: [Group]) -> Bool {

@@ -29,6 +29,10 @@ pub inline fn read_checked(edit groups: [Group], edit ledger: Ledger, at: Size) 
 
   claim result.1 is not :damaged and result.1 == result.0.state()
   claim result.0 == groups[at / data_slots].slots[at % data_slots]
+  claim if (old groups)[at / data_slots].is_sound() {
+    groups == old groups and ledger == old ledger
+  }
+
   claim view(groups)[at] == cell_of(result.0) by { intact_slot_is_its_cell(groups, at) }
   claim is_mended_from(view(old groups), view(groups))
   claim if is_repairable(old groups) { is_repairable(groups) and view(groups) == view(old groups) }

@@ -300,9 +300,9 @@ pub fn ParamTable.list<n>(edit self) -> Listing<n> {
   @mend_all()
   proof listing.health_shows_soundness(@groups)
   var room = [Entry { key: 0, value: 0 }; (n + data_slots - 1) / data_slots * data_slots]
-  count = listing.list(@groups, edit room)
+  count = listing.list(edit @groups, edit @ledger, edit room)
   proof listing.list_has_what_is_stored(room[..count], @groups)
-  Listing { room, count, is_complete: not listing.has_doubt(@groups) }
+  Listing { room, count, is_complete: not listing.has_doubt(edit @groups, edit @ledger) }
 }
 
 // How many bytes an image takes. It depends only on the capacity.

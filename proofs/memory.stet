@@ -16,7 +16,7 @@ proof fn sound_cells_are_slots(group: Group) {
   cells_are_readings(group)
 }
 
-pub proof fn intact_slot_is_its_cell(groups: [Group], at: Int) {
+proof fn intact_slot_is_its_cell(groups: [Group], at: Int) {
   require 0 <= at < groups.size * data_slots
 
   spec slot = groups[at / data_slots].slots[at % data_slots]
