@@ -244,6 +244,13 @@ pub fn ParamTable.forget_losses<n>(edit self) fails UnreportedLoss {
   proof reached_is_stored(@groups)
   probe.clear_doubts(edit @groups, edit @ledger)
   proof reached_is_stored(@groups)
+
+  // A loss now is from damage during this call, such as a flip beside a stuck bit. The doubt that
+  // it cast may have been cleared with the rest, and nothing says where that was.
+  if @ledger.has_unreported_losses() {
+    probe.doubt_all(edit @groups, edit @ledger)
+    fail UnreportedLoss {}
+  }
 }
 
 // Checks and mends every group, as a round of the patrol would, but leaves the patrol where it is.

@@ -239,6 +239,20 @@ test "a loss can't be forgotten just because its count was lost too" {
   }
 }
 
+// That's what forget_losses falls back on, which only test/radiation.sh can make it do.
+test "doubting everything keeps each value, and can be forgotten" {
+  keys = keys_at_home(18, 21, 6)
+  var params = table_with(keys[..5])
+  probe.doubt_all(edit params.groups, edit params.ledger)
+  for key in keys[..5] { expect params.get(key) == :found(value_for(key)) }
+  for home in 0..21 {
+    expect params.get(keys_at_home(home, 21, 6)[5]) == :uncertain
+  }
+
+  params.forget_losses()
+  expect params == table_with(keys[..5])
+}
+
 // This would run out of time if any of these calls took quadratic time.
 test "a large, full table recovers from the loss of every slot" {
   var params = Box.of(ParamTable<70_000>.new())

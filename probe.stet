@@ -451,6 +451,20 @@ pub fn clear_doubts(edit groups: [Group], edit ledger: Ledger) {
   }
 }
 
+// Makes every key that isn't in the table uncertain.
+pub fn doubt_all(edit groups: [Group], edit ledger: Ledger) {
+  for at in 0..groups.size * data_slots {
+    (slot, state) = read_checked(edit groups, edit ledger, at)
+    doubted = if state.is_used() {
+      Slot.holding(slot.key, slot.value, true)
+    } else {
+      Slot.vacant(true)
+    }
+
+    write(edit groups, at, slot, doubted)
+  }
+}
+
 // How many steps a probe takes from one position to another.
 pub fn distance(from: Size, to: Size, capacity: Size) -> Int {
   if from <= to { to - from } else { capacity - from + to }
