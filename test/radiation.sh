@@ -17,17 +17,25 @@ stet new "$work/app" tool empty >/dev/null
 cd "$work/app"
 stet add "$package" sat/paramtable >/dev/null
 
-# Takes a C program's name, and the size of its table.
-build_and_run() {
+# Takes a C program's name, the size of its table, and any option for the release.
+build() {
+  out=$work/$1${3-}
   sed -e 's|^import paramtable |import sat/paramtable |' -e "s|^const size = .*|const size = $2|" \
     "$sources/table.stet" >src/table.stet
-  stet release src/table.stet --lib c -o "$work/$1"
-  cc -O2 -Wall -iquote "$work/$1" "$sources/$1.c" "$sources/rig.c" \
-    "$work/$1/table_rt.c" "$work/$1/libtable.a" -pthread -o "$work/$1/run"
-  "$work/$1/run" || status=1
+  stet release src/table.stet ${3-} --lib c -o "$out"
+  cc -O2 -Wall -iquote "$out" "$sources/$1.c" "$sources/rig.c" "$out/table_rt.c" "$out/libtable.a" \
+    -pthread -o "$out/run"
 }
 
-status=0
-build_and_run examples 200
-build_and_run sweep 21
-exit $status
+build examples 200
+build sweep 21
+build sweep 21 --min
+
+# These run side by side.
+for name in examples sweep sweep--min; do
+  "$work/$name/run" >"$work/$name/log" 2>&1 || touch "$work/failed" &
+done
+
+wait
+tail -n 40 "$work"/*/log
+[ ! -e "$work/failed" ]
