@@ -39,7 +39,7 @@ pub inline fn read_checked(edit groups: [Group], edit ledger: Ledger, at: Size) 
   claim if shows_its_damage(old groups) { layout(groups) == layout(old groups) }
   claim keeps_books(old groups, old ledger, groups, ledger)
 
-  slot = groups[at / data_slots].slots[at % data_slots]
+  slot = groups[at / data_slots].slots[at % data_slots].snapshot()
   state = slot.state()
   if state is not :damaged { return (slot, state) }
 

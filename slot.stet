@@ -40,6 +40,10 @@ fn sealed(key: u32, value: u64, code: u32) -> Slot {
   Slot { value, key, check: checksum(key, value) ^ code }
 }
 
+// A copy, for which each field is read once. A plain name for a slot, even with `copy`, lets the
+// compiler read the original again after it's been checked, as a build with --min does.
+pub inline fn Slot.snapshot(self) -> Slot { Slot { value: @value, key: @key, check: @check } }
+
 fn Slot.syndrome(self) -> u32 { @check ^ checksum(@key, @value) }
 
 pub fn Slot.state(self) -> State {
