@@ -225,6 +225,7 @@ pub fn ParamTable.forget_losses<n>(edit self) fails UnreportedLoss {
   claim terminates
   claim fails == ((old self).unreported().losses > 0)
   claim @is_undamaged()
+  claim @is_repairable() by { listing.health_shows_soundness(@groups) }
   claim if fails { @keeps_all_of(old self) }
   claim if succeeds {
     every key: u32 {
@@ -247,6 +248,7 @@ pub fn ParamTable.forget_losses<n>(edit self) fails UnreportedLoss {
 
   // A loss now is from damage during this call, such as a flip beside a stuck bit. The doubt that
   // it cast may have been cleared with the rest, and nothing says where that was.
+  prove @counted().losses == 0
   if @ledger.has_unreported_losses() {
     probe.doubt_all(edit @groups, edit @ledger)
     fail UnreportedLoss {}

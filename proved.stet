@@ -1,9 +1,10 @@
 // Laws about several calls. This file is only here for its proofs, and users can't import it.
 
-import ./group { Group, GroupBit, group_bits }
+import ./group { DataIndex, Group, GroupBit, group_bits, one_failing_slot_is_restorable }
 import ./image { cut_shows_in_frames, erased_bytes_have_no_frame, frame_repairs }
 import ./ledger { Counts }
 import ./paramtable { Loaded, Lookup, ParamTable, Report }
+import ./slot { Slot, slot_bits }
 
 // The code under the table's methods is proved for every size, and these laws for this one.
 pub type Params = ParamTable<100>
@@ -28,7 +29,24 @@ pub fn flip_then_mend(edit group: Group, bit: GroupBit) -> Bool {
   group.mend() is :repaired
 }
 
-// Such a flip doesn't hide a stored key, even before anything has repaired it.
+// So is one that comes between a slot's check and a write over it, unless the write covers it.
+pub fn flip_during_write(edit group: Group, index: DataIndex, slot: Slot, bit: GroupBit) -> Bool {
+  claim if (old group).is_sound() and slot.is_intact() { result }
+
+  var calm = copy group
+  calm.write(index, slot)
+
+  checked = group.slots[index].snapshot()
+  group.flip(bit)
+  group.write_over(index, checked, slot)
+  proof if (old group).is_sound() and slot.is_intact() {
+    one_failing_slot_is_restorable(calm, group, bit / slot_bits)
+  }
+
+  group.mend() is not :lost(_) and group == calm
+}
+
+// A flip between calls doesn't hide a stored key, even before anything has repaired it.
 pub fn flip_then_get(edit params: Params, bit: Size, key: u32) -> Lookup {
   require bit < params.bit_count()
 

@@ -96,6 +96,24 @@ proof fn flip_is_restorable(original: Group, index: Int, flipped: Slot) {
   prove every other in 0..group_slots { damaged.slots[other].is_intact() == (other != index) }
 }
 
+// The groups are alike, apart from one slot that may fail its check.
+pub proof fn one_failing_slot_is_restorable(original: Group, hit: Group, index: Int) {
+  require 0 <= index < group_slots, original.is_sound()
+  require every other in 0..group_slots {
+    other == index or hit.slots[other] == original.slots[other]
+  }
+
+  require hit.slots[index] == original.slots[index] or not hit.slots[index].is_intact()
+
+  claim hit == original
+    or (hit.has_one_damaged()
+      and every at in 0..group_slots { hit.restored(at) == original.slots[at] })
+
+  prove hit == original.with_slot(index, hit.slots[index])
+
+  if not hit.slots[index].is_intact() { flip_is_restorable(original, index, hit.slots[index]) }
+}
+
 proof fn restore_cancels(before: Slot, after: Slot) {
   claim after.xor(Slot { value: 0, key: 0, check: 0 }.xor(before.xor(after))) == before by bits
 }
