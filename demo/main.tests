@@ -30,3 +30,29 @@ test "the radio's frequency is repaired, lost, restored and loaded, and both boo
     "save 3 is in the first image",
   ]
 }
+
+// A table that has counted 41 boots, and has then lost a key.
+fn table_without(key: u32) -> Params {
+  var params = Params.new()
+  params.put(boot_count, 41)
+  for param in Param.all { params.put(param.key, param.at_launch + 1) }
+  bit = params.first_bit_of(key) else panic("it was just stored")
+  params.flip_bit(bit)
+  params.flip_bit(bit - bit % group_bits + 7 * slot_bits)
+  params
+}
+
+// Saves the table and starts again. Returns what the start-up saved, and what it printed.
+fn restart(take params: Params) -> (Params, Text) {
+  var flash = Flash {}, stdout = FakeStdout.new()
+  params.save(edit flash.second, 2)
+  with Console = edit stdout { start_after_reset(edit flash) }
+  (Params.load_newer(flash.first, flash.second).params, stdout.out.utf8_lossy())
+}
+
+test "a boot count that was lost counts again, though the reset came after its report" {
+  var params = table_without(boot_count)
+  expect params.get(boot_count) == :uncertain and params.take_report().losses == 1
+  (_, printed) = restart(params)
+  expect printed.contains("the boot count was lost") and printed.contains("this is boot 1\n")
+}

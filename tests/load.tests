@@ -1,4 +1,4 @@
-import paramtable { Loaded, ParamTable, Report, UnreportedLoss, group_bits, slot_bits }
+import paramtable { Loaded, ParamTable, Report, Uncertain, UnreportedLoss, group_bits, slot_bits }
 import ./helpers {
   answers, bit_of, destroy, extremes, flip, flip_value, image_of, report_of, table_of, three_keys,
 }
@@ -126,4 +126,21 @@ test "an image only loads into a table with the same capacity" {
   }
 
   expect_extremes(ParamTable<200>.load(image_of(edit same, 41)), Report {})
+}
+
+test "after a reset during recovery, only the list shows that it has to be finished" {
+  var saved = table_of<200>([(256, 41)])
+  destroy(edit saved, 256)
+  for _ in 0..saved.patrol_steps() { saved.patrol() }
+  expect saved.take_report() == Report { losses: 1 }
+
+  var params = ParamTable<200>.load(image_of(edit saved, 1)).params
+  expect params.take_report() == Report {}
+  expect not params.list().is_complete
+  expect params.add(256, 1) fails Uncertain {}
+
+  params.put(256, 41)
+  expect params.forget_losses() succeeds
+  expect params.add(256, 1) == 42
+  expect params.list().is_complete
 }
