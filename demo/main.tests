@@ -56,3 +56,22 @@ test "a boot count that was lost counts again, though the reset came after its r
   (_, printed) = restart(params)
   expect printed.contains("the boot count was lost") and printed.contains("this is boot 1\n")
 }
+
+test "whichever key was lost, and wherever a reset cut its recovery, the start-up finishes it" {
+  lost = each(boot_count, 0x100, 0x200, 0x201, 0x300)
+  steps_done = each(0..4)
+  var params = table_without(lost)
+  if steps_done >= 1 { expect params.get(lost) == :uncertain }
+  if steps_done >= 2 { _ = params.take_report() }
+  if steps_done >= 3 { params.put(lost, 7) }
+
+  var after = restart(params).0
+  expect after.list().is_complete
+  boots: u64 = if lost != boot_count { 42 } else if steps_done >= 3 { 8 } else { 1 }
+  expect after.get(boot_count) == :found(boots)
+  for param in Param.all {
+    restored = if steps_done >= 3 { 7 } else { param.at_launch }
+    expect after.get(param.key)
+      == :found(if param.key == lost { restored } else { param.at_launch + 1 })
+  }
+}
