@@ -70,9 +70,10 @@ to go on from, or call `forget_losses`. After that call, a counter that was lost
 
 Nothing says which key a lost slot held. So any key whose probe could have reached that slot is
 `:uncertain` while it isn't in the table, even if it was never stored. Other keys are unaffected, and
-the slot can be used again. To recover from a report that has losses, `put` each of your parameters
-that's uncertain, and then call `forget_losses`. If that fails, there's been another loss, so take
-the report and go through your parameters again before you retry.
+the slot can be used again. To recover from a report that has losses, or after a load whose list is
+incomplete, `put` each of your parameters that's uncertain, and then call `forget_losses`. If that
+fails, there's been another loss, so take the report and go through your parameters again before you
+retry.
 
 The table guards only its own memory, which includes its counts and the patrol's position. It
 doesn't guard code, the stack or registers, and it can't work around a bit that's stuck.
@@ -106,6 +107,11 @@ left alone by saving, and ignored by loading.
 Loading checks the whole image, and repairs or loses its slots [just as in memory](#damage). The
 loaded table's next report has that, and whatever was unreported at the save. If the framing at either
 end is beyond repair, the image is refused as `:not_whole`, and so is blank flash.
+
+**Recover after any load whose list is incomplete,** even if its report is empty. A loss that was
+reported before the save isn't reported again, but its keys stay uncertain, and adding to them is
+refused, until you finish [recovering](#damage): take the report, `put` each parameter that's
+uncertain, and call `forget_losses`. The demo's start-up does that.
 
 Copy an image to flash **from its first byte to its last**, over erased bytes or an image with
 **another number**. If the power fails partway, the result is then refused, or loads as exactly the

@@ -41,6 +41,16 @@ fn count_boot(edit params: Params) {
   Console.print("  this is boot {boots}")
 }
 
+// Call this after taking the report.
+fn recover(edit params: Params) {
+  for param in Param.all {
+    if params.get(param.key) is :uncertain { params.put(param.key, param.at_launch) }
+  }
+
+  if params.get(boot_count) is :uncertain { Console.print("  the boot count was lost") }
+  params.forget_losses() catch refusal { Console.print("  recovery isn't finished: {refusal}") }
+}
+
 fn main() {
   var flash = Flash {}
   run_until_power_fails(edit flash)
@@ -76,11 +86,7 @@ fn run_until_power_fails(edit flash: Flash) {
   print_report(edit params)
 
   Console.print("The flight software restores what's uncertain, and forgets the loss.")
-  for param in Param.all {
-    if params.get(param.key) is :uncertain { params.put(param.key, param.at_launch) }
-  }
-
-  params.forget_losses()
+  recover(edit params)
   Console.print("  radio_hz is {describe(params.get(radio))}")
 
   Console.print("It saves to each image in turn, and the power fails halfway through save 3.")
@@ -100,6 +106,14 @@ fn start_after_reset(edit flash: Flash) {
   var chosen = Params.load_newer(flash.first, flash.second)
   Console.print("  save {chosen.number} is in the {chosen.source.name} image")
   if chosen.is_other_refused { Console.print("  the other image was refused") }
+
+  // A loss that was reported before the save isn't reported again, so only the list shows it.
+  if not chosen.params.list().is_complete {
+    Console.print("  some keys are uncertain, so they're restored")
+    print_report(edit chosen.params)
+    recover(edit chosen.params)
+  }
+
   count_boot(edit chosen.params)
   listing = chosen.params.list()
   for entry in listing.entries() { Console.print("  0x{entry.key.hex(3)} is {entry.value}") }
