@@ -36,7 +36,8 @@ SPEC.md and the tickets leave these open, so they were decided here.
 
 Rules 3 to 5, 7 and 10 can't be kept once damage slips past a slot's check, which takes at least six
 flipped bits in one slot. README.md has the cases. Rule 7 also needs each image to be copied in
-order, over erased bytes or an image with another number.
+order, over erased bytes or an image with another number, and to be erased if it doesn't read back
+as it was saved.
 
 ## Other rules that a user would notice
 - A loss counts slots and not keys. A lost slot may have been empty, or one of the table's own. A

@@ -118,7 +118,12 @@ Copy an image to flash **from its first byte to its last**, over erased bytes or
 old save or the new one, with that save's number. Reused numbers and writes in another order aren't
 covered, and can load as a mix of two saves.
 
-So keep two images, and overwrite them in turn. Of those that aren't refused, `load_newer` takes the
+**Read each copy back, compare it with the buffer, and erase it if it differs.** If a page wasn't
+written, and still has an older save's bytes, nothing in the image shows that. It loads as a mix of
+two saves, with the new number, an empty report and a complete list. A reset before the comparison
+can still leave such a copy, unless you erased the flash first, which makes that page a loss.
+
+Keep two images, and overwrite them in turn. Of those that aren't refused, `load_newer` takes the
 one with the higher number, or the first on a tie, even if it has losses. It takes nothing from the
 other, and fails only if both are refused. Write the next save over the one that it didn't take,
 with a higher number. If that one was refused, **erase it first**, since it may be a damaged save

@@ -60,3 +60,28 @@ test "if both images are refused, so is the load" {
   expect ParamTable<200>.load_newer(blank, other) fails :other_capacity
   expect ParamTable<200>.load_newer(other, blank) fails :other_capacity
 }
+
+test "a page that wasn't written mixes two saves, which only reading the copy back shows" {
+  var params = table_of<200>(List.filled_by(150, at => (u32(at + 1), u64(10 * at + 10))))
+  save_6 = image_of(edit params, 6)
+  save_7 = image_of(edit params, 7)
+  for key in 1..=150 { _ = params.add(u32(key), 1000) }
+  save_8 = image_of(edit params, 8)
+
+  var flash = copy save_8
+  flash[1024..1280].copy_from(save_6[1024..1280])
+  var mixed = ParamTable<200>.load_newer(flash, save_7)
+  listing = mixed.params.list()
+  expect mixed.number == 8 and report_of(mixed.params) == Report {} and listing.is_complete
+  expect listing.entries().count(entry => entry.value == 10 * u64(entry.key)) == 11
+
+  // Once the copy that differs is erased, the save before it loads.
+  expect flash != save_8
+  flash.fill(0xff)
+  expect ParamTable<200>.load_newer(flash, save_7).number == 7
+
+  // Over erased flash, the same page is a loss.
+  flash = copy save_8
+  flash[1024..1280].fill(0xff)
+  expect report_of(ParamTable<200>.load(flash).params) == Report { losses: 14 }
+}
