@@ -45,8 +45,6 @@ pub fn has_doubt(edit groups: [Group], edit ledger: Ledger) -> Bool {
   claim result == any at in 0..view(groups).size { view(groups)[at].state.is_doubted() }
 
   for at in 0..groups.size * data_slots {
-    invariant groups == old groups and ledger == old ledger
-
     (_, state) = read_checked(edit groups, edit ledger, at)
     if state.is_doubted() { return true }
   }
@@ -84,8 +82,6 @@ fn gather_positions(edit groups: [Group], edit ledger: Ledger, edit room: [Entry
   var count = 0
   for at in 0..capacity {
     invariant groups == old groups and ledger == old ledger
-    invariant 0 <= count <= at
-    invariant every i in 0..count { room[i].value < room.size }
     invariant has_positions(room[..count], cells, at)
     invariant is_last_empty(cells, last_empty, at)
 
@@ -113,11 +109,7 @@ fn sort_by_key(edit entries: [Entry], capacity: Size) {
   claim are_in_table(entries, capacity)
   claim is_permutation(entries, old entries) and is_sorted_down_to(entries, 0)
 
-  for bit in reverse 0..32 {
-    invariant are_in_table(entries, capacity)
-
-    sort_one_more_bit(edit entries, bit, capacity)
-  }
+  for bit in reverse 0..32 { sort_one_more_bit(edit entries, bit, capacity) }
 }
 
 // The entries are in order by their higher bits, so one that's too small is only just too small,
@@ -133,7 +125,6 @@ fn sort_one_more_bit(edit entries: [Entry], bit: Size, capacity: Size) {
   var top = 0
   proof prefixes_halve(bit)
   for at in 0..entries.size {
-    invariant are_in_table(entries, capacity)
     invariant 0 <= top <= at and (top < at or at == 0) and is_permutation(entries, old entries)
     invariant every other in 0..entries.size {
       prefix(entries[other].key, bit + 1) == prefix((old entries)[other].key, bit + 1)
@@ -176,7 +167,6 @@ fn take_nearest_values(edit groups: [Group], edit ledger: Ledger, edit entries: 
   for index in 0..entries.size {
     invariant groups == old groups and ledger == old ledger
     invariant 0 <= count <= index
-    invariant every later in index..entries.size { entries[later].value < capacity }
     invariant every later in index..entries.size { entries[later] == (old entries)[later] }
     invariant if count > 0 { entries[count - 1].key == (old entries)[index - 1].key }
 

@@ -109,8 +109,6 @@ pub proof fn one_failing_slot_is_restorable(original: Group, hit: Group, index: 
     or (hit.has_one_damaged()
       and every at in 0..group_slots { hit.restored(at) == original.slots[at] })
 
-  prove hit == original.with_slot(index, hit.slots[index])
-
   if not hit.slots[index].is_intact() { flip_is_restorable(original, index, hit.slots[index]) }
 }
 
