@@ -3,12 +3,9 @@
 ## Open questions
 SPEC.md and the tickets leave these open, so they were decided here.
 
-- **What does adding to an uncertain key do?** It's refused, since the count may have been lost, and
-  starting from 0 would call the key absent (rule 3) and pass off a wrong total as found. That goes
-  for a counter that's new or was removed too, if a loss could have taken its key, because the table
-  can't tell them apart. The program stores a value or forgets the loss, and can then add again.
-- **Which refusal is it, when a counter is uncertain and the table is full?** Uncertain, as a lookup
-  would say. "Full" is only said of a key that's known to be new.
+- **What if a loss comes in the middle of `forget_losses`?** Its marks may have been cleared with the
+  old ones. So the call fails, and every key that isn't in the table is uncertain until the next one
+  succeeds. That's more doubt than the loss calls for, but keeps rule 3.
 - **What is a parameter?** A 32-bit key with a 64-bit value. A float is stored as its bits.
 - **How large is the table?** The program chooses when it's built, and the table never grows.
 - **Does "any stored bit" include the table's own counters?** Yes. The patrol's position and the
@@ -33,11 +30,16 @@ SPEC.md and the tickets leave these open, so they were decided here.
 9. A lookup straight after an addition finds the total that it gave. That's the key's value, or 0 if
    it's absent, plus the amount, and stops at the largest `u64`.
 10. An addition changes no other key's value, and one that's refused changes no value at all.
+11. One flip, whenever it comes, never gives a wrong value, hides a key, or hides or invents a loss.
+    These rules hold at any moment of any call, but a flip that the call overwrites isn't counted.
+12. A slot that fails its check, even straight after a repair, never makes a stored key absent or
+    restarts its count.
+13. A separate program that uses every call can be released.
 
-Rules 3 to 5, 7 and 10 can't be kept once damage slips past a slot's check, which takes at least six
-flipped bits in one slot. README.md has the cases. Rule 7 also needs each image to be copied in
-order, over erased bytes or an image with another number, and to be erased if it doesn't read back
-as it was saved.
+Rules 3 to 5, 7 and 10 to 12 can't be kept once damage slips past a slot's check, which takes at
+least six flipped bits in one slot. README.md has the cases. Rule 7 also needs each image to be
+copied in order, over erased bytes or an image with another number, and to be erased if it doesn't
+read back as it was saved.
 
 ## Other rules that a user would notice
 - A loss counts slots and not keys. A lost slot may have been empty, or one of the table's own. A
@@ -47,6 +49,7 @@ as it was saved.
 - A report's counts stop at the largest `u64`.
 - A lone slot that fails its check is always rebuilt, however many bits that changes.
 - `get`, `put`, `add` and `remove` check only the slots that they pass, and needn't check parity.
+- If a counter is uncertain and the table is full, an addition is refused as uncertain.
 - An addition that's refused still repairs and counts the damage that it passed.
 - An image whose counts are beyond repair still loads. Its report has that loss, and is partial.
 - An image whose first frame is for another capacity is refused as that, even if the rest is missing

@@ -76,7 +76,22 @@ fails, there's been another loss, so take the report and go through your paramet
 retry.
 
 The table guards only its own memory, which includes its counts and the patrol's position. It
-doesn't guard code, the stack or registers, and it can't work around a bit that's stuck.
+doesn't guard code, the stack, registers or your own bytes, such as a list or a buffer.
+
+### Damage during a call
+A bit of the table can flip at any moment of any call. Each call checks a copy of what it reads, and
+uses only that copy. So the flip is repaired and counted like any other, by that call or a later
+one, or else the call overwrites it, and it isn't counted. One during `save` can reach the image,
+and is repaired when that's loaded.
+
+A **stuck bit** never makes a stored key absent, restarts a count or drops a key from a complete
+list, but the table doesn't work around it. It keeps using that slot, and rebuilds it from parity
+whenever it's read, which counts as a repair each time. That uses up the group's protection, in
+memory and in each image, so one flip in another of its slots is a loss. Stuck bits in two slots of a
+group can be a new loss whenever it's checked, so that `forget_losses` never succeeds.
+
+If a loss comes in the middle of `forget_losses`, as a flip beside a stuck bit can, the call may
+fail and leave every key uncertain that isn't in the table. Recover as from any other loss.
 
 ### Damage that slips past the check
 The check catches up to five flipped bits in a slot, any unbroken run of flipped bits, and a slot
@@ -244,6 +259,10 @@ patrols, reports and `forget_losses`. Saving, loading and listing have their own
   `get`, `put`, `add`, `remove`, `patrol`, `take_report`, `forget_losses`, `list`, `save`, `load`
   and `load_newer` always end, and never allocate.
 
+**Of a flip during a call,** there's just one proof, and the rest is [tested](#whats-only-tested):
+- If any one bit of an undamaged group flips between a slot's check and a write over that slot, the
+  group ends up exactly as it would have, once it's mended, and nothing is lost.
+
 **Of images:**
 - `save` fails just if the buffer is too short, and then changes nothing. Otherwise it mends the
   whole table, and leaves the bytes beyond the image alone.
@@ -268,12 +287,23 @@ patrols, reports and `forget_losses`. Saving, loading and listing have their own
   value, hide a key, or wipe a mark or the count of losses, and the report may show no loss.
 - Valid slots in the wrong place are a slip too. If a page in the middle of an image is left over from
   an older save, the image can load as a mix of the two, with an empty report.
-- Bits are assumed to flip between calls, and the stack to be [large enough](#size-and-speed).
+- Apart from that one proof, they all assume that bits only flip between calls, and that none is
+  stuck. They assume that the stack is [large enough](#size-and-speed).
 - The probing, repair, counting, listing and image code is proved for every size, and the methods of
   `ParamTable` that call it for only a few. The rules about several calls, such as a whole life, a
   round of the patrol or a save and a load, are in proved.stet, and are proved for `ParamTable<100>`.
 
 ## What's only tested
+- That the rules hold for a flip in the middle of a call, and for a stuck bit. test/radiation.sh
+  stops a call before each access to the table, and flips a bit of each of its words in turn. It
+  also sticks those bits, and tries some stuck bits with a flip beside them. That covers `get`, `put`,
+  `add`, `remove`, `patrol`, `take_report`, `forget_losses`, `list` and `save`, in a table for 21
+  with no damage, with repairs due and with a loss, and some examples in one for 200.
+  - It depends on the compiler reading each word once, and is only tested in releases for x86-64,
+    with and without `--min`.
+  - `load` mends its table with the same code, but isn't tested like this. Nor are two stuck bits.
+- That a separate program can be released with every call, at six sizes, with or without
+  `must not panic`. test/release.sh does that.
 - That the check catches two to five flipped bits, an unbroken run of them, a 16-bit pattern of them
   that repeats across words, and a wiped slot. The tests cover every such case. They also wipe just
   the value, for values from -100,000 to 100,000.
