@@ -1,6 +1,5 @@
 // A group of seven checked slots and their parity, which is an eighth slot that holds their XOR.
 
-import hint
 import ./slot { Slot, contents_decide_the_check, slot_bits, xor_of_three_is_intact }
 
 part proofs/group
@@ -29,17 +28,19 @@ pub fn Group.new() -> Group {
 
 // A bit of the table's memory can flip at any moment, or be stuck, so checking a slot there says
 // nothing about the next read of it. So take a snapshot, check and change just that, and store it.
-// If either of these were inlined, the compiler could drop the copy and work on the original.
+// These go field by field, or the compiler could drop the copy and work on the original.
 pub fn Group.snapshot(self) -> Group {
-  hint.no_inline()
-  self
+  claim result == self
+
+  var snapshot = Group.new()
+  snapshot.store(self)
+  snapshot
 }
 
 pub fn Group.store(edit self, snapshot: Group) {
   claim self == snapshot
 
-  hint.no_inline()
-  self = snapshot
+  for index in 0..group_slots { @slots[index] = snapshot.slots[index].snapshot() }
 }
 
 // Replaces an intact slot of a snapshot, or of another group that isn't in the table.
