@@ -188,8 +188,8 @@ bytes. bench/main.stet measured these on a Xeon, with random keys in a table tha
 
 | Keys | `get`, found | `get`, absent | `put`, replacing | `remove` and `put` | `patrol` | `save` | `load_newer` | `list` |
 |-|-|-|-|-|-|-|-|-|
-| 256 | 16 ns | 40 ns | 22 ns | 114 ns | 42 ns | 1 µs | 2 µs | 12 µs |
-| 65,536 | 23 ns | 56 ns | 33 ns | 172 ns | 61 ns | 0.5 ms | 0.6 ms | 9 ms |
+| 256 | 16 ns | 40 ns | 22 ns | 114 ns | 47 ns | 1 µs | 2 µs | 12 µs |
+| 65,536 | 23 ns | 56 ns | 33 ns | 172 ns | 69 ns | 0.5 ms | 0.6 ms | 9 ms |
 
 `add` takes about 2 ns more than a `put` that replaces, and about a quarter less time than a `get`
 and then a `put`.
