@@ -1,6 +1,7 @@
 #!/bin/sh
 # Damages the table's memory in the middle of its calls. Proofs can't see that, and it depends on
 # how often the machine code reads each word, so this tests a separate program's release.
+# Any arguments are options for that release.
 set -eu
 
 if [ "$(uname -sm)" != "Linux x86_64" ]; then
@@ -8,6 +9,7 @@ if [ "$(uname -sm)" != "Linux x86_64" ]; then
   exit 0
 fi
 
+options=$*
 package=$PWD
 sources=$package/tests/radiation
 work=$(mktemp -d)
@@ -17,25 +19,16 @@ stet new "$work/app" tool empty >/dev/null
 cd "$work/app"
 stet add "$package" sat/paramtable >/dev/null
 
-# Takes a C program's name, the size of its table, and any option for the release.
-build() {
-  out=$work/$1${3-}
+# Takes a C program's name, and the size of its table.
+build_and_run() {
+  out=$work/$1
   sed -e 's|^import paramtable |import sat/paramtable |' -e "s|^const size = .*|const size = $2|" \
     "$sources/table.stet" >src/table.stet
-  stet release src/table.stet ${3-} --lib c -o "$out"
+  stet release src/table.stet $options --lib c -o "$out"
   cc -O2 -Wall -iquote "$out" "$sources/$1.c" "$sources/rig.c" "$out/table_rt.c" "$out/libtable.a" \
     -pthread -o "$out/run"
+  "$out/run"
 }
 
-build examples 200
-build sweep 21
-build sweep 21 --min
-
-# These run side by side.
-for name in examples sweep sweep--min; do
-  "$work/$name/run" >"$work/$name/log" 2>&1 || touch "$work/failed" &
-done
-
-wait
-tail -n 40 "$work"/*/log
-[ ! -e "$work/failed" ]
+build_and_run examples 200
+build_and_run sweep 21

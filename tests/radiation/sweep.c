@@ -6,6 +6,8 @@
 #include <assert.h>
 #include <stdio.h>
 #include <string.h>
+#include <sys/wait.h>
+#include <unistd.h>
 
 #include "rig.h"
 
@@ -246,21 +248,31 @@ static void try_call(void) {
   }
 }
 
+static void try_every_call(void) {
+  for (int index = 0; index < count_of(calls); index++) {
+    call = calls[index].make;
+    for (int turn = 0; turn < (calls[index].takes_key ? count_of(keys_to_try) : 1); turn++) {
+      key = keys_to_try[turn];
+      int at = sprintf(trying, "%s with %s", calls[index].name, state_names[state]);
+      if (calls[index].takes_key) sprintf(trying + at, ", of key number %d", key);
+      try_call();
+    }
+  }
+}
+
+// Each state has a process of its own, so that they run side by side.
 int main(void) {
   start_rig();
   assert(sizeof *table * 8 == slot_count * slot_bits);
   choose_keys();
   for (state = 0; state < state_count; state++) {
-    for (int index = 0; index < count_of(calls); index++) {
-      call = calls[index].make;
-      for (int turn = 0; turn < (calls[index].takes_key ? count_of(keys_to_try) : 1); turn++) {
-        key = keys_to_try[turn];
-        int at = sprintf(trying, "%s with %s", calls[index].name, state_names[state]);
-        if (calls[index].takes_key) sprintf(trying + at, ", of key number %d", key);
-        try_call();
-      }
+    if (fork() == 0) {
+      try_every_call();
+      return failures > 0;
     }
   }
 
-  return failures > 0;
+  int passed = 0;
+  for (int status; wait(&status) > 0;) passed += status == 0;
+  return passed != state_count;
 }
