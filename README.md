@@ -1,6 +1,7 @@
 # paramtable
 A hash table for a small satellite's parameters, which repairs itself. Keys are `u32` and values are
-`u64`. It has a fixed size, and never uses the heap.
+`u64`, so store a float as its bits. You choose its size when you build your program. It never grows,
+and never uses the heap.
 
 In an ordinary table, one flipped bit can make an occupied slot look empty, and hide every key beyond
 it. Here each slot has a check, and each group of seven has an XOR parity slot. A lookup checks every
@@ -69,8 +70,9 @@ to go on from, or call `forget_losses`. After that call, a counter that was lost
 | Every slot passes, but the parity disagrees | The patrol can't tell which is wrong, so all seven are lost. |
 
 Nothing says which key a lost slot held. So any key whose probe could have reached that slot is
-`:uncertain` while it isn't in the table, even if it was never stored. Other keys are unaffected, and
-the slot can be used again. To recover from a report that has losses, or after a load whose list is
+`:uncertain` while it isn't in the table, even if it was never stored or you removed it. Other keys
+are unaffected, and the slot can be used again. A list stays incomplete until the loss is forgotten,
+even if you've stored every parameter again. To recover from a report that has losses, or after a load whose list is
 incomplete, `put` each of your parameters that's uncertain, and then call `forget_losses`. If that
 fails, there's been another loss, so take the report and go through your parameters again before you
 retry.
@@ -96,8 +98,8 @@ fail and leave every key uncertain that isn't in the table. Recover as from any 
 ### Damage that slips past the check
 The check catches up to five flipped bits in a slot, any unbroken run of flipped bits, and a slot
 that's wiped to zeros or ones. It misses about one random overwrite in a billion, and a copy of
-another valid slot. Lookups trust such a slot, so they can give a wrong value or call a stored key
-absent. What happens next depends on the rest of its group, when that's next mended:
+another valid slot. Lookups don't check parity, so they trust such a slot, and can give a wrong value
+or call a stored key absent. What happens next depends on the rest of its group, when that's next mended:
 
 | The rest of the group | What happens |
 |-|-|
