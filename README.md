@@ -62,6 +62,10 @@ A key that's [uncertain](#damage) doesn't start again from 0, since its count ma
 Adding to it fails with `Uncertain`, even if it's really new or was removed, until you `put` a value
 to go on from, or call `forget_losses`. After that call, a counter that was lost starts from 0.
 
+**A counter can give the same total twice.** If the newer of two images is refused, `load_newer`
+falls back to the older one, and the counter goes on from there. The report is empty, and only
+`is_other_refused` warns of it. So don't use a total as a number that has to be unique.
+
 ## Damage
 | In one group | What happens |
 |-|-|
