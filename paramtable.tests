@@ -1,4 +1,5 @@
 import random
+import ./tests/helpers { bit_of, destroy, patrol_all, table_of, table_of_keys, value_for }
 
 // The first few keys whose probes start at one position, so that they collide.
 fn keys_at_home(home: Size, capacity: Size, count: Size) -> List<u32> {
@@ -9,24 +10,6 @@ fn keys_at_home(home: Size, capacity: Size, count: Size) -> List<u32> {
   }
 
   keys
-}
-
-fn value_for(key: u32) -> u64 { u64(key) *% 0x0123_4567_89ab_cdef +% 1 }
-
-fn table_with(keys: [u32]) -> ParamTable<21> {
-  var params = ParamTable<21>.new()
-  for key in keys {
-    params.put(key, value_for(key)) catch _ { panic("the keys should fit") }
-  }
-
-  params
-}
-
-// Flips a bit in a key's slot, and one in its group's parity, which is beyond repair.
-fn ParamTable.destroy<n>(edit self, key: u32) {
-  bit = @first_bit_of(key) else panic("the key should be stored")
-  @flip_bit(bit)
-  @flip_bit(bit - bit % group_bits + 7 * slot_bits)
 }
 
 test "it stores and replaces parameters, including zeros and the largest" {
@@ -54,7 +37,7 @@ test "a full table refuses a new key, and still answers" {
 test "no single flip hides a key, or changes an answer" {
   // This run wraps around the table, and crosses two groups. The last key isn't stored.
   keys = keys_at_home(18, 21, 13)
-  original = table_with(keys[..12])
+  original = table_of_keys(keys[..12])
   for bit in 0..original.bit_count() {
     var params = copy original
     params.flip_bit(bit)
@@ -65,20 +48,17 @@ test "no single flip hides a key, or changes an answer" {
 
 test "a lookup repairs the slots that it passes" {
   keys = keys_at_home(5, 21, 4)
-  var params = table_with(keys)
-  for key in [keys[0], keys[2]] {
-    params.flip_bit(params.first_bit_of(key) else panic("stored"))
-  }
-
+  var params = table_of_keys(keys)
+  for key in [keys[0], keys[2]] { params.flip_bit(bit_of(params, key)) }
   expect params.get(keys[3]) == :found(value_for(keys[3]))
-  expect params == ParamTable { ..table_with(keys), ledger: params.ledger }
+  expect params == ParamTable { ..table_of_keys(keys), ledger: params.ledger }
   expect params.take_report() == Report { repairs: 2 }
 }
 
 test "a value of 0 that's wiped to ones is repaired" {
   var params = ParamTable<21>.new()
   params.put(5, 0)
-  first = params.first_bit_of(5) else panic("stored")
+  first = bit_of(params, 5)
   for bit in 0..64 { params.flip_bit(first + bit) }
   expect params.get(5) == :found(0)
   expect params.take_report() == Report { repairs: 1 }
@@ -86,8 +66,8 @@ test "a value of 0 that's wiped to ones is repaired" {
 
 test "a lost key is uncertain, and the keys beyond it are still found" {
   keys = keys_at_home(5, 21, 4)
-  var params = table_with(keys)
-  params.destroy(keys[1])
+  var params = table_of_keys(keys)
+  destroy(edit params, keys[1])
   expect params.get(keys[3]) == :found(value_for(keys[3]))
   expect params.get(keys[0]) == :found(value_for(keys[0]))
   expect params.get(keys[1]) == :uncertain
@@ -99,54 +79,50 @@ test "a lost key is uncertain, and the keys beyond it are still found" {
 
 test "a flip that's undone before anything meets it costs nothing, whatever was written beside it" {
   keys = keys_at_home(0, 21, 3)
-  var params = table_with(keys)
-  bit = params.first_bit_of(keys[2]) else panic("stored")
-  params.destroy(keys[2])
+  var params = table_of_keys(keys)
+  bit = bit_of(params, keys[2])
+  destroy(edit params, keys[2])
   params.put(keys[0], 9)
   params.flip_bit(each(bit, 7 * slot_bits))
-  params.patrol_all()
+  patrol_all(edit params)
   expect params.get(keys[0]) == :found(9) and params.get(keys[2]) == :found(value_for(keys[2]))
   expect params.take_report() == Report { repairs: 1 }
 }
 
 test "a lost key stays uncertain when another takes its slot" {
   keys = keys_at_home(5, 21, 3)
-  var params = table_with(keys[..2])
+  var params = table_of_keys(keys[..2])
   bit = params.first_bit_of(keys[0])
-  params.destroy(keys[0])
+  destroy(edit params, keys[0])
   params.put(keys[2], 9)
   expect params.first_bit_of(keys[2]) == bit
   expect params.get(keys[0]) == :uncertain
 }
 
 test "a full table has room to store what it lost" {
-  var params = table_with(List.filled_by(21, key => u32(key)))
-  params.destroy(8)
+  var params = table_of_keys(List.filled_by(21, key => u32(key)))
+  destroy(edit params, 8)
   expect params.get(8) == :uncertain
   params.put(8, 80)
   expect params.get(8) == :found(80)
 }
 
-fn ParamTable.patrol_all<n>(edit self) {
-  for _ in 0..@patrol_steps() { @patrol() }
-}
-
 test "one round of the patrol repairs any stored bit exactly, and reports it" {
-  var original = table_with(keys_at_home(18, 21, 12))
+  var original = table_of_keys(keys_at_home(18, 21, 12))
   original.patrol()
   _ = original.take_report()
   for bit in 0..original.bit_count() {
     var params = copy original
     params.flip_bit(bit)
     expect params != original
-    params.patrol_all()
+    patrol_all(edit params)
     expect params.take_report() == Report { repairs: 1 }
     expect params == original
   }
 }
 
 test "each step of the patrol mends one more group" {
-  var params = table_with([1, 2, 3])
+  var params = table_of_keys([1, 2, 3])
   for index in 0..3 { params.flip_bit(index * group_bits + 500) }
   for repairs in [u64(1), 1, 1, 0] {
     params.patrol()
@@ -156,9 +132,9 @@ test "each step of the patrol mends one more group" {
 
 test "a loss that the patrol finds is uncertain too, and the group is protected again" {
   keys = keys_at_home(0, 21, 3)
-  var params = table_with(keys)
-  params.destroy(keys[1])
-  params.patrol_all()
+  var params = table_of_keys(keys)
+  destroy(edit params, keys[1])
+  patrol_all(edit params)
   expect params.take_report() == Report { losses: 1 }
   expect params.get(keys[1]) == :uncertain
 
@@ -170,17 +146,17 @@ test "a loss that the patrol finds is uncertain too, and the group is protected 
 test "removing any key of a run keeps the others, even in a full table" {
   keys = keys_at_home(18, 21, each(5, 21))
   for gone in keys {
-    var params = table_with(keys)
+    var params = table_of_keys(keys)
     expect params.remove(gone) == :found(value_for(gone))
     expect params.remove(gone) == :absent
-    expect params == table_with(keys.filter(key => key != gone))
+    expect params == table_of_keys(keys.filter(key => key != gone))
   }
 }
 
 test "a removal doesn't cut off a loss that nothing has met yet" {
   keys = keys_at_home(4, 21, 6)
-  var params = table_with(keys)
-  params.destroy(keys[4])
+  var params = table_of_keys(keys)
+  destroy(edit params, keys[4])
   for key in keys[..4] { expect params.remove(key) == :found(value_for(key)) }
   expect params.get(keys[4]) == :uncertain and params.remove(keys[4]) == :uncertain
   expect params.get(keys[5]) == :found(value_for(keys[5]))
@@ -188,8 +164,8 @@ test "a removal doesn't cut off a loss that nothing has met yet" {
 
 test "doubt doesn't spread as keys come and go" {
   [lost] = keys_at_home(10, 21, 1) else panic("one key")
-  var params = table_with([lost])
-  params.destroy(lost)
+  var params = table_of_keys([lost])
+  destroy(edit params, lost)
   expect params.get(lost) == :uncertain
   for key in 1000..1500 {
     params.put(u32(key), 1)
@@ -203,19 +179,20 @@ test "doubt doesn't spread as keys come and go" {
 
 test "forgetting a loss ends the uncertainty, and hides no key" {
   keys = keys_at_home(18, 21, each(6, 21))
-  var params = table_with(keys)
-  params.destroy(keys[1])
-  params.destroy(keys[4])
-  params.patrol_all()
+  var params = table_of_keys(keys)
+  destroy(edit params, keys[1])
+  destroy(edit params, keys[4])
+  patrol_all(edit params)
   expect params.take_report() == Report { losses: 2 }
   params.forget_losses()
-  expect params.groups == table_with(keys.filter(key => key != keys[1] and key != keys[4])).groups
+  expect params.groups
+    == table_of_keys(keys.filter(key => key != keys[1] and key != keys[4])).groups
   expect params.get(keys[1]) == :absent
 }
 
 test "a loss can't be forgotten until it's been reported" {
-  var params = table_with([1, 2, 3])
-  params.destroy(2)
+  var params = table_of_keys([1, 2, 3])
+  destroy(edit params, 2)
   expect params.forget_losses() fails UnreportedLoss {}
   expect params.forget_losses() fails UnreportedLoss {}
   expect params.get(2) == :uncertain
@@ -226,8 +203,8 @@ test "a loss can't be forgotten until it's been reported" {
 test "a loss can't be forgotten just because its count was lost too" {
   for first in 0..8 {
     for second in 0..first {
-      var params = table_with([1, 2, 3])
-      params.destroy(2)
+      var params = table_of_keys([1, 2, 3])
+      destroy(edit params, 2)
       expect params.get(2) == :uncertain
       for index in [first, second] { params.flip_bit(3 * group_bits + index * slot_bits) }
       expect params.forget_losses() fails UnreportedLoss {}
@@ -242,7 +219,7 @@ test "a loss can't be forgotten just because its count was lost too" {
 // That's what forget_losses falls back on, which only test/radiation.sh can make it do.
 test "doubting everything keeps each value, and can be forgotten" {
   keys = keys_at_home(18, 21, 6)
-  var params = table_with(keys[..5])
+  var params = table_of_keys(keys[..5])
   probe.doubt_all(edit params.groups, edit params.ledger)
   for key in keys[..5] { expect params.get(key) == :found(value_for(key)) }
   for home in 0..21 {
@@ -250,7 +227,7 @@ test "doubting everything keeps each value, and can be forgotten" {
   }
 
   params.forget_losses()
-  expect params == table_with(keys[..5])
+  expect params == table_of_keys(keys[..5])
 }
 
 // This would run out of time if any of these calls took quadratic time.
@@ -293,7 +270,7 @@ test "no call, nor a round of the patrol, takes quadratic time after a wide loss
       else => {}
     }
 
-    params.patrol_all()
+    patrol_all(edit params)
     expect params.take_report() == Report { losses }
     expect params.forget_losses() succeeds
   }
@@ -303,7 +280,7 @@ test "after a wide loss, it's quick to forget first and then store what's missin
   var params = Box.of(ParamTable<280_000>.new())
   for key in 0..210_000 { params.put(u32(key), 1) }
   for bit in 10_000 * group_bits..40_000 * group_bits by slot_bits { params.flip_bit(bit) }
-  params.patrol_all()
+  patrol_all(edit params)
   expect params.take_report() == Report { losses: 210_000 }
   params.forget_losses()
   for key in 0..210_000 {
@@ -338,7 +315,7 @@ test "saving, loading and listing don't take quadratic time in a crowded or badl
 
 // Flips just the bits that make a key's slot a valid one with another value. Returns how many.
 fn ParamTable.forge<n>(edit self, key: u32, value: u64) -> Int {
-  first = @first_bit_of(key) else panic("the key should be stored")
+  first = bit_of(self, key)
   held = @groups[first / group_bits].slots[first % group_bits / slot_bits]
   change = held.xor(slot.Slot.holding(key, value, false))
   words = [change.value, u64(change.key) | (u64(change.check) << 32)]
@@ -353,72 +330,63 @@ fn ParamTable.forge<n>(edit self, key: u32, value: u64) -> Int {
   count
 }
 
-fn one_group_with(values: [u64]) -> ParamTable<7> {
-  var params = ParamTable<7>.new()
-  for index, value in values {
-    params.put(u32(index + 1), value) catch _ { panic("the keys should fit") }
-  }
-
-  params
-}
-
 // The rest of these tests pin down what README.md says of damage that slips past the check.
 test "a slot that slips past its check is trusted until the patrol gives up its group" {
-  var params = one_group_with([100, 200])
+  var params = table_of<7>([(1, 100), (2, 200)])
   expect params.forge(1, 101) == 7
   expect params.get(1) == :found(101)
-  params.patrol_all()
+  patrol_all(edit params)
   expect params.get(each(1, 2)) == :uncertain
   expect params.take_report() == Report { losses: 7 }
 }
 
 test "a slip and a flip in one group can't be told from damage to one slot" {
-  var params = one_group_with([100, 200])
+  var params = table_of<7>([(1, 100), (2, 200)])
   _ = params.forge(1, 101)
-  params.flip_bit((params.first_bit_of(2) else panic("stored")) + 5)
+  params.flip_bit(bit_of(params, 2) + 5)
 
   // This table really has 101 and 201, and only key 2's slot is damaged, so it has to be rebuilt.
-  var twin = one_group_with([101, 201])
-  bit = twin.first_bit_of(2) else panic("stored")
+  var twin = table_of<7>([(1, 101), (2, 201)])
+  bit = bit_of(twin, 2)
   _ = twin.forge(2, 200)
   twin.flip_bit(bit + 5)
   expect params == twin
 
-  for _ in 0..2 { params.patrol_all() }
+  for _ in 0..2 { patrol_all(edit params) }
   expect params.get(1) == :found(101) and params.get(2) == :found(201)
   expect params.take_report() == Report { repairs: 1 }
 }
 
 test "a slip outlasts a loss in its group" {
-  var params = one_group_with([100, 200])
+  var params = table_of<7>([(1, 100), (2, 200)])
   _ = params.forge(1, 101)
-  params.destroy(2)
-  for _ in 0..2 { params.patrol_all() }
+  destroy(edit params, 2)
+  for _ in 0..2 { patrol_all(edit params) }
   expect params.get(1) == :found(101) and params.get(2) == :uncertain
   expect params.take_report() == Report { losses: 1 }
 }
 
 test "two slips that cancel in the parity are never noticed" {
-  var params = one_group_with([100, 200])
+  var params = table_of<7>([(1, 100), (2, 200)])
   _ = params.forge(1, 101)
   _ = params.forge(2, 201)
-  expect params == one_group_with([101, 201])
+  expect params == table_of<7>([(1, 101), (2, 201)])
 }
 
 // In these two, the first key is in the last slot of one group, and the second is in the next.
 test "a removal can move a slip out of its group, where the patrol would have caught it" {
   keys = keys_at_home(6, 21, 2)
-  var params = table_with(keys)
+  var params = table_of_keys(keys)
   _ = params.forge(keys[1], 666)
   _ = params.remove(keys[0])
-  params.patrol_all()
+  patrol_all(edit params)
   expect params.take_report() == Report { losses: 7 }
   expect params.get(keys[1]) == :found(666)
 }
 
 test "a slot that slips to empty can undo a put, an add or a remove of a key beyond it" {
   keys = keys_at_home(6, 21, 2)
-  var params = table_with(keys)
+  var params = table_of_keys(keys)
   params.groups[0].slots[6] = params.groups[0].slots[0]
   match each("put", "add", "remove") {
     "put" => params.put(keys[1], 9)
@@ -426,18 +394,18 @@ test "a slot that slips to empty can undo a put, an add or a remove of a key bey
     else => expect params.remove(keys[1]) == :absent
   }
 
-  params.patrol_all()
+  patrol_all(edit params)
   expect params.take_report() == Report { losses: 7 }
   expect params.get(keys[1]) == :found(value_for(keys[1]))
 }
 
 test "a key that a slip left in two slots is listed once, with the value that a lookup finds" {
   keys = keys_at_home(each(6, 20), 21, 3)
-  var params = table_with(keys)
-  first = params.first_bit_of(keys[0]) else panic("stored")
+  var params = table_of_keys(keys)
+  first = bit_of(params, keys[0])
   params.groups[first / group_bits].slots[6] = slot.Slot.vacant(false)
   params.put(keys[1], 9)
-  params.patrol_all()
+  patrol_all(edit params)
   params.put(keys[1], 10)
   expect params.list().entries().sorted_by(entry => entry.key)
     == [Entry { key: keys[1], value: 10 }, Entry { key: keys[2], value: value_for(keys[2]) }]

@@ -1,4 +1,5 @@
 import system { FakeLog, FakeStdout }
+import /tests/helpers { destroy }
 
 test "the radio's frequency is repaired, lost, restored and loaded, and both boots are counted" {
   var stdout = FakeStdout.new()
@@ -36,9 +37,7 @@ fn table_without(key: u32) -> Params {
   var params = Params.new()
   params.put(boot_count, 41)
   for param in Param.all { params.put(param.key, param.at_launch + 1) }
-  bit = params.first_bit_of(key) else panic("it was just stored")
-  params.flip_bit(bit)
-  params.flip_bit(bit - bit % group_bits + 7 * slot_bits)
+  destroy(edit params, key)
   params
 }
 

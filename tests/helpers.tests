@@ -1,4 +1,4 @@
-// What the tests of saving, loading and listing share.
+// What the tests share. These use only the public calls.
 
 import paramtable { Lookup, ParamTable, Report, group_bits, slot_bits }
 
@@ -11,6 +11,13 @@ pub fn table_of<n>(entries: [(u32, u64)]) -> ParamTable<n> {
   }
 
   params
+}
+
+pub fn value_for(key: u32) -> u64 { u64(key) *% 0x0123_4567_89ab_cdef +% 1 }
+
+// A table of three groups, in which each of these keys has its value_for.
+pub fn table_of_keys(keys: [u32]) -> ParamTable<21> {
+  table_of<21>(keys.map(key => (key, value_for(key))))
 }
 
 pub fn three_keys() -> ParamTable<7> { table_of<7>([(1, 10), (2, 20), (3, 30)]) }
@@ -30,6 +37,16 @@ pub fn destroy<n>(edit params: ParamTable<n>, key: u32) {
   bit = bit_of(params, key)
   params.flip_bit(bit)
   params.flip_bit(bit - bit % group_bits + 7 * slot_bits)
+}
+
+// A whole round of the patrol.
+pub fn patrol_all<n>(edit params: ParamTable<n>) {
+  for _ in 0..params.patrol_steps() { params.patrol() }
+}
+
+pub fn patrol_and_report<n>(edit params: ParamTable<n>) -> Report {
+  patrol_all(edit params)
+  params.take_report()
 }
 
 pub fn flip(edit bytes: [u8], bit: Size) { bytes[bit / 8] ^= u8(1) << (bit % 8) }

@@ -1,6 +1,7 @@
 import paramtable { Loaded, ParamTable, Report, Uncertain, UnreportedLoss, group_bits, slot_bits }
 import ./helpers {
-  answers, bit_of, destroy, extremes, flip, flip_value, image_of, report_of, table_of, three_keys,
+  answers, bit_of, destroy, extremes, flip, flip_value, image_of, patrol_all, report_of, table_of,
+  three_keys,
 }
 
 fn expect_extremes(take loaded: Loaded<200>, report: Report) {
@@ -131,7 +132,7 @@ test "an image only loads into a table with the same capacity" {
 test "after a reset during recovery, only the list shows that it has to be finished" {
   var saved = table_of<200>([(256, 41)])
   destroy(edit saved, 256)
-  for _ in 0..saved.patrol_steps() { saved.patrol() }
+  patrol_all(edit saved)
   expect saved.take_report() == Report { losses: 1 }
 
   var params = ParamTable<200>.load(image_of(edit saved, 1)).params

@@ -4,7 +4,7 @@ import paramtable {
   Full, Lookup, ParamTable, Report, Uncertain, UnreportedLoss, group_bits, slot_bits,
 }
 import random
-import ./helpers { answers, flip, image_of, listed }
+import ./helpers { answers, flip, image_of, listed, patrol_and_report }
 
 // Keys that differ only in their low bits, or only in their high bits, or at random.
 type Keys = numbered | high_bits | largest | scattered
@@ -49,12 +49,6 @@ fn Trial.random_call<n>(edit self, store_percent: Int) -> Call {
     1 => :patrol
     else => :remove(index)
   }
-}
-
-// A whole round of the patrol.
-fn sweep<n>(edit params: ParamTable<n>) -> Report {
-  for _ in 0..params.patrol_steps() { params.patrol() }
-  params.take_report()
 }
 
 fn Trial.expected<n>(self, key: u32) -> Lookup {
@@ -104,7 +98,7 @@ fn Trial.expect_every_key_exact<n>(edit self) {
 fn Trial.run_undamaged<n>(take self, calls: [Call]) {
   for call in calls { @expect_exact(call) }
   @expect_every_key_exact()
-  expect sweep(edit @params) == Report {}
+  expect patrol_and_report(edit @params) == Report {}
 }
 
 // The sizes are one group, two with the second rounded up, three that fit exactly, and ten.
@@ -123,7 +117,7 @@ fn Trial.run_with_single_flips<n>(take self) {
     }
 
     for _ in 0..10 { @expect_exact(@random_call(store_percent)) }
-    expect sweep(edit @params) == Report { repairs: u64((n + 6) / 7 + 1) }
+    expect patrol_and_report(edit @params) == Report { repairs: u64((n + 6) / 7 + 1) }
   }
 
   @expect_every_key_exact()
@@ -206,7 +200,7 @@ fn Trial.run_with_losses<n>(take self) {
     }
 
     missing = @missing_keys()
-    report = sweep(edit @params)
+    report = patrol_and_report(edit @params)
     expect missing.count(key => not missing_before.has(key)) <= Int(report.losses)
     expect @missing_keys() == missing
     missing_before = copy missing
@@ -239,8 +233,8 @@ fn Trial.run_in_storms<n>(take self) {
 
     _ = @expect_honest(:remove(u8(@rng.below(@keys.size))))
     _ = @missing_keys()
-    _ = sweep(edit @params)
-    expect sweep(edit @params) == Report {}
+    _ = patrol_and_report(edit @params)
+    expect patrol_and_report(edit @params) == Report {}
   }
 }
 
@@ -297,7 +291,7 @@ fn Trial.run_recoveries<n>(take self) {
     expect missing.size <= Int(report.losses)
     @model.retain((key, _) => not missing.has(key))
     @expect_every_key_exact()
-    expect sweep(edit @params) == Report {}
+    expect patrol_and_report(edit @params) == Report {}
   }
 }
 
@@ -358,8 +352,8 @@ fn Trial.expect_honest_list<n>(self) {
 // The table has the report and the answers that the other has after a round of the patrol.
 fn Trial.expect_like<n>(self, take other: ParamTable<n>) {
   var params = copy @params
-  expect params.take_report() == sweep(edit other)
-  expect sweep(edit params) == Report {}
+  expect params.take_report() == patrol_and_report(edit other)
+  expect patrol_and_report(edit params) == Report {}
   for key in @keys { expect params.get(key) == other.get(key) }
 }
 
