@@ -1,8 +1,9 @@
-import random
-import ./tests/helpers { bit_of, destroy, patrol_all, table_of, table_of_keys, value_for }
+// The everyday calls, with flips and losses in a small table. The other topics are in tests/.
+
+import ./tests/helpers { bit_of, destroy, patrol_all, table_of_keys, value_for }
 
 // The first few keys whose probes start at one position, so that they collide.
-fn keys_at_home(home: Size, capacity: Size, count: Size) -> List<u32> {
+pub fn keys_at_home(home: Size, capacity: Size, count: Size) -> List<u32> {
   var keys = List<u32>(), key: u32 = 0
   while keys.size < count {
     if probe.home_of(key, capacity) == home { keys.push(key) }
@@ -11,6 +12,9 @@ fn keys_at_home(home: Size, capacity: Size, count: Size) -> List<u32> {
 
   keys
 }
+
+// Lets a test in another file arrange the table's memory, which is private.
+pub fn group_at<n>(params: ParamTable<n>, index: Size) -> edit Group { params.groups[index] }
 
 test "it stores and replaces parameters, including zeros and the largest" {
   var params = ParamTable<10>.new()
@@ -228,259 +232,4 @@ test "doubting everything keeps each value, and can be forgotten" {
 
   params.forget_losses()
   expect params == table_of_keys(keys[..5])
-}
-
-// This would run out of time if any of these calls took quadratic time.
-test "a large, full table recovers from the loss of every slot" {
-  var params = Box.of(ParamTable<70_000>.new())
-  for key in 0..70_000 { params.put(u32(key), 1) }
-  for bit in 0..10_000 * group_bits by slot_bits { params.flip_bit(bit) }
-  expect params.get(5) == :uncertain
-  expect params.take_report() == Report { losses: 70_000 }
-  params.forget_losses()
-  expect params.get(5) == :absent and params.first_bit_of(5) is none
-}
-
-test "a lookup crosses a long stretch of lost slots without running out of time" {
-  var params = Box.of(ParamTable<280_000>.new())
-  for bit in group_bits..40_000 * group_bits by slot_bits { params.flip_bit(bit) }
-  expect params.get(keys_at_home(7, 280_000, 1)[0]) == :uncertain
-  expect params.take_report() == Report { losses: 279_993 }
-}
-
-test "no call, nor a round of the patrol, takes quadratic time after a wide loss" {
-  (key_count, groups_apart) = each((0, 1), (210_000, 1), (279_999, 2))
-  var damaged = Box.of(ParamTable<280_000>.new())
-  for key in 0..key_count { damaged.put(u32(key), 1) }
-  var losses: u64 = 0
-  for index in 1..40_000 by groups_apart {
-    for at in 0..data_slots { damaged.flip_bit(index * group_bits + at * slot_bits) }
-    losses += 7
-  }
-
-  key = keys_at_home(7, 280_000, 1)[0]
-  for call in ["get", "put", "add", "remove", "forget_losses", "only the patrol"] {
-    var params = copy damaged
-    match call {
-      "get" => expect params.get(key) == :uncertain
-      "put" => expect params.put(key, 2) succeeds
-      "add" => expect params.add(key, 2) fails Uncertain {}
-      "remove" => expect params.remove(key) == :uncertain
-      "forget_losses" => expect params.forget_losses() fails UnreportedLoss {}
-      else => {}
-    }
-
-    patrol_all(edit params)
-    expect params.take_report() == Report { losses }
-    expect params.forget_losses() succeeds
-  }
-}
-
-test "after a wide loss, it's quick to forget first and then store what's missing" {
-  var params = Box.of(ParamTable<280_000>.new())
-  for key in 0..210_000 { params.put(u32(key), 1) }
-  for bit in 10_000 * group_bits..40_000 * group_bits by slot_bits { params.flip_bit(bit) }
-  patrol_all(edit params)
-  expect params.take_report() == Report { losses: 210_000 }
-  params.forget_losses()
-  for key in 0..210_000 {
-    if params.get(u32(key)) is not :found(_) { params.put(u32(key), 1) }
-  }
-
-  for key in 0..210_000 { expect params.get(u32(key)) == :found(1) }
-}
-
-// Each key's probe crosses half of this table on average, so a lookup of each would run out of
-// time.
-test "saving, loading and listing don't take quadratic time in a crowded or badly damaged table" {
-  var params = Box.of(ParamTable<280_000>.new())
-  for at in 0..280_000 {
-    params.groups[at / 7].write(at % 7, slot.Slot.holding(u32(at), u64(at), false))
-  }
-
-  var image = List.filled(ParamTable<280_000>.image_size(), u8(0))
-  params.save(edit image, 1)
-  lost = each(0, 279_993)
-  image[2 * 128..(2 + lost / 7) * 128].fill(0xff)
-  var loaded = Box.of(ParamTable<280_000>.load_newer([], image))
-  expect loaded.params.take_report() == Report { losses: u64(lost) }
-  listing = Box.of(loaded.params.list())
-  expect listing.entries().size == 280_000 - lost and listing.is_complete == (lost == 0)
-  expect listing.entries().all(entry => entry.value == u64(entry.key))
-
-  for bit in group_bits..40_000 * group_bits by slot_bits { params.flip_bit(bit) }
-  params.save(edit image, 2)
-  expect params.take_report() == Report { losses: 279_993 }
-}
-
-// Flips just the bits that make a key's slot a valid one with another value. Returns how many.
-fn ParamTable.forge<n>(edit self, key: u32, value: u64) -> Int {
-  first = bit_of(self, key)
-  held = @groups[first / group_bits].slots[first % group_bits / slot_bits]
-  change = held.xor(slot.Slot.holding(key, value, false))
-  words = [change.value, u64(change.key) | (u64(change.check) << 32)]
-  var count = 0
-  for bit in 0..slot_bits {
-    if (words[bit / 64] >> (bit % 64)) & 1 == 1 {
-      @flip_bit(first + bit)
-      count += 1
-    }
-  }
-
-  count
-}
-
-// The rest of these tests pin down what README.md says of damage that slips past the check.
-test "a slot that slips past its check is trusted until the patrol gives up its group" {
-  var params = table_of<7>([(1, 100), (2, 200)])
-  expect params.forge(1, 101) == 7
-  expect params.get(1) == :found(101)
-  patrol_all(edit params)
-  expect params.get(each(1, 2)) == :uncertain
-  expect params.take_report() == Report { losses: 7 }
-}
-
-test "a slip and a flip in one group can't be told from damage to one slot" {
-  var params = table_of<7>([(1, 100), (2, 200)])
-  _ = params.forge(1, 101)
-  params.flip_bit(bit_of(params, 2) + 5)
-
-  // This table really has 101 and 201, and only key 2's slot is damaged, so it has to be rebuilt.
-  var twin = table_of<7>([(1, 101), (2, 201)])
-  bit = bit_of(twin, 2)
-  _ = twin.forge(2, 200)
-  twin.flip_bit(bit + 5)
-  expect params == twin
-
-  for _ in 0..2 { patrol_all(edit params) }
-  expect params.get(1) == :found(101) and params.get(2) == :found(201)
-  expect params.take_report() == Report { repairs: 1 }
-}
-
-test "a slip outlasts a loss in its group" {
-  var params = table_of<7>([(1, 100), (2, 200)])
-  _ = params.forge(1, 101)
-  destroy(edit params, 2)
-  for _ in 0..2 { patrol_all(edit params) }
-  expect params.get(1) == :found(101) and params.get(2) == :uncertain
-  expect params.take_report() == Report { losses: 1 }
-}
-
-test "two slips that cancel in the parity are never noticed" {
-  var params = table_of<7>([(1, 100), (2, 200)])
-  _ = params.forge(1, 101)
-  _ = params.forge(2, 201)
-  expect params == table_of<7>([(1, 101), (2, 201)])
-}
-
-// In these two, the first key is in the last slot of one group, and the second is in the next.
-test "a removal can move a slip out of its group, where the patrol would have caught it" {
-  keys = keys_at_home(6, 21, 2)
-  var params = table_of_keys(keys)
-  _ = params.forge(keys[1], 666)
-  _ = params.remove(keys[0])
-  patrol_all(edit params)
-  expect params.take_report() == Report { losses: 7 }
-  expect params.get(keys[1]) == :found(666)
-}
-
-test "a slot that slips to empty can undo a put, an add or a remove of a key beyond it" {
-  keys = keys_at_home(6, 21, 2)
-  var params = table_of_keys(keys)
-  params.groups[0].slots[6] = params.groups[0].slots[0]
-  match each("put", "add", "remove") {
-    "put" => params.put(keys[1], 9)
-    "add" => expect params.add(keys[1], 9) == 9
-    else => expect params.remove(keys[1]) == :absent
-  }
-
-  patrol_all(edit params)
-  expect params.take_report() == Report { losses: 7 }
-  expect params.get(keys[1]) == :found(value_for(keys[1]))
-}
-
-test "a key that a slip left in two slots is listed once, with the value that a lookup finds" {
-  keys = keys_at_home(each(6, 20), 21, 3)
-  var params = table_of_keys(keys)
-  first = bit_of(params, keys[0])
-  params.groups[first / group_bits].slots[6] = slot.Slot.vacant(false)
-  params.put(keys[1], 9)
-  patrol_all(edit params)
-  params.put(keys[1], 10)
-  expect params.list().entries().sorted_by(entry => entry.key)
-    == [Entry { key: keys[1], value: 10 }, Entry { key: keys[2], value: value_for(keys[2]) }]
-}
-
-// Slots that pass their checks can be in any arrangement at all, in an image or after slips.
-fn jumbled_table(edit rng: random.Rng) -> (ParamTable<21>, List<u32>) {
-  var params = ParamTable<21>.new()
-  keys = List.filled_by(1 + rng.below(30), _ => u32(rng.below(4) << rng.below(31)))
-  empty_percent = rng.below(4) * 10
-  doubt_percent = rng.below(2) * 10
-  for at in 0..21 {
-    if rng.below(100) < empty_percent { continue }
-    is_doubted = rng.below(100) < doubt_percent
-    held = slot.Slot.holding(keys[rng.below(keys.size)], u64(at), is_doubted)
-    params.groups[at / 7].write(at % 7, held)
-  }
-
-  for _ in 0..rng.below(3) { params.flip_bit(rng.below(params.bit_count())) }
-  (params, keys)
-}
-
-test "whatever the slots hold, the list has just what lookups find" (seed: u32) {
-  var rng = random.new(seed)
-  for _ in 0..50 {
-    (jumbled, keys) = jumbled_table(edit rng)
-    var params = copy jumbled
-    entries = params.list().entries().sorted_by(entry => entry.key)
-    expect entries == Set.of(keys).keys().sorted().filter_map(key => {
-      if params.get(key) is :found(value) { Entry { key, value } } else { none }
-    })
-  }
-}
-
-test "whatever the slots hold, a lookup finds an addition's total, and no other value changes" (
-  seed: u32,
-) {
-  var rng = random.new(seed)
-  for _ in 0..50 {
-    (jumbled, keys) = jumbled_table(edit rng)
-    var params = copy jumbled
-
-    // A slot is sometimes overwritten, so that only its group's parity shows the damage.
-    has_slip = rng.below(2) == 0
-    if has_slip {
-      params.groups[rng.below(3)].slots[rng.below(7)] = slot.Slot.holding(keys[0], 99, false)
-    }
-
-    key = keys[rng.below(keys.size)]
-    var looked_in = copy params
-    before = looked_in.get(key)
-    total = params.add(key, 1000) catch _ {
-      expect before is not :found(_) and params == looked_in
-      continue
-    }
-
-    expect before == :found(total - 1000) or (before == :absent and total == 1000)
-    for at in 0..21 {
-      was = looked_in.groups[at / 7].slots[at % 7]
-      now = params.groups[at / 7].slots[at % 7]
-      expect now == was or (now.key == key and (was.key == key or not was.state().is_used()))
-    }
-
-    var stored_in = copy looked_in
-    stored_in.put(key, total)
-    expect params == stored_in
-    expect params.get(key) == :found(total)
-
-    // The lookup of another key may itself meet a loss, and go on to give up a group with a slip.
-    if has_slip { continue }
-    for other in keys {
-      var added_to = copy params, untouched = copy looked_in
-      if other != key and untouched.get(other) is :found(value) {
-        expect added_to.get(other) == :found(value)
-      }
-    }
-  }
 }
