@@ -5,7 +5,7 @@
 
 #include "rig.h"
 
-enum { key_count = 150, repairs_slot = 0, losses_slot = 1 };
+enum { key_count = 150 };
 
 static void start(const char *title) {
   strcpy(trying, title);

@@ -44,7 +44,8 @@ void forget_losses(void);
 // Flips a bit of a key's slot and one of its parity, which is beyond repair.
 void destroy(uint32_t key);
 
-// The first bit of one of the table's own slots.
+// The first bit of one of the table's own slots, such as those that hold its counts.
+enum { repairs_slot = 0, losses_slot = 1 };
 int own_slot(int index);
 
 bool is_found(table_Answer answer, uint64_t value);

@@ -17,19 +17,19 @@ enum { capacity = 21, groups = 3, slot_count = (groups + 1) * 8 };
 
 // The keys make one run that crosses groups and one that wraps around. The last three aren't stored.
 static const int homes[] = {5, 5, 5, 6, 5, 9, 14, 19, 19, 20, 19, 0, 5, 16, 19};
-enum { key_count = count_of(homes), stored_count = key_count - 3, damaged_key = 2 };
+enum { key_count = count_of(homes), stored_count = key_count - 3, damaged_index = 2 };
 static uint32_t keys[key_count];
 
 // Each call that takes a key is made with the ends of a run, the damaged key and a new one.
-static const int keys_to_try[] = {0, damaged_key, 4, 7, stored_count};
-static int key;
+static const int indexes_to_try[] = {0, damaged_index, 4, 7, stored_count};
+static int key_index;
 
 enum { new_value = 777, amount = 5 };
 
-static void get(void) { result.answer = table_get(table, keys[key]); }
-static void put(void) { result.answer = table_put(table, keys[key], new_value); }
-static void add(void) { result.answer = table_add(table, keys[key], amount); }
-static void take_out(void) { result.answer = table_remove(table, keys[key]); }
+static void get(void) { result.answer = table_get(table, keys[key_index]); }
+static void put(void) { result.answer = table_put(table, keys[key_index], new_value); }
+static void add(void) { result.answer = table_add(table, keys[key_index], amount); }
+static void take_out(void) { result.answer = table_remove(table, keys[key_index]); }
 static void patrol(void) { table_patrol(table); }
 static void save(void) { table_save(table, (table_MutableBytes){result.image, max_image_size}); }
 
@@ -74,12 +74,12 @@ static void set_up(void) {
   table_patrol(table);
   table_Table whole = *table;
   if (state == repairable) {
-    table_flip_bit(table, table_first_bit_of(table, keys[damaged_key]) + 3);
-    table_flip_bit(table, own_slot(1) + 3);
+    table_flip_bit(table, table_first_bit_of(table, keys[damaged_index]) + 3);
+    table_flip_bit(table, own_slot(losses_slot) + 3);
   }
 
-  if (state >= loss_unmet) destroy(keys[damaged_key]);
-  if (state >= loss_unreported) table_get(table, keys[damaged_key]);
+  if (state >= loss_unmet) destroy(keys[damaged_index]);
+  if (state >= loss_unreported) table_get(table, keys[damaged_index]);
   if (state == loss_reported) table_take_report(table);
   for (int slot = 0; slot < slot_count; slot++) {
     is_slot_damaged[slot] =
@@ -89,8 +89,8 @@ static void set_up(void) {
 
 static uint64_t value_after(int index) {
   bool is_done = result.answer.kind == table_Kind_done;
-  if (call == forget_losses && is_done && state == loss_reported && index == damaged_key) return 0;
-  if (index != key) return value_before(index);
+  if (call == forget_losses && is_done && state == loss_reported && index == damaged_index) return 0;
+  if (index != key_index) return value_before(index);
   if (call == put && is_done) return new_value;
   if (call == add && result.answer.kind == table_Kind_found) return value_before(index) + amount;
   return call == take_out ? 0 : value_before(index);
@@ -139,14 +139,15 @@ static bool is_list_honest(void) {
 
 // No answer is wrong, then or later, and no value has gone without a reported loss.
 static bool is_honest(const Ending *ending) {
-  if ((call == get || call == take_out) && !is_no_lie(result.answer, value_before(key))) return false;
-  if (call == add && !is_no_lie(result.answer, value_before(key) + amount)) return false;
+  uint64_t before = value_before(key_index);
+  if ((call == get || call == take_out) && !is_no_lie(result.answer, before)) return false;
+  if (call == add && !is_no_lie(result.answer, before + amount)) return false;
   if (call == list && !is_list_honest()) return false;
   for (int index = 0; index < key_count; index++) {
     table_Answer answer = table_get(table, keys[index]);
     if (!is_no_lie(answer, value_after(index))) return false;
     bool is_gone = answer.kind == table_Kind_uncertain && value_after(index) != 0;
-    bool was_reported = state == loss_reported && index == damaged_key;
+    bool was_reported = state == loss_reported && index == damaged_index;
     if (is_gone && !was_reported && ending->reported.losses == 0) return false;
   }
 
@@ -221,12 +222,12 @@ static void try_stuck_bits(void) {
 }
 
 // A stuck bit has used up its group's parity, so a flip there is a loss in the middle of the call.
-static void try_flips_beside(int stuck_key, int flipped_key) {
+static void try_flips_beside(int stuck_index, int flipped_index) {
   set_up();
-  stick(table_first_bit_of(table, keys[stuck_key]) + 40, 1);
-  int bits[] = {table_first_bit_of(table, keys[flipped_key]) + 40};
+  stick(table_first_bit_of(table, keys[stuck_index]) + 40, 1);
+  int bits[] = {table_first_bit_of(table, keys[flipped_index]) + 40};
   int length = strlen(trying);
-  sprintf(trying + length, ", and a stuck bit in key number %d", stuck_key);
+  sprintf(trying + length, ", and a stuck bit in key number %d", stuck_index);
   flip_at_each_moment(call, bits, count_of(bits), is_well_after_both);
   trying[length] = 0;
   free_stuck_bit();
@@ -251,10 +252,10 @@ static void try_call(void) {
 static void try_every_call(void) {
   for (int index = 0; index < count_of(calls); index++) {
     call = calls[index].make;
-    for (int turn = 0; turn < (calls[index].takes_key ? count_of(keys_to_try) : 1); turn++) {
-      key = keys_to_try[turn];
+    for (int turn = 0; turn < (calls[index].takes_key ? count_of(indexes_to_try) : 1); turn++) {
+      key_index = indexes_to_try[turn];
       int at = sprintf(trying, "%s with %s", calls[index].name, state_names[state]);
-      if (calls[index].takes_key) sprintf(trying + at, ", of key number %d", key);
+      if (calls[index].takes_key) sprintf(trying + at, ", of key number %d", key_index);
       try_call();
     }
   }
