@@ -1,6 +1,6 @@
 // The everyday calls, with flips and losses in a small table. The other topics are in tests/.
 
-import ./tests/helpers { bit_of, destroy, patrol_all, table_of_keys, value_for }
+import ./tests/helpers { bit_of, destroy, patrol_all, table_of_keys, three_keys, value_for }
 
 // The first few keys whose probes start at one position, so that they collide.
 pub fn keys_at_home(home: Size, capacity: Size, count: Size) -> List<u32> {
@@ -36,6 +36,35 @@ test "a full table refuses a new key, and still answers" {
   expect params == before
   params.put(3, 2)
   expect params.get(3) == :found(2) and params.get(7) == :absent
+}
+
+test "a table for 200 is rounded up to 29 groups, and fills every slot of them" {
+  var params = ParamTable<200>.new()
+  expect params.capacity() == 203 and params.bit_count() == 30_720 and params.patrol_steps() == 29
+  for key in 1..=203 { expect params.put(u32(key), 1) succeeds }
+  expect params.put(204, 1) fails Full {}
+  expect params.add(204, 1) fails Full {}
+  expect params.get(204) == :absent
+}
+
+test "each failure says what went wrong" {
+  expect "{Full {}}" == "the parameter table is full"
+  expect "{Uncertain {}}" == "the parameter table may have lost the counter's value"
+  expect "{UnreportedLoss {}}" == "the parameter table has a loss that hasn't been reported"
+  expect "{ShortBuffer {}}" == "the buffer is too short for the parameter table's image"
+  expect "{Refusal.other_capacity}" == "the image is of a parameter table with another capacity"
+  expect "{Refusal.not_whole}" == "the bytes aren't a whole image of a parameter table"
+}
+
+test "first_bit_of only sees an intact slot, and repairs nothing" {
+  var params = three_keys()
+  bit = bit_of(params, 2)
+  params.flip_bit(bit)
+  expect params.first_bit_of(2) is none
+  expect params.take_report() == Report {}
+  expect params.get(2) == :found(20)
+  expect params.first_bit_of(2) == bit
+  expect params.take_report() == Report { repairs: 1 }
 }
 
 test "no single flip hides a key, or changes an answer" {

@@ -1,5 +1,7 @@
 import paramtable { Full, ParamTable, Report, Uncertain, slot_bits }
-import ./helpers { answers, bit_of, destroy, image_of, listed, report_of, table_of, three_keys }
+import ./helpers {
+  answers, bit_of, destroy, flip, image_of, listed, report_of, table_of, three_keys,
+}
 
 const largest: u64 = 18_446_744_073_709_551_615
 
@@ -57,6 +59,21 @@ test "a counter goes on from the image that's loaded" {
   var newer = ParamTable<200>.load_newer(first, second), older = ParamTable<200>.load(first)
   expect newer.params.add(256, 1) == 3
   expect older.params.add(256, 1) == 2
+}
+
+test "falling back to the older image gives the same total twice" {
+  var params = ParamTable<200>.new()
+  expect params.add(256, 1) == 1
+  first = image_of(edit params, 1)
+  expect params.add(256, 1) == 2
+  var second = image_of(edit params, 2)
+  for byte in [40, 60] { flip(edit second, byte * 8) }
+
+  var chosen = ParamTable<200>.load_newer(first, second)
+  expect chosen.source == :first and chosen.number == 1 and chosen.is_other_refused
+  expect chosen.params.take_report() == Report {}
+  expect listed(edit chosen.params) == ([(256, 1)], true)
+  expect chosen.params.add(256, 1) == 2
 }
 
 test "a lost counter is refused until it's stored again, or the loss is forgotten" {

@@ -56,3 +56,12 @@ test "a loss in the table's own group leaves the list complete" {
   expect listed(edit params) == ([(1, 10), (2, 20), (3, 30)], true)
   expect params.take_report() == Report { losses: 2, is_partial: true }
 }
+
+test "a loss of the table's spare slots has to be reported, but leaves the counts whole" {
+  var params = three_keys()
+  for bit in [1408, 1536] { params.flip_bit(bit) }
+  expect listed(edit params) == ([(1, 10), (2, 20), (3, 30)], true)
+  expect params.forget_losses() fails UnreportedLoss {}
+  expect params.take_report() == Report { losses: 2 }
+  expect params.forget_losses() succeeds
+}

@@ -145,3 +145,15 @@ test "after a reset during recovery, only the list shows that it has to be finis
   expect params.add(256, 1) == 42
   expect params.list().is_complete
 }
+
+test "a loaded table's patrol goes on from where it was, even after a list" {
+  var saved = ParamTable<21>.new()
+  saved.patrol()
+  var params = ParamTable<21>.load(image_of(edit saved, 1)).params
+  _ = params.list()
+  params.flip_bit(0)
+  for repairs in [u64(0), 0, 1] {
+    params.patrol()
+    expect params.take_report() == Report { repairs }
+  }
+}

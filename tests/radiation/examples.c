@@ -94,9 +94,32 @@ static void stick_a_bit_of_each_value(void) {
   }
 }
 
+// Each read of a stuck bit is a repair, until a flip beside it makes the slot a loss.
+static void count_what_a_stuck_bit_costs(void) {
+  start("bit 40 of key 146's value is stuck at 1");
+  key = 146;
+  int first = table_first_bit_of(table, key);
+  stick(first + 40, 1);
+  for (int turn = 0; turn < 3; turn++) {
+    run(get);
+    assert(is_found(result.answer, 1460));
+  }
+
+  run(take_report);
+  assert(result.report.repairs == 3 && result.report.losses == 0);
+
+  table_flip_bit(table, first - first % group_bits + 7 * slot_bits);
+  run(get);
+  assert(result.answer.kind == table_Kind_uncertain);
+  run(take_report);
+  assert(result.report.repairs == 0 && result.report.losses == 1);
+  free_stuck_bit();
+}
+
 int main(void) {
   start_rig();
   stick_a_bit_of_each_value();
+  count_what_a_stuck_bit_costs();
 
   start("a flip in a value, key or check while listing");
   int first = table_first_bit_of(table, 1);
