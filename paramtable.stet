@@ -56,10 +56,19 @@ ShortBuffer is Shown {
 pub const slot_bits = slot.slot_bits
 pub const group_bits = group.group_bits
 
+// How many groups it takes to hold n parameters.
+fn group_count_for(n: Size) -> Size { n.ceil_div(data_slots) }
+
+// Those groups, and room to list all of their slots. An array's size can't call a function.
+type Groups<n> = [Group; (n + data_slots - 1) / data_slots]
+type Room<n> = [Entry; (n + data_slots - 1) / data_slots * data_slots]
+
+// An array of whatever size is expected.
+inline fn filled<Item: Plain, size>(item: Item) -> [Item; size] { [item; size] }
+
 // Holds n parameters, rounded up to whole groups of seven. It has no pointer, length or padding, so
 // every bit of it is in some group.
-pub type ParamTable<n> { groups: [Group; (n + data_slots - 1) / data_slots], ledger: Ledger }
-  where n > 0
+pub type ParamTable<n> { groups: Groups<n>, ledger: Ledger } where n > 0
   // Nothing but a flip damages a group, and nothing but the patrol moves the patrol on.
   claim every pub method except [flip_bit] { @is_no_worse_than(old self) }
   claim every pub method except [flip_bit, patrol] {
@@ -82,7 +91,7 @@ pub fn ParamTable.new<n>() -> ParamTable<n> {
     memory.new_groups_are_empty(result.groups)
   }
 
-  ParamTable { groups: [Group.new(); (n + data_slots - 1) / data_slots], ledger: Ledger.new() }
+  ParamTable { groups: filled(Group.new()), ledger: Ledger.new() }
 }
 
 // How many parameters fit.
@@ -202,8 +211,8 @@ pub fn ParamTable.patrol<n>(edit self) {
   claim never allocates
   claim terminates
   claim @keeps_all_of(old self)
-  claim @is_sound_group((old self).next_to_patrol()) and @is_sound_group(@patrol_steps())
-  claim @next_to_patrol() == ((old self).next_to_patrol() + 1) % @patrol_steps()
+  claim @is_sound_group((old self).next_to_patrol()) and @is_sound_group(@own_group())
+  claim @next_to_patrol() == ((old self).next_to_patrol() + 1) % @groups.size
 
   index = @ledger.next_to_patrol(@groups.size)
   memory.scrub(edit @groups, edit @ledger, index)
@@ -277,11 +286,8 @@ fn ParamTable.mend_all<n>(edit self) {
 }
 
 // What a table held when it was listed. It's complete if no key was uncertain.
-pub type Listing<n> {
-  room: [Entry; (n + data_slots - 1) / data_slots * data_slots],
-  count: Size,
-  pub readonly is_complete: Bool,
-} where count <= room.size
+pub type Listing<n> { room: Room<n>, count: Size, pub readonly is_complete: Bool }
+  where count <= room.size
 
 // Each key that a lookup would have found, with its value, once and in any order.
 pub fn Listing.entries<n>(self) -> [Entry] { @room[..@count] }
@@ -311,7 +317,7 @@ pub fn ParamTable.list<n>(edit self) -> Listing<n> {
 
   @mend_all()
   proof listing.health_shows_soundness(@groups)
-  var room = [Entry { key: 0, value: 0 }; (n + data_slots - 1) / data_slots * data_slots]
+  var room: Room<n> = filled(Entry { key: 0, value: 0 })
   count = listing.list(edit @groups, edit @ledger, edit room)
   proof listing.list_has_what_is_stored(room[..count], @groups)
   Listing { room, count, is_complete: not listing.has_doubt(edit @groups, edit @ledger) }
@@ -321,7 +327,7 @@ pub fn ParamTable.list<n>(edit self) -> Listing<n> {
 pub fn ParamTable.image_size<n>() -> Size {
   require n > 0
 
-  image.size_for((n + data_slots - 1) / data_slots)
+  image.size_for(group_count_for(n))
 }
 
 // Checks and mends the whole table, and writes an image of it at the start of the buffer. Give each
@@ -329,7 +335,7 @@ pub fn ParamTable.image_size<n>() -> Size {
 pub fn ParamTable.save<n>(edit self, edit buffer: [u8], number: u64) fails ShortBuffer {
   claim never allocates
   claim terminates
-  claim fails == (buffer.size < (@patrol_steps() + 3) * 128)
+  claim fails == (buffer.size < (@groups.size + 3) * 128)
   claim if fails { buffer == old buffer and self == old self }
   claim @keeps_all_of(old self)
   claim if succeeds {
@@ -356,7 +362,7 @@ pub fn ParamTable.load<n>(bytes: [u8]) -> Loaded<n> fails Refusal {
   claim ParamTable<n>.number_in(bytes) == if succeeds { result.number } else { none }
   claim if succeeds { result.params.is_loaded_from(bytes) }
 
-  number = match image.examine(bytes, (n + data_slots - 1) / data_slots) {
+  number = match image.examine(bytes, group_count_for(n)) {
     :whole(saved) => saved
     :refused(why) => fail why
   }
@@ -403,7 +409,7 @@ pub fn ParamTable.load_newer<n>(first: [u8], second: [u8]) -> Chosen<n> fails Re
       and if in_first is some(other) { other < result.number }
   }
 
-  (source, is_other_refused) = image.choose(first, second, (n + data_slots - 1) / data_slots)
+  (source, is_other_refused) = image.choose(first, second, group_count_for(n))
   Loaded { params, number } = ParamTable<n>.load(if source is :first { first } else { second })
   Chosen { params, number, source, is_other_refused }
 }
@@ -443,7 +449,7 @@ pub fn ParamTable.flip_bit<n>(edit self, bit: Size) {
   }
 
   // Only a second hit on the table's own group can move the patrol.
-  claim if bit / group_bits < @patrol_steps() or (old self).is_sound_group(@patrol_steps()) {
+  claim if bit / group_bits < @groups.size or (old self).is_sound_group(@own_group()) {
     @next_to_patrol() == (old self).next_to_patrol()
   }
 

@@ -8,6 +8,8 @@ import ./slot { Slot, slot_bits }
 
 // The code under the table's methods is proved for every size, and these laws for this one.
 pub type Params = ParamTable<100>
+const group_count = 15
+
 pub type Call = get(u32) | put(u32, u64) | add(u32, u64) | remove(u32) | patrol | take_report
 
 inline fn make(edit params: Params, call: Call) {
@@ -105,11 +107,10 @@ pub fn patrol_among_calls(edit params: Params, calls: [Call]) {
 }
 
 spec fn has_patrolled(params: Params, start: Int, done: Int) -> Bool {
-  steps = params.patrol_steps()
-  params.next_to_patrol() == (start + done) % steps
-    and (done == 0 or params.is_sound_group(steps))
-    and every index in 0..steps {
-      if (index + steps - start) % steps < done { params.is_sound_group(index) }
+  params.next_to_patrol() == (start + done) % group_count
+    and (done == 0 or params.is_sound_group(params.own_group()))
+    and every index in 0..group_count {
+      if (index + group_count - start) % group_count < done { params.is_sound_group(index) }
     }
 }
 
@@ -252,7 +253,6 @@ pub fn life_with_any_flips(events: [Event], key: u32) -> ProofOnly<Bool> {
   )
 }
 
-const group_count = 15
 const image_size = 18 * 128
 
 pub type Image = [u8; image_size]

@@ -59,13 +59,16 @@ pub spec fn ParamTable.keeps_all_of<n>(self, before: ParamTable<n>) -> Bool {
     }
 }
 
-// The group at this index is undamaged. The table's own group comes after those of the parameters.
+// The index of the table's own group, which comes after those of the parameters.
+internal spec fn ParamTable.own_group<n>(self) -> Int { @groups.size }
+
+// The group at this index is undamaged.
 pub spec fn ParamTable.is_sound_group<n>(self, index: Int) -> Bool {
   if 0 <= index < @groups.size { health_of(@groups)[index] is :sound } else { @ledger.is_sound() }
 }
 
 pub spec fn ParamTable.is_undamaged<n>(self) -> Bool {
-  every index in 0..=@groups.size { @is_sound_group(index) }
+  every index in 0..=@own_group() { @is_sound_group(index) }
 }
 
 // The slot that has this bit passes its check.
@@ -118,7 +121,7 @@ pub spec fn ParamTable.is_saved_in<n>(self, bytes: [u8], number: u64) -> Bool {
 pub spec fn ParamTable.number_in<n>(bytes: [u8]) -> u64? {
   require n > 0
 
-  image.number_in(bytes, (n + data_slots - 1) / data_slots)
+  image.number_in(bytes, group_count_for(n))
 }
 
 // The table whose memory has just the bits of an image's groups, damage and all.
@@ -130,7 +133,7 @@ pub spec fn ParamTable.in_image<n>(bytes: [u8]) -> ParamTable<n> {
   claim result.groups[..] == image.groups_in(bytes, result.groups.size)
   claim result.ledger.group == image.group_in(bytes, result.groups.size + 1)
 
-  var groups = [Group.new(); (n + data_slots - 1) / data_slots]
+  var groups: Groups<n> = filled(Group.new())
   for index in 0..groups.size {
     invariant every done in 0..index { groups[done] == image.group_in(bytes, done + 1) }
 

@@ -7,6 +7,9 @@ internal proof fn ParamTable.mending_is_exact<n>(self, before: ParamTable<n>) {
 
   claim @has_the_bits_of(before)
 
+  // Sound groups are repairable, so mending them left their view as it was.
+  listing.health_shows_soundness(before.groups)
+  listing.health_shows_soundness(@groups)
   memory.view_decides_the_bits(before.groups, @groups)
 }
 
