@@ -34,10 +34,7 @@ pub inline fn read_checked(edit groups: [Group], edit ledger: Ledger, at: Size) 
   }
 
   claim view(groups)[at] == cell_of(result.0) by { intact_slot_is_its_cell(groups, at) }
-  claim is_mended_from(view(old groups), view(groups))
-  claim if is_repairable(old groups) { is_repairable(groups) and view(groups) == view(old groups) }
-  claim if shows_its_damage(old groups) { layout(groups) == layout(old groups) }
-  claim keeps_books(old groups, old ledger, groups, ledger)
+  claim is_only_mended(old groups, old ledger, groups, ledger)
 
   slot = groups[at / data_slots].slots[at % data_slots].snapshot()
   state = slot.state()
@@ -102,10 +99,7 @@ pub fn scrub(edit groups: [Group], edit ledger: Ledger, index: Size) {
   require index < groups.size
 
   claim groups[index].is_sound()
-  claim is_mended_from(view(old groups), view(groups))
-  claim if is_repairable(old groups) { is_repairable(groups) and view(groups) == view(old groups) }
-  claim if shows_its_damage(old groups) { layout(groups) == layout(old groups) }
-  claim keeps_books(old groups, old ledger, groups, ledger)
+  claim is_only_mended(old groups, old ledger, groups, ledger)
 
   if groups[index].needs_mending() { _ = mend(edit groups, edit ledger, index) }
 }
@@ -119,10 +113,7 @@ fn mend(edit groups: [Group], edit ledger: Ledger, first: Size) -> Group {
   require first < groups.size
 
   claim result == groups[first] and groups[first].is_sound()
-  claim is_mended_from(view(old groups), view(groups))
-  claim if is_repairable(old groups) { is_repairable(groups) and view(groups) == view(old groups) }
-  claim if shows_its_damage(old groups) { layout(groups) == layout(old groups) }
-  claim keeps_books(old groups, old ledger, groups, ledger)
+  claim is_only_mended(old groups, old ledger, groups, ledger)
 
   // A walk that changes any other group leaves no loss that could start a second one.
   claim is_repairable(groups)
@@ -282,4 +273,20 @@ fn doubt_runs(edit group: Group, lost: [Bool; data_slots], is_loss_beyond: Bool)
   }
 
   leads_to_loss
+}
+
+// All that a call may do if it only mends the table. It hides no key, changes none that can be
+// repaired, moves no entry, and counts what it mends.
+pub spec fn is_only_mended(
+  groups_before: [Group],
+  ledger_before: Ledger,
+  groups: [Group],
+  ledger: Ledger,
+) -> Bool {
+  is_mended_from(view(groups_before), view(groups))
+    and (if is_repairable(groups_before) {
+      is_repairable(groups) and view(groups) == view(groups_before)
+    })
+    and (if shows_its_damage(groups_before) { layout(groups) == layout(groups_before) })
+    and keeps_books(groups_before, ledger_before, groups, ledger)
 }

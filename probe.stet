@@ -9,11 +9,12 @@ import ./layout {
   shows_its_damage, storing_updates, value_of, with_gap,
 }
 import ./ledger { Ledger }
-import ./memory { read_checked, write }
+import ./memory { is_only_mended, read_checked, write }
 import ./slot { Slot }
 import ./view {
-  Cell, cell_of, could_be_at, has_same_doubts, holds, is_between, is_given_up, is_kept_or_doubted,
-  is_mended_from, is_not_hidden, is_repairable, is_stored, may_have, reaches, view,
+  Cell, cell_of, could_be_at, doubts_each_loss, has_same_doubts, holds, is_between,
+  is_kept_or_doubted, is_mended_from, is_not_hidden, is_repairable, is_stored, may_have, reaches,
+  view,
 }
 
 part proofs/probe
@@ -59,10 +60,7 @@ inline fn search(edit groups: [Group], edit ledger: Ledger, key: u32) -> Search 
 
   spec home = home_of(key, groups.size * data_slots)
 
-  claim if shows_its_damage(old groups) { layout(groups) == layout(old groups) }
-  claim keeps_books(old groups, old ledger, groups, ledger)
-  claim is_mended_from(view(old groups), view(groups))
-  claim if is_repairable(old groups) { is_repairable(groups) and view(groups) == view(old groups) }
+  claim is_only_mended(old groups, old ledger, groups, ledger)
   claim if result is :hit(at, slot) {
     at < view(groups).size
       and view(groups)[at] == cell_of(slot)
@@ -123,10 +121,7 @@ fn verdict_on_missing(edit groups: [Group], edit ledger: Ledger, key: u32) -> Lo
 
   spec home = home_of(key, groups.size * data_slots)
 
-  claim if shows_its_damage(old groups) { layout(groups) == layout(old groups) }
-  claim keeps_books(old groups, old ledger, groups, ledger)
-  claim is_mended_from(view(old groups), view(groups))
-  claim if is_repairable(old groups) { is_repairable(groups) and view(groups) == view(old groups) }
+  claim is_only_mended(old groups, old ledger, groups, ledger)
   claim result
     == if view(groups)[home].state.is_doubted() { Lookup.uncertain } else { Lookup.absent }
 
@@ -137,15 +132,11 @@ fn verdict_on_missing(edit groups: [Group], edit ledger: Ledger, key: u32) -> Lo
 pub fn get(edit groups: [Group], edit ledger: Ledger, key: u32) -> Lookup {
   require groups.size > 0
 
-  claim if shows_its_damage(old groups) { layout(groups) == layout(old groups) }
-  claim keeps_books(old groups, old ledger, groups, ledger)
+  claim is_only_mended(old groups, old ledger, groups, ledger)
   claim if is_consistent(old groups) { result.value() == value_of(layout(old groups), key) }
   claim is_honest(result, view(old groups), key, home_of(key, groups.size * data_slots))
-  claim is_mended_from(view(old groups), view(groups))
   claim if is_repairable(old groups) {
     is_exact(result, view(old groups), key, home_of(key, groups.size * data_slots))
-      and is_repairable(groups)
-      and view(groups) == view(old groups)
   }
 
   found = search(edit groups, edit ledger, key)

@@ -60,17 +60,22 @@ pub spec fn is_kept_or_doubted(before: Cell, after: Cell) -> Bool {
     or (before.state is :used and after == Cell { ..before, state: :doubted_used })
 }
 
-// All that mending may do to a table. If it gives up a cell, it doubts each one that leads there.
+// If a cell has been given up, each one that led there is doubted.
+pub spec fn doubts_each_loss(before: [Cell], after: [Cell]) -> Bool {
+  after.size == before.size and every lost in 0..before.size {
+    every home in 0..before.size {
+      if is_given_up(before[lost], after[lost]) and reaches(before, home, lost) {
+        after[home].state.is_doubted()
+      }
+    }
+  }
+}
+
+// All that mending may do to a table's cells.
 pub spec fn is_mended_from(before: [Cell], after: [Cell]) -> Bool {
   after.size == before.size
     and (every at in 0..before.size { is_kept_or_doubted(before[at], after[at]) })
-    and every lost in 0..before.size {
-      every home in 0..before.size {
-        if is_given_up(before[lost], after[lost]) and reaches(before, home, lost) {
-          after[home].state.is_doubted()
-        }
-      }
-    }
+    and doubts_each_loss(before, after)
 }
 
 // Whether a probe from `home` would come to a cell that holds the key, or is too damaged to tell.

@@ -84,13 +84,7 @@ spec fn is_stored_over(before: [Cell], after: [Cell], target: Int) -> Bool {
     and after[target].state.is_used()
     and (if before[target].state.is_doubted() { after[target].state.is_doubted() })
     and (every at in 0..before.size { at == target or is_kept_or_doubted(before[at], after[at]) })
-    and every lost in 0..before.size {
-      every home in 0..before.size {
-        if is_given_up(before[lost], after[lost]) and reaches(before, home, lost) {
-          after[home].state.is_doubted()
-        }
-      }
-    }
+    and doubts_each_loss(before, after)
 }
 
 proof fn storing_keeps_other_cells(before: [Cell], after: [Cell], target: Int) {
