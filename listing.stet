@@ -12,7 +12,7 @@ import ./books { health_of }
 import ./group { Group, data_slots }
 import ./layout { is_consistent, layout, value_of }
 import ./ledger { Ledger }
-import ./memory { read_checked }
+import ./memory { capacity_of, read_checked }
 import ./probe { distance, home_of }
 import ./view { Cell, cell_of, holds, is_stored, reaches, view }
 
@@ -22,7 +22,7 @@ pub data Entry { key: u32, value: u64 }
 
 // Puts the entries at the start of `room`, and returns how many there are.
 pub fn list(edit groups: [Group], edit ledger: Ledger, edit room: [Entry]) -> Size {
-  require groups.size > 0, room.size == groups.size * data_slots
+  require groups.size > 0, room.size == capacity_of(groups)
   proved require is_all_sound(groups)
 
   claim groups == old groups and ledger == old ledger
@@ -31,7 +31,7 @@ pub fn list(edit groups: [Group], edit ledger: Ledger, edit room: [Entry]) -> Si
 
   count = gather_positions(edit groups, edit ledger, edit room)
   spec gathered = room[..count]
-  sort_by_key(edit room[..count], groups.size * data_slots)
+  sort_by_key(edit room[..count], capacity_of(groups))
   spec sorted = room[..count]
   proof reordering_keeps_positions(gathered, sorted, view(groups))
   take_nearest_values(edit groups, edit ledger, edit room[..count])
@@ -44,7 +44,7 @@ pub fn has_doubt(edit groups: [Group], edit ledger: Ledger) -> Bool {
   claim groups == old groups and ledger == old ledger
   claim result == any at in 0..view(groups).size { view(groups)[at].state.is_doubted() }
 
-  for at in 0..groups.size * data_slots {
+  for at in 0..capacity_of(groups) {
     (_, state) = read_checked(edit groups, edit ledger, at)
     if state.is_doubted() { return true }
   }
@@ -55,7 +55,7 @@ pub fn has_doubt(edit groups: [Group], edit ledger: Ledger) -> Bool {
 // Makes an entry for each slot that its key's probe would reach, and returns how many there are. To
 // save memory, an entry's value is the slot's position until take_nearest_values replaces it.
 fn gather_positions(edit groups: [Group], edit ledger: Ledger, edit room: [Entry]) -> Size {
-  require groups.size > 0, room.size == groups.size * data_slots
+  require groups.size > 0, room.size == capacity_of(groups)
   proved require is_all_sound(groups)
 
   spec cells = view(old groups)
@@ -154,7 +154,7 @@ fn prefix(key: u32, bit: Size) -> u64 {
 // Leaves one entry for each key, with the value that its probe comes to first. Returns how many.
 fn take_nearest_values(edit groups: [Group], edit ledger: Ledger, edit entries: [Entry]) -> Size {
   require groups.size > 0
-  require are_in_table(entries, groups.size * data_slots)
+  require are_in_table(entries, capacity_of(groups))
   proved require is_all_sound(groups), is_sorted_down_to(entries, 0)
   proved require has_positions(entries, view(groups), view(groups).size)
 
@@ -162,7 +162,7 @@ fn take_nearest_values(edit groups: [Group], edit ledger: Ledger, edit entries: 
   claim result <= entries.size
   claim is_list_of(entries[..result], view(groups))
 
-  capacity = groups.size * data_slots
+  capacity = capacity_of(groups)
   var count = 0, fewest_steps = 0
   for index in 0..entries.size {
     invariant groups == old groups and ledger == old ledger

@@ -21,11 +21,14 @@ import ./view {
 
 part proofs/memory
 
+// How many positions there are.
+pub fn capacity_of(groups: [Group]) -> Size { groups.size * data_slots }
+
 // Returns a copy of a slot that has passed its check, after mending its group if need be. It
 // doesn't read the slot back after that, since it may have been hit again, or have a bit that's
 // stuck.
 pub inline fn read_checked(edit groups: [Group], edit ledger: Ledger, at: Size) -> (Slot, State) {
-  require at < groups.size * data_slots
+  require at < capacity_of(groups)
 
   claim result.1 is not :damaged and result.1 == result.0.state()
   claim result.0 == groups[at / data_slots].slots[at % data_slots]
@@ -46,7 +49,7 @@ pub inline fn read_checked(edit groups: [Group], edit ledger: Ledger, at: Size) 
 
 // Replaces the slot that read_checked returned as `checked`.
 pub fn write(edit groups: [Group], at: Size, checked: Slot, slot: Slot) {
-  require at < groups.size * data_slots
+  require at < capacity_of(groups)
   proved require slot.is_intact(), checked.is_intact()
   proved require checked == groups[at / data_slots].slots[at % data_slots]
 

@@ -95,7 +95,7 @@ pub fn ParamTable.new<n>() -> ParamTable<n> {
 }
 
 // How many parameters fit.
-pub fn ParamTable.capacity<n>(self) -> Size { @groups.size * data_slots }
+pub fn ParamTable.capacity<n>(self) -> Size { memory.capacity_of(@groups) }
 
 // Looks a key up, and repairs any damaged slot that's on the way.
 pub fn ParamTable.get<n>(edit self, key: u32) -> Lookup {

@@ -2,14 +2,14 @@
 // every size share one copy of them.
 
 import ./books { keeps_books }
-import ./group { Group, data_slots }
+import ./group { Group }
 import ./layout {
   closing_rearranges, each_entry_is_the_value, has_key, is_consistent, is_open, is_rearranged,
   is_updated, is_well_formed, layout, layout_follows_view, moving_rearranges, opening_a_gap_removes,
   shows_its_damage, storing_updates, value_of, with_gap,
 }
 import ./ledger { Ledger }
-import ./memory { is_only_mended, read_checked, write }
+import ./memory { capacity_of, is_only_mended, read_checked, write }
 import ./slot { Slot }
 import ./view {
   Cell, cell_of, could_be_at, doubts_each_loss, has_same_doubts, holds, is_between,
@@ -58,7 +58,7 @@ fn next_position(at: Size, capacity: Size) -> Size {
 inline fn search(edit groups: [Group], edit ledger: Ledger, key: u32) -> Search {
   require groups.size > 0
 
-  spec home = home_of(key, groups.size * data_slots)
+  spec home = home_of(key, capacity_of(old groups))
 
   claim is_only_mended(old groups, old ledger, groups, ledger)
   claim if result is :hit(at, slot) {
@@ -80,7 +80,7 @@ inline fn search(edit groups: [Group], edit ledger: Ledger, key: u32) -> Search 
     every cell in view(old groups) { cell.state.is_used() and cell.key != key }
   }
 
-  capacity = groups.size * data_slots
+  capacity = capacity_of(groups)
   var at = home_of(key, capacity), vacancy: Size? = none
   for step in 0..capacity {
     invariant at < capacity and (home + step == at or home + step == at + capacity)
@@ -119,25 +119,25 @@ inline fn search(edit groups: [Group], edit ledger: Ledger, key: u32) -> Search 
 fn verdict_on_missing(edit groups: [Group], edit ledger: Ledger, key: u32) -> Lookup {
   require groups.size > 0
 
-  spec home = home_of(key, groups.size * data_slots)
+  spec home = home_of(key, capacity_of(old groups))
 
   claim is_only_mended(old groups, old ledger, groups, ledger)
   claim result
     == if view(groups)[home].state.is_doubted() { Lookup.uncertain } else { Lookup.absent }
 
-  (_, state) = read_checked(edit groups, edit ledger, home_of(key, groups.size * data_slots))
+  (_, state) = read_checked(edit groups, edit ledger, home_of(key, capacity_of(groups)))
   if state is :empty | :used { :absent } else { :uncertain }
 }
 
 pub fn get(edit groups: [Group], edit ledger: Ledger, key: u32) -> Lookup {
   require groups.size > 0
 
+  spec home = home_of(key, capacity_of(old groups))
+
   claim is_only_mended(old groups, old ledger, groups, ledger)
   claim if is_consistent(old groups) { result.value() == value_of(layout(old groups), key) }
-  claim is_honest(result, view(old groups), key, home_of(key, groups.size * data_slots))
-  claim if is_repairable(old groups) {
-    is_exact(result, view(old groups), key, home_of(key, groups.size * data_slots))
-  }
+  claim is_honest(result, view(old groups), key, home)
+  claim if is_repairable(old groups) { is_exact(result, view(old groups), key, home) }
 
   found = search(edit groups, edit ledger, key)
   spec searched = view(groups)
@@ -155,7 +155,7 @@ pub fn get(edit groups: [Group], edit ledger: Ledger, key: u32) -> Lookup {
 pub fn put(edit groups: [Group], edit ledger: Ledger, key: u32, value: u64) fails Full {
   require groups.size > 0
 
-  spec capacity = groups.size * data_slots
+  spec capacity = capacity_of(old groups)
 
   claim keeps_books(old groups, old ledger, groups, ledger)
   claim if fails {
@@ -203,7 +203,7 @@ pub fn add(edit groups: [Group], edit ledger: Ledger, key: u32, amount: u64) -> 
     fails Full | Uncertain {
   require groups.size > 0
 
-  spec capacity = groups.size * data_slots
+  spec capacity = capacity_of(old groups)
   spec home = home_of(key, capacity)
 
   claim keeps_books(old groups, old ledger, groups, ledger)
@@ -266,7 +266,7 @@ pub fn add(edit groups: [Group], edit ledger: Ledger, key: u32, amount: u64) -> 
 
 // The doubt belongs to the position, so it stays whatever is stored there.
 fn store(edit groups: [Group], edit ledger: Ledger, at: Size, key: u32, value: u64) {
-  require at < groups.size * data_slots
+  require at < capacity_of(groups)
 
   claim keeps_books(old groups, old ledger, groups, ledger)
   claim holds(view(groups)[at], key) and view(groups)[at].value == value
@@ -286,7 +286,7 @@ fn store(edit groups: [Group], edit ledger: Ledger, at: Size, key: u32, value: u
 pub fn remove(edit groups: [Group], edit ledger: Ledger, key: u32) -> Lookup {
   require groups.size > 0
 
-  spec capacity = groups.size * data_slots
+  spec capacity = capacity_of(old groups)
 
   claim keeps_books(old groups, old ledger, groups, ledger)
   claim is_honest(result, view(old groups), key, home_of(key, capacity))
@@ -332,14 +332,14 @@ pub fn remove(edit groups: [Group], edit ledger: Ledger, key: u32) -> Lookup {
 // Frees a slot, and moves later entries back so that no probe has to cross the gap. This leaves no
 // tombstone, so probes don't get longer as a mission goes on.
 fn vacate(edit groups: [Group], edit ledger: Ledger, start: Size) {
-  require start < groups.size * data_slots
+  require start < capacity_of(groups)
 
   spec opened = with_gap(layout(old groups), start)
 
   claim keeps_books(old groups, old ledger, groups, ledger)
   claim every key: u32 {
-    if may_have_elsewhere(view(old groups), key, home_of(key, groups.size * data_slots), start) {
-      may_have(view(groups), key, home_of(key, groups.size * data_slots))
+    if may_have_elsewhere(view(old groups), key, home_of(key, capacity_of(groups)), start) {
+      may_have(view(groups), key, home_of(key, capacity_of(groups)))
     }
   }
 
@@ -348,12 +348,12 @@ fn vacate(edit groups: [Group], edit ledger: Ledger, start: Size) {
   }
 
   claim if shows_its_damage(old groups) {
-    is_rearranged(opened, layout(groups), groups.size * data_slots)
+    is_rearranged(opened, layout(groups), capacity_of(groups))
   }
 
   // The gap is only cleared at the end. A loss that's met before then must see the run unbroken,
   // or its doubt would stop short.
-  capacity = groups.size * data_slots
+  capacity = capacity_of(groups)
   var gap = start, at = next_position(start, capacity)
   while at != gap {
     // Each move brings an entry nearer its home.
@@ -409,17 +409,16 @@ fn vacate(edit groups: [Group], edit ledger: Ledger, start: Size) {
 
 // Clears every doubt. A vacant slot then ends a probe, so it has to be closed like any other gap.
 pub fn clear_doubts(edit groups: [Group], edit ledger: Ledger) {
-  spec capacity = groups.size * data_slots
-
   claim keeps_books(old groups, old ledger, groups, ledger)
-  claim if capacity > 0 and is_repairable(old groups) {
-    is_rearranged(layout(old groups), layout(groups), capacity)
-      and every at in 0..capacity { not view(groups)[at].state.is_doubted() }
+  claim if groups.size > 0 and is_repairable(old groups) {
+    is_rearranged(layout(old groups), layout(groups), capacity_of(groups))
+      and every at in 0..capacity_of(groups) { not view(groups)[at].state.is_doubted() }
   }
 
   // Going backward, each gap soon meets one that was just closed. Going forward through a badly
   // damaged table, each would search all the rest for an empty slot.
-  for at in reverse 0..groups.size * data_slots {
+  capacity = capacity_of(groups)
+  for at in reverse 0..capacity {
     invariant if capacity > 0 and is_repairable(old groups) {
       is_repairable(groups)
         and shows_its_damage(groups)
@@ -444,7 +443,7 @@ pub fn clear_doubts(edit groups: [Group], edit ledger: Ledger) {
 
 // Makes every key that isn't in the table uncertain.
 pub fn doubt_all(edit groups: [Group], edit ledger: Ledger) {
-  for at in 0..groups.size * data_slots {
+  for at in 0..capacity_of(groups) {
     (slot, state) = read_checked(edit groups, edit ledger, at)
     doubted = if state.is_used() {
       Slot.holding(slot.key, slot.value, true)

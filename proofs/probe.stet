@@ -21,7 +21,8 @@ proof fn search_is_right(groups: [Group], key: u32, found: Search) {
 
   spec cells = view(groups)
   spec spots = layout(groups)
-  spec home = home_of(key, groups.size * data_slots)
+  spec capacity = capacity_of(groups)
+  spec home = home_of(key, capacity)
 
   require if found is :hit(at, slot) {
     at < cells.size
@@ -36,7 +37,7 @@ proof fn search_is_right(groups: [Group], key: u32, found: Search) {
 
   require if found is :miss(some(at)) { is_free(cells, at) and reaches(cells, home, at) }
 
-  claim if is_well_formed(spots, groups.size * data_slots) {
+  claim if is_well_formed(spots, capacity) {
     match found {
       :hit(at, slot) =>
         has_key(spots[at], key) and is_open(spots, home, at) and value_of(spots, key) == slot.value
@@ -46,10 +47,10 @@ proof fn search_is_right(groups: [Group], key: u32, found: Search) {
   }
 
   layout_follows_view(groups)
-  if is_well_formed(spots, groups.size * data_slots) {
+  if is_well_formed(spots, capacity) {
     // Each key is in reach, so one that the search missed is nowhere.
-    unfold is_well_formed(spots, groups.size * data_slots)
-    each_entry_is_the_value(spots, groups.size * data_slots)
+    unfold is_well_formed(spots, capacity)
+    each_entry_is_the_value(spots, capacity)
   }
 }
 
