@@ -27,31 +27,32 @@ pub fn Group.new() -> Group {
 }
 
 // A bit of the table's memory can flip at any moment, or be stuck, so checking a slot there says
-// nothing about the next read of it. So take a snapshot, check and change just that, and store it.
-// These go field by field, or the compiler could drop the copy and work on the original.
+// nothing about the next read of it. So take a snapshot, check and change just that, and copy it
+// back. These go field by field, or the compiler could drop the copy and work on the original.
 pub fn Group.snapshot(self) -> Group {
   claim result == self
 
   var snapshot = Group.new()
-  snapshot.store(self)
+  snapshot.copy_from(self)
   snapshot
 }
 
-pub fn Group.store(edit self, snapshot: Group) {
+pub fn Group.copy_from(edit self, snapshot: Group) {
   claim self == snapshot
 
   for index in 0..group_slots { @slots[index] = snapshot.slots[index].snapshot() }
 }
 
-// Replaces an intact slot of a snapshot, or of another group that isn't in the table.
-pub fn Group.write(edit self, index: DataIndex, slot: Slot) {
-  @write_over(index, @slots[index], slot)
+// Replaces an intact slot of a snapshot, or of another group that isn't in the table. It reads the
+// old slot without checking it, so it isn't safe on the table's own memory.
+pub fn Group.write_in_snapshot(edit self, index: DataIndex, slot: Slot) {
+  @write(index, @slots[index], slot)
 }
 
 // Replaces a slot that was `checked` when it was read. The parity takes only the difference between
 // those two. So damage elsewhere in the group stays exactly as repairable as it was, and damage to
 // this slot since it was read is overwritten.
-pub fn Group.write_over(edit self, index: DataIndex, checked: Slot, slot: Slot) {
+pub fn Group.write(edit self, index: DataIndex, checked: Slot, slot: Slot) {
   claim @slots[index] == slot
   claim every other in 0..data_slots { other == index or @slots[other] == old @slots[other] }
   claim if checked == old @slots[index] { @imbalance() == (old self).imbalance() } by {

@@ -2,7 +2,7 @@ type Write { index: DataIndex, key: u32, value: u64, is_used: Bool, is_doubted: 
 
 fn Group.apply(edit self, write: Write) {
   Write { index, key, value, is_used, is_doubted } = write
-  @write(
+  @write_in_snapshot(
     index,
     if is_used { Slot.holding(key, value, is_doubted) } else { Slot.vacant(is_doubted) },
   )
@@ -70,7 +70,7 @@ test "two damaged slots are lost, and the others are kept" (writes: List<Write>,
 
 test "a wrong slot that passes its check costs the whole group" {
   var group = Group.new()
-  group.write(2, Slot.holding(5, 50, false))
+  group.write_in_snapshot(2, Slot.holding(5, 50, false))
   group.slots[2] = Slot.vacant(false)
   expect group.mend() == :lost([true; data_slots])
   expect group.slots.all(slot => slot.state() == :doubted_vacant)
@@ -82,12 +82,12 @@ test "a flip between a slot's check and a write over it is overwritten or repair
 ) {
   slot = Slot.holding(5, 50, false)
   var calm = group_after(writes)
-  calm.write(index, slot)
+  calm.write_in_snapshot(index, slot)
   for bit in 0..group_bits {
     var group = group_after(writes)
     checked = group.slots[index]
     group.flip(bit)
-    group.write_over(index, checked, slot)
+    group.write(index, checked, slot)
     expect group.mend() == if bit / slot_bits == index { :sound } else { :repaired }
     expect group == calm
   }

@@ -137,8 +137,8 @@ fn Frame.group(self) -> Group {
     and result.slots[capacity_slot].value == @capacity
 
   var group = Group.new()
-  group.write(number_slot, Slot.holding(frame_key, @number, false))
-  group.write(capacity_slot, Slot.holding(frame_key, @capacity, false))
+  group.write_in_snapshot(number_slot, Slot.holding(frame_key, @number, false))
+  group.write_in_snapshot(capacity_slot, Slot.holding(frame_key, @capacity, false))
   group
 }
 

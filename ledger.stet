@@ -34,7 +34,7 @@ pub fn Ledger.record(edit self, outcome: Outcome) {
   if outcome is :sound { return }
   var ledger = @mended()
   ledger.count(outcome)
-  @group.store(ledger.group)
+  @group.copy_from(ledger.group)
 }
 
 pub fn Ledger.take_report(edit self) -> Report {
@@ -44,9 +44,9 @@ pub fn Ledger.take_report(edit self) -> Report {
   var ledger = @mended()
   repairs = ledger.group.slots[repairs_slot]
   losses = ledger.group.slots[losses_slot]
-  ledger.group.write(repairs_slot, Slot.vacant(false))
-  ledger.group.write(losses_slot, Slot.vacant(false))
-  @group.store(ledger.group)
+  ledger.group.write_in_snapshot(repairs_slot, Slot.vacant(false))
+  ledger.group.write_in_snapshot(losses_slot, Slot.vacant(false))
+  @group.copy_from(ledger.group)
   Report {
     repairs: repairs.value,
     losses: losses.value,
@@ -59,12 +59,12 @@ pub fn Ledger.has_unreported_losses(edit self) -> Bool {
   claim @counts() == (old self).counts() and result == (@counts().losses > 0)
 
   ledger = @mended()
-  @group.store(ledger.group)
+  @group.copy_from(ledger.group)
   ledger.group.slots[losses_slot].value > 0
 }
 
 // Returns the group whose turn it is, and moves on. If the position was lost, it starts over at 0.
-pub fn Ledger.next_to_patrol(edit self, group_count: Size) -> Size {
+pub fn Ledger.advance_patrol(edit self, group_count: Size) -> Size {
   require group_count > 0
 
   claim result < group_count
@@ -74,8 +74,8 @@ pub fn Ledger.next_to_patrol(edit self, group_count: Size) -> Size {
 
   var ledger = @mended()
   index = ledger.group.slots[patrol_slot].value % u64(group_count)
-  ledger.group.write(patrol_slot, Slot.holding(0, index + 1, false))
-  @group.store(ledger.group)
+  ledger.group.write_in_snapshot(patrol_slot, Slot.holding(0, index + 1, false))
+  @group.copy_from(ledger.group)
   Size(index)
 }
 
@@ -96,7 +96,7 @@ pub fn Ledger.mend(edit self) {
   claim @is_sound() and @position() == (old self).position()
   claim @counts() == (old self).counts()
 
-  @group.store(@mended().group)
+  @group.copy_from(@mended().group)
 }
 
 // A sound copy, which has counted its own damage. Numbers are only read and changed in such a copy,
@@ -136,7 +136,7 @@ fn Ledger.add(edit self, index: DataIndex, amount: u64) {
 
   counter = @group.slots[index]
   total = counter.value.saturating_add(amount)
-  @group.write(index, Slot.holding(0, total, counter.state().is_doubted()))
+  @group.write_in_snapshot(index, Slot.holding(0, total, counter.state().is_doubted()))
 }
 
 pub spec fn Ledger.health(self) -> Health { @group.health() }

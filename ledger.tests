@@ -45,9 +45,9 @@ test "a count stops at its largest value" {
 
 test "the patrol goes round in order, and starts over if its position is lost" {
   var ledger = Ledger.new()
-  for turn in 0..7 { expect ledger.next_to_patrol(3) == turn % 3 }
+  for turn in 0..7 { expect ledger.advance_patrol(3) == turn % 3 }
   ledger.flip(patrol_slot * slot_bits)
   ledger.flip(6 * slot_bits)
-  expect ledger.next_to_patrol(3) == 0
+  expect ledger.advance_patrol(3) == 0
   expect ledger.take_report() == Report { losses: 2 }
 }

@@ -43,7 +43,7 @@ pub inline fn read_checked(edit groups: [Group], edit ledger: Ledger, at: Size) 
   state = slot.state()
   if state is not :damaged { return (slot, state) }
 
-  mended = mend(edit groups, edit ledger, at / data_slots).slots[at % data_slots]
+  mended = mend_and_walk_table(edit groups, edit ledger, at / data_slots).slots[at % data_slots]
   (mended, mended.state())
 }
 
@@ -58,7 +58,7 @@ pub fn write(edit groups: [Group], at: Size, checked: Slot, slot: Slot) {
   claim if is_repairable(old groups) { is_repairable(groups) }
   claim health_of(groups) == health_of(old groups)
 
-  groups[at / data_slots].write_over(at % data_slots, checked, slot)
+  groups[at / data_slots].write(at % data_slots, checked, slot)
   proof {
     write_changes_one_cell((old groups)[at / data_slots], groups[at / data_slots], at % data_slots)
   }
@@ -96,23 +96,24 @@ pub fn flip(edit groups: [Group], index: Size, bit: GroupBit) {
   }
 }
 
-// Checks a whole group, and mends it if need be. Nothing that's read here is used, so a group
-// that's undamaged needs no snapshot.
-pub fn scrub(edit groups: [Group], edit ledger: Ledger, index: Size) {
+// Checks a whole group, and if it's damaged, calls mend_and_walk_table. Nothing that's read here is
+// used, so a group that's undamaged needs no snapshot.
+pub fn mend_and_walk_if_damaged(edit groups: [Group], edit ledger: Ledger, index: Size) {
   require index < groups.size
 
   claim groups[index].is_sound()
   claim is_only_mended(old groups, old ledger, groups, ledger)
 
-  if groups[index].needs_mending() { _ = mend(edit groups, edit ledger, index) }
+  if groups[index].needs_mending() { _ = mend_and_walk_table(edit groups, edit ledger, index) }
 }
 
 // Mends a group. If a slot is lost, nobody knows which key it held, but that key's probe began
 // somewhere in the unbroken run of slots that leads up to it. So this doubts all of that run.
-// If the run reaches back past this group, it mends every other group too. Stopping where the run
-// starts would leave each later loss in that run to walk back through all of it again.
+// If the run reaches back past this group, it walks the whole table, up to twice, and mends every
+// other group too. Stopping where the run starts would leave each later loss in that run to walk
+// back through all of it again.
 // Returns the group as it was stored.
-fn mend(edit groups: [Group], edit ledger: Ledger, first: Size) -> Group {
+fn mend_and_walk_table(edit groups: [Group], edit ledger: Ledger, first: Size) -> Group {
   require first < groups.size
 
   claim result == groups[first] and groups[first].is_sound()
@@ -151,8 +152,8 @@ fn mend(edit groups: [Group], edit ledger: Ledger, first: Size) -> Group {
     spec before = groups
     spec was_leading = leads_to_loss
     var group = groups[index].snapshot()
-    leads_to_loss = mend_one(edit group, edit ledger, leads_to_loss)
-    groups[index].store(group)
+    leads_to_loss = mend_one_group(edit group, edit ledger, leads_to_loss)
+    groups[index].copy_from(group)
     if index == first { mended = group }
     proof {
       totals_follow_group(before, groups, index)
@@ -195,7 +196,7 @@ fn mend(edit groups: [Group], edit ledger: Ledger, first: Size) -> Group {
 
 // Mends one group, and doubts each of its slots from which a probe would reach a loss, whether
 // that's in this group or beyond it. Returns whether a probe from the group before would reach one.
-fn mend_one(edit group: Group, edit ledger: Ledger, is_loss_beyond: Bool) -> Bool {
+fn mend_one_group(edit group: Group, edit ledger: Ledger, is_loss_beyond: Bool) -> Bool {
   claim group.is_sound()
   claim is_turn(cells_of(old group), cells_of(group), 0, is_loss_beyond, result)
   claim if (old group).is_sound() or (old group).has_one_damaged() {
@@ -228,7 +229,7 @@ fn mend_one(edit group: Group, edit ledger: Ledger, is_loss_beyond: Bool) -> Boo
   doubt_runs(edit group, lost, is_loss_beyond)
 }
 
-// The doubting part of mend_one. It goes backward, since a loss affects the slots before it.
+// The doubting part of mend_one_group. It goes backward, since a loss affects the slots before it.
 fn doubt_runs(edit group: Group, lost: [Bool; data_slots], is_loss_beyond: Bool) -> Bool {
   proved require group.is_sound()
   proved require every at in 0..data_slots {
@@ -270,7 +271,7 @@ fn doubt_runs(edit group: Group, lost: [Bool; data_slots], is_loss_beyond: Bool)
     leads_to_loss = lost[index] or (leads_to_loss and slot.state() is not :empty)
     if leads_to_loss and slot.state() is :used {
       spec unwritten = group
-      group.write(index, Slot.holding(slot.key, slot.value, true))
+      group.write_in_snapshot(index, Slot.holding(slot.key, slot.value, true))
       proof write_changes_one_cell(unwritten, group, index)
     }
   }

@@ -7,7 +7,10 @@ fn groups_from(picture: Str) -> List<Group> {
   picture.words().map(word => {
     var group = Group.new()
     for index, mark in word.bytes {
-      if mark != '.' { group.write(index, Slot.holding(u32(index), 1, false)) }
+      if mark != '.' {
+        group.write_in_snapshot(index, Slot.holding(u32(index), 1, false))
+      }
+
       if mark == 'x' { group.flip(index * slot_bits) }
     }
 

@@ -214,8 +214,8 @@ pub fn ParamTable.patrol<n>(edit self) {
   claim @is_sound_group((old self).next_to_patrol()) and @is_sound_group(@own_group())
   claim @next_to_patrol() == ((old self).next_to_patrol() + 1) % @groups.size
 
-  index = @ledger.next_to_patrol(@groups.size)
-  memory.scrub(edit @groups, edit @ledger, index)
+  index = @ledger.advance_patrol(@groups.size)
+  memory.mend_and_walk_if_damaged(edit @groups, edit @ledger, index)
   proof probe.mending_hides_no_key(view(old @groups), view(@groups))
 }
 
@@ -278,7 +278,7 @@ fn ParamTable.mend_all<n>(edit self) {
     invariant every mended in 0..index { @is_sound_group(mended) }
 
     spec before = view(@groups)
-    memory.scrub(edit @groups, edit @ledger, index)
+    memory.mend_and_walk_if_damaged(edit @groups, edit @ledger, index)
     proof probe.mending_hides_no_key(before, view(@groups))
   }
 

@@ -189,7 +189,7 @@ pub fn put(edit groups: [Group], edit ledger: Ledger, key: u32, value: u64) fail
     :miss(vacancy) => vacancy else fail Full {}
   }
 
-  store(edit groups, edit ledger, at, key, value)
+  put_at(edit groups, edit ledger, at, key, value)
   proof {
     storing_hides_no_key(searched, view(groups), at, key, home_of(key, capacity))
     if is_consistent(old groups) {
@@ -253,7 +253,7 @@ pub fn add(edit groups: [Group], edit ledger: Ledger, key: u32, amount: u64) -> 
   }
 
   spec before = view(groups)
-  store(edit groups, edit ledger, at, key, total)
+  put_at(edit groups, edit ledger, at, key, total)
   proof {
     storing_hides_no_key(before, view(groups), at, key, home)
     if is_consistent(old groups) {
@@ -264,8 +264,8 @@ pub fn add(edit groups: [Group], edit ledger: Ledger, key: u32, amount: u64) -> 
   total
 }
 
-// The doubt belongs to the position, so it stays whatever is stored there.
-fn store(edit groups: [Group], edit ledger: Ledger, at: Size, key: u32, value: u64) {
+// Stores a key at a position. The doubt belongs to the position, so it stays whatever is there.
+fn put_at(edit groups: [Group], edit ledger: Ledger, at: Size, key: u32, value: u64) {
   require at < capacity_of(groups)
 
   claim keeps_books(old groups, old ledger, groups, ledger)
@@ -387,7 +387,7 @@ fn vacate(edit groups: [Group], edit ledger: Ledger, start: Size) {
         moving_rearranges(layout(groups), capacity, gap, at, slot.key, slot.value)
       }
 
-      store(edit groups, edit ledger, gap, slot.key, slot.value)
+      put_at(edit groups, edit ledger, gap, slot.key, slot.value)
       proof moving_carries_over(view(old groups), start, mended, view(groups), gap, at, capacity)
       gap = at
     }

@@ -36,11 +36,11 @@ pub fn flip_during_write(edit group: Group, index: DataIndex, slot: Slot, bit: G
   claim if (old group).is_sound() and slot.is_intact() { result }
 
   var calm = copy group
-  calm.write(index, slot)
+  calm.write_in_snapshot(index, slot)
 
   checked = group.slots[index].snapshot()
   group.flip(bit)
-  group.write_over(index, checked, slot)
+  group.write(index, checked, slot)
   proof if (old group).is_sound() and slot.is_intact() {
     one_failing_slot_is_restorable(calm, group, bit / slot_bits)
   }

@@ -191,7 +191,7 @@ spec fn comes_to_loss(
     or any at in 0..data_slots { from <= at and lost[at] and is_clear(cells, from, at) }
 }
 
-// What mend_one does to the group whose cells begin at `start`.
+// What mend_one_group does to the group whose cells begin at `start`.
 spec fn is_turn(
   before: [Cell],
   after: [Cell],
@@ -264,7 +264,7 @@ spec fn is_pending(original: [Cell], count: Int, index: Int, home: Int, turns_le
     and groups_back(index, home / data_slots, count) < turns_left
 }
 
-// This is is_mended_from, but for the doubts that mend hasn't got to yet.
+// This is is_mended_from, but for the doubts that the walk hasn't got to yet.
 spec fn is_under_way(
   original: [Cell],
   now: [Cell],

@@ -78,7 +78,7 @@ proof fn mending_keeps_each_cell(before: [Cell], after: [Cell]) {
   }
 }
 
-// All that `store` may do: fill one cell, and mend the others.
+// All that put_at may do: fill one cell, and mend the others.
 spec fn is_stored_over(before: [Cell], after: [Cell], target: Int) -> Bool {
   after.size == before.size
     and 0 <= target < before.size

@@ -13,7 +13,7 @@ fn jumbled_table(edit rng: random.Rng) -> (ParamTable<21>, List<u32>) {
     if rng.below(100) < empty_percent { continue }
     is_doubted = rng.below(100) < doubt_percent
     held = Slot.holding(keys[rng.below(keys.size)], u64(at), is_doubted)
-    group_at(edit params, at / 7).write(at % 7, held)
+    group_at(edit params, at / 7).write_in_snapshot(at % 7, held)
   }
 
   for _ in 0..rng.below(3) { params.flip_bit(rng.below(params.bit_count())) }

@@ -71,7 +71,7 @@ test "after a wide loss, it's quick to forget first and then store what's missin
 test "saving, loading and listing don't take quadratic time in a crowded or badly damaged table" {
   var params = Box.of(ParamTable<280_000>.new())
   for at in 0..280_000 {
-    group_at(edit params, at / 7).write(at % 7, Slot.holding(u32(at), u64(at), false))
+    group_at(edit params, at / 7).write_in_snapshot(at % 7, Slot.holding(u32(at), u64(at), false))
   }
 
   var image = List.filled(ParamTable<280_000>.image_size(), u8(0))
