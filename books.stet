@@ -13,6 +13,10 @@ pub spec fn health_of(groups: [Group]) -> [Health] {
   groups.map(group => group.health())
 }
 
+pub spec fn is_all_sound(groups: [Group]) -> Bool {
+  every index in 0..groups.size { groups[index].is_sound() }
+}
+
 // Each group has been mended, or has just the damage that it had.
 pub spec fn is_no_worse(before: [Health], after: [Health]) -> Bool {
   after.size == before.size

@@ -8,7 +8,7 @@
 // Every read is checked all the same, since a bit may be stuck, or flip while the list is made. The
 // claims only cover a table that stays sound, which these reads leave as it is.
 
-import ./books { health_of }
+import ./books { is_all_sound }
 import ./group { Group, data_slots }
 import ./layout { is_consistent, layout, value_of }
 import ./ledger { Ledger }
@@ -191,10 +191,6 @@ fn take_nearest_values(edit groups: [Group], edit ledger: Ledger, edit entries: 
   }
 
   count
-}
-
-pub spec fn is_all_sound(groups: [Group]) -> Bool {
-  every index in 0..groups.size { groups[index].is_sound() }
 }
 
 // This cell is used, and its key's probe would come to it.

@@ -7,8 +7,8 @@ pub module
 must not panic
 
 import ./books {
-  health_of, is_no_worse, keeps_books, no_losses_means_repairable, sound_groups_owe_nothing,
-  unreported,
+  health_of, health_shows_soundness, is_no_worse, keeps_books, no_losses_means_repairable,
+  sound_groups_owe_nothing, unreported,
 }
 import ./group { Group, data_slots }
 import ./image
@@ -237,7 +237,7 @@ pub fn ParamTable.forget_losses<n>(edit self) fails UnreportedLoss {
   claim terminates
   claim fails == ((old self).unreported().losses > 0)
   claim @is_undamaged()
-  claim @is_repairable() by { listing.health_shows_soundness(@groups) }
+  claim @is_repairable() by { health_shows_soundness(@groups) }
   claim if fails { @keeps_all_of(old self) }
   claim if succeeds {
     every key: u32 {
@@ -316,7 +316,7 @@ pub fn ParamTable.list<n>(edit self) -> Listing<n> {
   }
 
   @mend_all()
-  proof listing.health_shows_soundness(@groups)
+  proof health_shows_soundness(@groups)
   var room: Room<n> = filled(Entry { key: 0, value: 0 })
   count = listing.list(edit @groups, edit @ledger, edit room)
   proof listing.list_has_what_is_stored(room[..count], @groups)

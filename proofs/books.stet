@@ -1,4 +1,4 @@
-// Lemmas about the totals in books.stet.
+// Lemmas about the terms in books.stet.
 
 part of books
 
@@ -13,6 +13,10 @@ pub proof fn totals_follow_group(before: [Group], after: [Group], index: Int) {
   claim repairs_in(health_of(after))
     == repairs_in(health_of(before)) - was.repairs() + now.repairs()
   claim losses_in(health_of(after)) == losses_in(health_of(before)) - was.losses() + now.losses()
+}
+
+pub proof fn health_shows_soundness(groups: [Group]) {
+  claim is_all_sound(groups) == every index in 0..groups.size { health_of(groups)[index] is :sound }
 }
 
 pub proof fn sound_groups_owe_nothing(health: [Health]) {

@@ -2,10 +2,6 @@
 
 part of listing
 
-pub proof fn health_shows_soundness(groups: [Group]) {
-  claim is_all_sound(groups) == every index in 0..groups.size { health_of(groups)[index] is :sound }
-}
-
 // The entries have the key and position of just the cells before `end` that are in reach.
 spec fn has_positions(entries: [Entry], cells: [Cell], end: Int) -> Bool {
   end <= cells.size

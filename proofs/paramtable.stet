@@ -8,8 +8,8 @@ internal proof fn ParamTable.mending_is_exact<n>(self, before: ParamTable<n>) {
   claim @has_the_bits_of(before)
 
   // Sound groups are repairable, so mending them left their view as it was.
-  listing.health_shows_soundness(before.groups)
-  listing.health_shows_soundness(@groups)
+  health_shows_soundness(before.groups)
+  health_shows_soundness(@groups)
   memory.view_decides_the_bits(before.groups, @groups)
 }
 
@@ -63,7 +63,7 @@ internal proof fn ParamTable.flip_in_image_is_repairable<n>(
   @image_is_whole(saved, number)
   image.flip_shows_in_group(saved, hit, bit, @groups.size)
   image.flip_keeps_the_frames(saved, hit, bit, @groups.size)
-  listing.health_shows_soundness(@groups)
+  health_shows_soundness(@groups)
   sound_groups_owe_nothing(health_of(@groups))
   if 0 <= index < @groups.size {
     memory.flipped_group_is_repairable(@groups, stored.groups, index, bit % group_bits)
