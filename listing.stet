@@ -20,6 +20,17 @@ part proofs/listing
 
 pub data Entry { key: u32, value: u64 }
 
+// A key, and the position of a slot that holds it and that its probe would reach.
+data Sighting { key: u32, at: u64 }
+
+// Sightings wait in the list's own room, since an array for them would double the stack that a list
+// takes. A packed one has its key where an entry does, so that it can be sorted as it is.
+type Packed = Entry
+
+fn pack(sighting: Sighting) -> Packed { Packed { key: sighting.key, value: sighting.at } }
+
+fn unpack(packed: Packed) -> Sighting { Sighting { key: packed.key, at: packed.value } }
+
 // Puts the entries at the start of `room`, and returns how many there are.
 pub fn list(edit groups: [Group], edit ledger: Ledger, edit room: [Entry]) -> Size {
   require groups.size > 0, room.size == capacity_of(groups)
@@ -29,11 +40,11 @@ pub fn list(edit groups: [Group], edit ledger: Ledger, edit room: [Entry]) -> Si
   claim result <= room.size
   claim is_list_of(room[..result], view(groups))
 
-  count = gather_positions(edit groups, edit ledger, edit room)
+  count = gather_sightings(edit groups, edit ledger, edit room)
   spec gathered = room[..count]
-  sort_by_key(edit room[..count], capacity_of(groups))
+  sort_by_key(edit room[..count])
   spec sorted = room[..count]
-  proof reordering_keeps_positions(gathered, sorted, view(groups))
+  proof reordering_keeps_sightings(gathered, sorted, view(groups))
   take_nearest_values(edit groups, edit ledger, edit room[..count])
 }
 
@@ -52,9 +63,8 @@ pub fn has_doubt(edit groups: [Group], edit ledger: Ledger) -> Bool {
   false
 }
 
-// Makes an entry for each slot that its key's probe would reach, and returns how many there are. To
-// save memory, an entry's value is the slot's position until take_nearest_values replaces it.
-fn gather_positions(edit groups: [Group], edit ledger: Ledger, edit room: [Entry]) -> Size {
+// Puts every sighting at the start of `room`, and returns how many there are.
+fn gather_sightings(edit groups: [Group], edit ledger: Ledger, edit room: [Packed]) -> Size {
   require groups.size > 0, room.size == capacity_of(groups)
   proved require is_all_sound(groups)
 
@@ -62,8 +72,8 @@ fn gather_positions(edit groups: [Group], edit ledger: Ledger, edit room: [Entry
 
   claim groups == old groups and ledger == old ledger
   claim result <= room.size
-  claim every i in 0..result { room[i].value < room.size }
-  claim has_positions(room[..result], cells, cells.size)
+  claim every i in 0..result { unpack(room[i]).at < room.size }
+  claim has_sightings(room[..result], cells, cells.size)
 
   // A probe can wrap around, so the nearest empty slot before the first position is the last one.
   capacity = room.size
@@ -82,7 +92,7 @@ fn gather_positions(edit groups: [Group], edit ledger: Ledger, edit room: [Entry
   var count = 0
   for at in 0..capacity {
     invariant groups == old groups and ledger == old ledger
-    invariant has_positions(room[..count], cells, at)
+    invariant has_sightings(room[..count], cells, at)
     invariant is_last_empty(cells, last_empty, at)
 
     (slot, state) = read_checked(edit groups, edit ledger, at)
@@ -90,55 +100,51 @@ fn gather_positions(edit groups: [Group], edit ledger: Ledger, edit room: [Entry
     if not state.is_used() { continue }
     steps = distance(home_of(slot.key, capacity), at, capacity)
     if last_empty is some(empty) and distance(empty, at, capacity) <= steps { continue }
-    room[count] = Entry { key: slot.key, value: u64(at) }
+    room[count] = pack(Sighting { key: slot.key, at: u64(at) })
     count += 1
   }
 
   count
 }
 
-// has_positions says this too, but is too long for a caller's release to prove a guard by.
-fn are_in_table(entries: [Entry], capacity: Size) -> Bool {
-  entries.all(entry => entry.value < u64(capacity))
-}
-
 // A radix sort, which takes linear time and no memory. Each pass orders one more bit of the keys.
-fn sort_by_key(edit entries: [Entry], capacity: Size) {
-  require are_in_table(entries, capacity)
+fn sort_by_key(edit sightings: [Packed]) {
+  // A permutation implies this, but a separate program's release needs it said, to prove that each
+  // position is still in the table.
+  claim every packed in sightings { (old sightings).has(packed) }
 
-  claim are_in_table(entries, capacity)
-  claim is_permutation(entries, old entries) and is_sorted_down_to(entries, 0)
+  claim is_permutation(sightings, old sightings) and is_sorted_down_to(sightings, 0)
 
-  for bit in reverse 0..32 { sort_one_more_bit(edit entries, bit, capacity) }
+  for bit in reverse 0..32 { sort_one_more_bit(edit sightings, bit) }
 }
 
-// The entries are in order by their higher bits, so one that's too small is only just too small,
+// The sightings are in order by their higher bits, so one that's too small is only just too small,
 // and belongs right before the largest so far.
-fn sort_one_more_bit(edit entries: [Entry], bit: Size, capacity: Size) {
-  require bit < 32, are_in_table(entries, capacity)
-  proved require is_sorted_down_to(entries, bit + 1)
+fn sort_one_more_bit(edit sightings: [Packed], bit: Size) {
+  require bit < 32
+  proved require is_sorted_down_to(sightings, bit + 1)
 
-  claim are_in_table(entries, capacity)
-  claim is_permutation(entries, old entries) and is_sorted_down_to(entries, bit)
+  claim every packed in sightings { (old sightings).has(packed) }
+  claim is_permutation(sightings, old sightings) and is_sorted_down_to(sightings, bit)
 
-  // Of the entries so far, those from `top` on are the largest, and are equal down to this bit.
+  // Of the sightings so far, those from `top` on are the largest, and are equal down to this bit.
   var top = 0
   proof prefixes_halve(bit)
-  for at in 0..entries.size {
-    invariant 0 <= top <= at and (top < at or at == 0) and is_permutation(entries, old entries)
-    invariant every other in 0..entries.size {
-      prefix(entries[other].key, bit + 1) == prefix((old entries)[other].key, bit + 1)
+  for at in 0..sightings.size {
+    invariant 0 <= top <= at and (top < at or at == 0) and is_permutation(sightings, old sightings)
+    invariant every other in 0..sightings.size {
+      prefix(sightings[other].key, bit + 1) == prefix((old sightings)[other].key, bit + 1)
     }
 
-    invariant is_sorted_down_to(entries[..at], bit)
+    invariant is_sorted_down_to(sightings[..at], bit)
     invariant every other in 0..at {
-      (other >= top) == (prefix(entries[other].key, bit) == prefix(entries[top].key, bit))
+      (other >= top) == (prefix(sightings[other].key, bit) == prefix(sightings[top].key, bit))
     }
 
-    if prefix(entries[at].key, bit) > prefix(entries[top].key, bit) {
+    if prefix(sightings[at].key, bit) > prefix(sightings[top].key, bit) {
       top = at
-    } else if prefix(entries[at].key, bit) < prefix(entries[top].key, bit) {
-      entries.swap(top, at)
+    } else if prefix(sightings[at].key, bit) < prefix(sightings[top].key, bit) {
+      sightings.swap(top, at)
       top += 1
     }
   }
@@ -151,41 +157,43 @@ fn prefix(key: u32, bit: Size) -> u64 {
   u64(key) >> bit
 }
 
-// Leaves one entry for each key, with the value that its probe comes to first. Returns how many.
-fn take_nearest_values(edit groups: [Group], edit ledger: Ledger, edit entries: [Entry]) -> Size {
+// Replaces the sorted sightings with one entry for each key, which has the value that its probe
+// comes to first. Returns how many.
+fn take_nearest_values(edit groups: [Group], edit ledger: Ledger, edit room: [Packed]) -> Size {
   require groups.size > 0
-  require are_in_table(entries, capacity_of(groups))
-  proved require is_all_sound(groups), is_sorted_down_to(entries, 0)
-  proved require has_positions(entries, view(groups), view(groups).size)
+  require room.all(packed => unpack(packed).at < u64(capacity_of(groups)))
+  proved require is_all_sound(groups), is_sorted_down_to(room, 0)
+  proved require has_sightings(room, view(groups), view(groups).size)
 
   claim groups == old groups and ledger == old ledger
-  claim result <= entries.size
-  claim is_list_of(entries[..result], view(groups))
+  claim result <= room.size
+  claim is_list_of(room[..result], view(groups))
 
   capacity = capacity_of(groups)
   var count = 0, fewest_steps = 0
-  for index in 0..entries.size {
+  for index in 0..room.size {
     invariant groups == old groups and ledger == old ledger
     invariant 0 <= count <= index
-    invariant every later in index..entries.size { entries[later] == (old entries)[later] }
-    invariant if count > 0 { entries[count - 1].key == (old entries)[index - 1].key }
+    invariant every later in index..room.size { room[later] == (old room)[later] }
+    invariant if count > 0 { room[count - 1].key == (old room)[index - 1].key }
 
     // Each key that's been passed has an entry.
     invariant every done in 0..index {
-      any i in 0..count { entries[i].key == (old entries)[done].key }
+      any i in 0..count { room[i].key == (old room)[done].key }
     }
 
-    key = entries[index].key
-    at = Size(entries[index].value)
+    sighting = unpack(room[index])
+    key = sighting.key
+    at = Size(sighting.at)
     (slot, state) = read_checked(edit groups, edit ledger, at)
 
     // The slot may have been lost since it was gathered.
     if not state.is_used() { continue }
     steps = distance(home_of(key, capacity), at, capacity)
-    is_new = count == 0 or entries[count - 1].key != key
+    is_new = count == 0 or room[count - 1].key != key
     if is_new { count += 1 }
     if is_new or steps < fewest_steps {
-      entries[count - 1] = Entry { key, value: slot.value }
+      room[count - 1] = Entry { key, value: slot.value }
       fewest_steps = steps
     }
   }

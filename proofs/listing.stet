@@ -2,25 +2,25 @@
 
 part of listing
 
-// The entries have the key and position of just the cells before `end` that are in reach.
-spec fn has_positions(entries: [Entry], cells: [Cell], end: Int) -> Bool {
+// These are the sightings of just the cells before `end` that are in reach.
+spec fn has_sightings(sightings: [Packed], cells: [Cell], end: Int) -> Bool {
   end <= cells.size
-    and (every i in 0..entries.size {
-      entries[i].value < end
-        and is_in_reach(cells, entries[i].value)
-        and cells[Int(entries[i].value)].key == entries[i].key
+    and (every i in 0..sightings.size {
+      unpack(sightings[i]).at < end
+        and is_in_reach(cells, unpack(sightings[i]).at)
+        and cells[Int(unpack(sightings[i]).at)].key == sightings[i].key
     })
     and every at in 0..end {
       if is_in_reach(cells, at) {
-        any i in 0..entries.size { entries[i].value == at }
+        any i in 0..sightings.size { unpack(sightings[i]).at == at }
       }
     }
 }
 
-proof fn reordering_keeps_positions(before: [Entry], after: [Entry], cells: [Cell]) {
-  require has_positions(before, cells, cells.size), is_permutation(after, before)
+proof fn reordering_keeps_sightings(before: [Packed], after: [Packed], cells: [Cell]) {
+  require has_sightings(before, cells, cells.size), is_permutation(after, before)
 
-  claim has_positions(after, cells, cells.size)
+  claim has_sightings(after, cells, cells.size)
 }
 
 // Going back from `end`, and around the table if need be, this is the first empty cell.
@@ -36,9 +36,11 @@ spec fn is_last_empty(cells: [Cell], last: Size?, end: Int) -> Bool {
   }
 }
 
-spec fn is_sorted_down_to(entries: [Entry], bit: Int) -> Bool {
-  0 <= bit <= 32 and every j in 0..entries.size {
-    every i in 0..j { prefix(entries[i].key, bit) <= prefix(entries[j].key, bit) }
+spec fn is_sorted_down_to(sightings: [Packed], bit: Int) -> Bool {
+  0 <= bit <= 32 and every j in 0..sightings.size {
+    every i in 0..j {
+      prefix(sightings[i].key, bit) <= prefix(sightings[j].key, bit)
+    }
   }
 }
 
