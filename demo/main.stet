@@ -12,6 +12,9 @@ table Param      | key: u32 | at_launch: u64 {
 // A counter needs no value at launch.
 const boot_count: u32 = 0x001
 
+// This is only stored until the antenna has opened.
+const antenna_tries_left: u32 = 0x400
+
 type Params = ParamTable<56>
 
 // This stands in for two pages of flash, which start out erased and outlast a reset.
@@ -41,6 +44,13 @@ fn count_boot(edit params: Params) {
   Console.print("  this is boot {boots}")
 }
 
+fn open_antenna(edit params: Params) {
+  params.put(antenna_tries_left, 3)
+
+  // It opens at the first try, so the parameter's slot can be freed.
+  _ = params.remove(antenna_tries_left)
+}
+
 // Call this after taking the report.
 fn recover(edit params: Params) {
   for param in Param.all {
@@ -62,6 +72,7 @@ fn run_until_power_fails(edit flash: Flash) {
   var params = Params.new()
   count_boot(edit params)
   for param in Param.all { params.put(param.key, param.at_launch) }
+  open_antenna(edit params)
   radio = Param.radio_hz.key
   radio_bit = params.first_bit_of(radio) else panic("it was just stored")
 
