@@ -136,8 +136,10 @@ fn mend_and_walk_table(edit groups: [Group], edit ledger: Ledger, first: Size) -
 
     invariant if turn == 0 { groups == old groups } else { not is_repairable(old groups) }
     invariant turn == 0 or mended == groups[first]
-    invariant if shows_its_damage(old groups) { layout(groups) == layout(old groups) }
     invariant keeps_books(old groups, old ledger, groups, ledger)
+
+    // The prover can find this by itself, but only in its longer search.
+    invariant if shows_its_damage(old groups) { layout(groups) == layout(old groups) }
 
     // Each slot that leads to a loss is doubted, or the walk has the turns left to get to it.
     invariant is_under_way(

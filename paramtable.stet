@@ -316,7 +316,6 @@ pub fn ParamTable.list<n>(edit self) -> Listing<n> {
   }
 
   @mend_all()
-  proof health_shows_soundness(@groups)
   var room: Room<n> = filled(Entry { key: 0, value: 0 })
   count = listing.list(edit @groups, edit @ledger, edit room)
   proof listing.list_has_what_is_stored(room[..count], @groups)

@@ -84,8 +84,7 @@ inline fn search(edit groups: [Group], edit ledger: Ledger, key: u32) -> Search 
   var at = home_of(key, capacity), vacancy: Size? = none
   for step in 0..capacity {
     invariant at < capacity and (home + step == at or home + step == at + capacity)
-    invariant keeps_books(old groups, old ledger, groups, ledger)
-    invariant is_mended_from(view(old groups), view(groups))
+    invariant is_only_mended(old groups, old ledger, groups, ledger)
 
     invariant every passed in 0..capacity {
       if steps_between(home, passed, capacity) < step {
@@ -96,6 +95,7 @@ inline fn search(edit groups: [Group], edit ledger: Ledger, key: u32) -> Search 
       }
     }
 
+    // A vacancy that was passed stays free, whatever is mended after it.
     invariant if vacancy is some(free) {
       is_free(view(groups), free) and steps_between(home, free, capacity) < step
     }
@@ -368,10 +368,6 @@ fn vacate(edit groups: [Group], edit ledger: Ledger, start: Size) {
     // No entry that's been passed has to cross the gap.
     invariant is_scanned(view(groups), gap, at, capacity)
     invariant keeps_books(old groups, old ledger, groups, ledger)
-    invariant if is_repairable(old groups) {
-      is_repairable(groups) and has_same_doubts(view(old groups), view(groups))
-    }
-
     invariant if shows_its_damage(old groups) {
       is_rearranged(opened, with_gap(layout(groups), gap), capacity)
     }

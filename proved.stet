@@ -230,7 +230,6 @@ pub fn life_with_any_flips(events: [Event], key: u32) -> ProofOnly<Bool> {
   for event in events {
     invariant if is_noticed { params.is_consistent() and params.shows_its_damage() }
     invariant if is_noticed { not diary.has_miscounted }
-    invariant if diary.has_forgotten_loss { diary.has_seen_loss }
     invariant if is_noticed and params.value_of(key) != diary.stored {
       params.value_of(key) is none
         and (params.may_have(key) or diary.has_forgotten_loss)

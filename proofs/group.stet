@@ -74,6 +74,7 @@ proof fn xor_of_nine_is_intact(group: Group, ninth: Slot) {
   spec five = three.xor(s[3]).xor(s[4])
   spec seven = five.xor(s[5]).xor(s[6])
 
+  // Start with three slots.
   xor_of_three_is_intact(s[0], s[1], s[2])
 
   // Take in two more slots at a time.
@@ -156,7 +157,6 @@ proof fn damage_changes_no_reading(before: Group, index: Int, damaged: Slot) {
   if every other in 0..group_slots { other == index or before.slots[other].is_intact() } {
     edit_shows_in_imbalance(before, index, damaged)
     more_damage_cancels(before.imbalance(), before.slots[index], damaged)
-    prove after.has_one_damaged()
     if before.is_sound() {
       flip_is_restorable(before, index, damaged)
     } else {

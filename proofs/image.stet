@@ -133,9 +133,13 @@ proof fn flip_shows_in_slot(before: [u8], after: [u8], bit: Int) {
 
   claim slot_in(after, start) == slot_in(before, start).flipped(bit % slot_bits)
 
-  // The flip is in the value, the key or the check.
+  // The flip may be in the value.
   flip_shows_in_long_word(before, after, bit, start)
+
+  // Or it may be in the key.
   flip_shows_in_word(before, after, bit, start + 8)
+
+  // Or it may be in the check.
   flip_shows_in_word(before, after, bit, start + 12)
 }
 

@@ -105,15 +105,9 @@ pub proof fn damage_changes_no_value(before: [Group], after: [Group]) {
 
   // Damage adds no entry and no empty slot, so the keys that are left are distinct and in reach.
   layout_follows_view(before)
-  layout_follows_view(after)
   prove every at in 0..capacity {
     layout(after)[at] == layout(before)[at] or layout(after)[at] is :lost
   }
-
-  unfold is_well_formed(layout(before), capacity)
-  prove has_no_key_twice(layout(after))
-  prove is_each_key_reached(layout(after), capacity)
-  each_entry_is_the_value(layout(before), capacity)
 }
 
 pub proof fn held_is_stored(groups: [Group], key: u32) {
@@ -126,9 +120,7 @@ pub proof fn held_is_stored(groups: [Group], key: u32) {
 
   // Every entry is in reach, so a key has a value just if its probe leads to one.
   prove (value_of(layout(groups), key) is not none)
-      == is_reached(layout(groups), key, home_of(key, capacity)) by {
-    unfold is_well_formed(layout(groups), capacity)
-  }
+    == is_reached(layout(groups), key, home_of(key, capacity))
 
   reached_is_stored(groups)
 }

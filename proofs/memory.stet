@@ -152,8 +152,6 @@ pub proof fn new_groups_are_empty(groups: [Group]) {
   prove every at in 0..groups.size * data_slots { view(groups)[at].state is :empty } by {
     intact_slot_is_its_cell(groups, at)
   }
-
-  layout_follows_view(groups)
 }
 
 pub proof fn view_decides_the_bits(a: [Group], b: [Group]) {
