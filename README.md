@@ -1,42 +1,132 @@
 # paramtable
-A hash table for a small satellite's parameters, which repairs itself. Keys are `u32` and values are
-`u64`, so store a float as its bits. You choose its size when you build your program. It never grows,
-and never uses the heap.
+This package keeps a small satellite's parameters in a hash table that repairs itself when radiation
+flips a bit. In an ordinary table, one flip can change a value, or make a slot look empty and hide
+every key beyond it. Here each slot has a check, and each group of seven has a parity slot from which
+any one of them can be rebuilt. Worse damage is a *loss*, and a key that it could have taken is
+`:uncertain` and never `:absent`.
 
-In an ordinary table, one flipped bit can make an occupied slot look empty, and hide every key beyond
-it. Here each slot has a check, and each group of seven has an XOR parity slot. A lookup checks every
-slot that it passes, and repairs damage on the spot. If damage beyond repair could hide a key, the
-answer is `:uncertain` and never `:absent`.
+Keys are `u32` and values are `u64`, so store a float as its bits. You choose the table's size when
+you build your program. It never grows, and never uses the heap.
 
-Add it to a program with `stet add PATH/TO/THIS/FOLDER sat/paramtable`, and then:
+## How to use it
+Add it to your program with `stet add PATH/TO/THIS/FOLDER sat/paramtable`. Then there are five jobs:
+1. **Store and look up** parameters with `put` and `get`. A lookup repairs the slots that it passes.
+2. **Patrol** on every tick of your main loop, so that damage is repaired before more can join it.
+3. **Recover** when a report has a loss. Store each missing parameter again, and forget the loss.
+4. **Save** an *image* of the table to two places in flash, in turn.
+5. **Start again** after a reset. Load the newer image, and recover, since it may hold a loss too.
+
+This program does all five:
 
 ```stet
-import sat/paramtable { ParamTable }
+import sat/paramtable { ParamTable, group_bits, slot_bits }
+
+type Params = ParamTable<200>  // There's room for at least 200 parameters.
 
 const radio_hz: u32 = 0x300
-const default_hz: u64 = 437_425_000
+const beacon_seconds: u32 = 0x100
+const defaults: List<(u32, u64)> = [(radio_hz, 437_425_000), (beacon_seconds, 30)]
 
-fn main() {
-  var params = ParamTable<200>.new()  // Room for at least 200 parameters.
-  params.put(radio_hz, 437_500_000)
+// This stands in for two places in flash, which outlast a reset.
+const image_size = 4096  // That's what Params.image_size() returns.
+type Flash = [[u8; image_size]; 2]
 
-  params.flip_bit(params.first_bit_of(radio_hz) else panic("it was just stored"))
+type Satellite { params: Params, last_save: u64 }
 
-  match params.get(radio_hz) {
-    :found(hz) => Console.print("{hz} Hz")  // Prints 437500000 Hz.
-    :absent => Console.print("never set")
-    :uncertain => params.put(radio_hz, default_hz)  // It may have been lost, so store it again.
+fn start(flash: Flash) -> Satellite {
+  var satellite = {
+    chosen = Params.load_newer(flash[0], flash[1])
+    Satellite { params: chosen.params, last_save: chosen.number }
+  } catch _ {
+    Satellite { params: Params.new(), last_save: 0 }  // Neither image can be used.
   }
 
-  params.patrol()  // Call this on every tick of the main loop.
-  report = params.take_report()
-  Console.print("{report.repairs} repaired, {report.losses} lost")  // Prints 1 repaired, 0 lost.
+  _ = satellite.params.take_report()
+  satellite.recover()
+  satellite
+}
+
+fn Satellite.tick(edit self) {
+  @params.patrol()
+  report = @params.take_report()
+  if report.repairs > 0 { Console.print("repaired {report.repairs}") }
+  if report.losses > 0 {
+    Console.print("lost {report.losses}")
+    @recover()
+  }
+}
+
+// Call this after taking a report.
+fn Satellite.recover(edit self) {
+  for (key, value) in defaults {
+    if @params.get(key) is not :found(_) { @params.put(key, value) }
+  }
+
+  // This only fails if there's been another loss, which the next tick will recover from.
+  @params.forget_losses() catch _ { return }
+}
+
+fn Satellite.save(edit self, edit flash: Flash) {
+  number = @last_save + 1
+  var buffer = [u8(0); image_size]
+  @params.save(edit buffer, number)
+
+  // Erase the older image, copy the new one from its first byte to its last, and read it back.
+  edit place = flash[Int(number % 2)]
+  place.fill(0xff)
+  place.copy_from(buffer)
+  if place == buffer { @last_save = number } else { place.fill(0xff) }
+}
+
+fn Satellite.show(edit self, name: Str, key: u32) {
+  match @params.get(key) {
+    :found(value) => Console.print("{name} is {value}")
+    :absent => Console.print("{name} isn't set")
+    :uncertain => Console.print("{name} may have been lost")
+  }
+}
+
+fn main() {
+  var flash: Flash = [[0xff; image_size]; 2]
+  var satellite = start(flash)
+  satellite.params.put(radio_hz, 437_500_000)
+  satellite.params.put(beacon_seconds, 60)
+
+  // One flipped bit is repaired.
+  radio_bit = satellite.params.first_bit_of(radio_hz) else panic("it was just stored")
+  satellite.params.flip_bit(radio_bit)
+  satellite.show("radio_hz", radio_hz)
+  satellite.tick()
+
+  // A flip in a slot and another in its group's parity are a loss.
+  beacon_bit = satellite.params.first_bit_of(beacon_seconds) else panic("it was just stored")
+  satellite.params.flip_bit(beacon_bit)
+  satellite.params.flip_bit(beacon_bit - beacon_bit % group_bits + 7 * slot_bits)
+  satellite.show("beacon_seconds", beacon_seconds)
+  satellite.tick()
+
+  satellite.save(edit flash)
+  var after_reset = start(flash)
+  after_reset.show("radio_hz", radio_hz)
+  after_reset.show("beacon_seconds", beacon_seconds)
 }
 ```
 
-demo/main.stet goes on to a loss, a recovery, and a reset with two images, across which it counts its
-boots. Build it with `stet build demo/main.stet -o tmp/demo`.
+It prints:
 
+```text
+radio_hz is 437500000
+repaired 1
+beacon_seconds may have been lost
+lost 1
+radio_hz is 437500000
+beacon_seconds is 30
+```
+
+demo/main.stet also counts its boots, and loses power in the middle of a save. Build it with
+`stet build demo/main.stet -o tmp/demo`.
+
+## The calls
 | Call | What it does |
 |-|-|
 | `get(key)` | Returns `:found(value)`, `:absent` or `:uncertain`. |

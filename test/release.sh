@@ -27,3 +27,12 @@ release_and_run() {
 release_and_run demo ""
 release_and_run tests/caller ""
 release_and_run tests/caller "must not panic"
+
+# README.md's example has to print just what the first block of text there says.
+first_block() { sed -n "/^\`\`\`$1\$/,/^\`\`\`\$/p" "$package/README.md" | sed '1d; /^```$/,$d'; }
+
+first_block stet >src/main.stet
+first_block text >"$work/expected"
+stet release
+out/main >"$work/printed"
+diff "$work/expected" "$work/printed"
