@@ -41,6 +41,7 @@ fn start(flash: Flash) -> Satellite {
     Satellite { params: Params.new(), last_save: 0 }  // Neither image can be used.
   }
 
+  // The image may hold a loss, even one that its report doesn't show.
   _ = satellite.params.take_report()
   satellite.recover()
   satellite
@@ -126,6 +127,43 @@ beacon_seconds is 30
 demo/main.stet also counts its boots, and loses power in the middle of a save. Build it with
 `stet build demo/main.stet -o tmp/demo`.
 
+## What's proved
+These rules hold for any number of flips between calls, so long as each damaged slot fails its check:
+- A lookup never gives a wrong or stale value, and a removed key never comes back.
+- A stored key is never called absent, and its counter never starts again, until a report has shown
+  a loss and you've forgotten it. You can't forget a loss before it's reported.
+- If no group of parameters is hit again before it's repaired, no key is lost or uncertain.
+- One flip in an undamaged table is repaired by a round of the patrol, and is reported as one repair.
+- Every repair and loss is counted once, and is in the next report. If the counts are themselves
+  lost, the report says that it's partial.
+- `put` sets its key's value, `add` adds to it, and `remove` takes it out. They change no other key's
+  value, and no other call changes any. A key is only refused as `Full` if every slot holds another.
+- A list has just the keys that lookups would find, once each, with their values. If it's complete,
+  no key is uncertain.
+- An image loads with its number, parameters and counts, even with one bit flipped. If it loads with
+  worse damage, it gives no wrong value, calls no saved key absent, and reports a loss if one is gone.
+- If you [copy an image as advised](#saving-and-loading) and the power fails partway, the copy is
+  refused, or loads as exactly the old save or the new one. Blank flash is refused.
+- `load_newer` takes the image with the higher number, and only fails if both are refused.
+
+Whatever is in the table's memory or an image, no call panics, unless you give `flip_bit` a bit
+that's out of range. The calls that look up, store, add, remove, patrol, report, forget, list, save
+and load always end, and never allocate. The proofs have [limits](#where-the-proofs-stop).
+
+## What's only tested
+- The rules also hold for a flip in the middle of a call, and for a stuck bit. Just one case of that
+  is proved, which is a flip between a slot's check and a write over it.
+- A slot's check catches two to five flips, and some wider damage. Only one flip is proved to be
+  caught. Damage that [slips past it](#damage-that-slips-past-the-check) has a test for each case.
+- A loss makes no more keys uncertain than it has to, and a lookup writes back what it repairs.
+- `add` leaves the table just as a `get` and then a `put` would.
+- `ParamTable<n>` has room for n keys, and an image is laid out and refused as this page says.
+- Each call stays fast after a wide loss, and so do saving, loading and listing in a crowded table.
+- A separate program that makes every call can be released, with or without `must not panic`.
+- `first_bit_of` and `flip_bit` number the bits as memory does.
+
+The table is also compared with a plain Map, at four sizes, through storms of flips and resets.
+
 ## The calls
 | Call | What it does |
 |-|-|
@@ -134,19 +172,20 @@ demo/main.stet also counts its boots, and loses power in the middle of a save. B
 | `add(key, amount)` | Adds to a [counter](#counters), and stores and returns the total. It fails with `Full` if a new counter has no room, and with `Uncertain` if `get` would say `:uncertain`. |
 | `remove(key)` | Removes a key, and returns what `get` would have. |
 | `patrol()` | Checks and mends the next eight slots. `patrol_steps()` calls cover the whole table. |
-| `take_report()` | Returns how many slots were repaired and lost since the last report. `is_partial` is true if those counts were themselves lost. |
+| `take_report()` | Returns how many slots were repaired and lost since the last report. The counts stop at the largest `u64`, and `is_partial` is true if those counts were themselves lost. |
 | `forget_losses()` | Ends all uncertainty. It fails with `UnreportedLoss` if there's been a loss since the last report. |
 | `list()` | Checks and mends the whole table. The result's `entries()` have each `key` that `get` would find, with its `value`, once and in any order. Its `is_complete` is true if no key is uncertain. |
-| `save(edit buffer, number)` | Checks and mends the whole table, and writes an image of `ParamTable<n>.image_size()` bytes. It fails with `ShortBuffer` if that doesn't fit. |
+| `save(edit buffer, number)` | Checks and mends the whole table, and writes an image of `ParamTable<n>.image_size()` bytes. It fails with `ShortBuffer`, and changes nothing, if that doesn't fit. |
 | `ParamTable<n>.load(bytes)` | Returns the image's table as `params`, and its `number`. It fails with the `Refusal` `:other_capacity` or `:not_whole`. |
 | `ParamTable<n>.load_newer(first, second)` | Loads one of two images. It also returns the `source`, which is `:first` or `:second`, and `is_other_refused`. |
 | `flip_bit(bit)` | For tests: flips any one of the `bit_count()` stored bits. Aim it with `first_bit_of(key)`, `slot_bits` and `group_bits`. |
 
+To *mend* a group is to rebuild its damaged slot, or to give up as lost what can't be rebuilt.
+
 ## Counters
-A counter is an ordinary parameter, and `boots = params.add(boot_count, 1)` counts with it. A key
-that's absent, because it was never stored or was removed, starts from 0, and an amount of 0 creates
-it like any other. The total stops at 18446744073709551615, which isn't a refusal. An addition probes
-once, and repairs and counts the damage that it passes as a lookup does, even if it's refused.
+A counter is an ordinary parameter, and `boots = params.add(boot_count, 1)` counts with it. An absent
+key starts from 0, and even an amount of 0 creates it. The total stops at the largest `u64`, which
+isn't a refusal. An addition repairs and counts the damage that it passes, even if it's refused.
 
 A key that's [uncertain](#damage) doesn't start again from 0, since its count may have been lost.
 Adding to it fails with `Uncertain`, even if it's really new or was removed, until you `put` a value
@@ -165,11 +204,11 @@ falls back to the older one, and the counter goes on from there. The report is e
 
 Nothing says which key a lost slot held. So any key whose probe could have reached that slot is
 `:uncertain` while it isn't in the table, even if it was never stored or you removed it. Other keys
-are unaffected, and the slot can be used again. A list stays incomplete until the loss is forgotten,
-even if you've stored every parameter again. To recover from a report that has losses, or after a load whose list is
-incomplete, `put` each of your parameters that's uncertain, and then call `forget_losses`. If that
-fails, there's been another loss, so take the report and go through your parameters again before you
-retry.
+are unaffected, and the slot can be used again. That lasts until you forget the loss, and until then
+a list is incomplete, even if you've stored every parameter again.
+
+To recover, take the report, `put` each of your parameters that's uncertain, and call
+`forget_losses`. If that fails, there's been another loss, so do all three again.
 
 The table guards only its own memory, which includes its counts and the patrol's position. It
 doesn't guard code, the stack, registers or your own bytes, such as a list or a buffer.
@@ -192,8 +231,9 @@ fail and leave every key uncertain that isn't in the table. Recover as from any 
 ### Damage that slips past the check
 The check catches up to five flipped bits in a slot, any unbroken run of flipped bits, and a slot
 that's wiped to zeros or ones. It misses about one random overwrite in a billion, and a copy of
-another valid slot. Lookups don't check parity, so they trust such a slot, and can give a wrong value
-or call a stored key absent. What happens next depends on the rest of its group, when that's next mended:
+another valid slot. Lookups don't check parity, so they trust such a slot. It can change a value,
+hide a key, or wipe out uncertainty or the count of losses. What happens next depends on the rest of
+its group, when that's next mended:
 
 | The rest of the group | What happens |
 |-|-|
@@ -221,8 +261,7 @@ end is beyond repair, the image is refused as `:not_whole`, and so is blank flas
 
 **Recover after any load whose list is incomplete,** even if its report is empty. A loss that was
 reported before the save isn't reported again, but its keys stay uncertain, and adding to them is
-refused, until you finish [recovering](#damage): take the report, `put` each parameter that's
-uncertain, and call `forget_losses`. The demo's start-up does that.
+refused, until you [recover](#damage). It's safe to recover after every load, as the example does.
 
 Copy an image to flash **from its first byte to its last**, over erased bytes or an image with
 **another number**. If the power fails partway, the result is then refused, or loads as exactly the
@@ -303,124 +342,26 @@ makes recovery slow: 0.2 ms for 150 keys, but up to two minutes for 65,000. It t
 `forget_losses` first, and then `put` each parameter that isn't found. Lost keys are `:absent` in
 between, so let nothing else read the table or add to a counter until you're done.
 
-## What's proved
-To *mend* a group is to rebuild its damaged slot, or to give up as lost what can't be rebuilt. A loss
-*marks* the keys that it could have taken, and a marked key is uncertain while it isn't in the table.
+## Where the proofs stop
+- They take a slot that [slips past its check](#damage-that-slips-past-the-check) at its word. That
+  includes valid slots in the wrong place, such as a page that's left over from an older save.
+- They assume that bits only flip between calls, that none is stuck, and that the stack is
+  [large enough](#size-and-speed).
+- The code for probing, repair, counting, listing and images is proved for every size, and the
+  methods of `ParamTable` for only a few. The rules about several calls are in proved.stet, and are
+  proved for `ParamTable<100>`.
+- The [first three rules](#whats-proved) are proved over any series of calls and flips from a new
+  table, apart from saving, loading and listing, which are proved by themselves.
+- A copy that's cut short is proved over erased bytes, which are all 00 or all FF, and over an
+  undamaged image with the same capacity and another number. It's only tested over an image with
+  another capacity, when it's cut twice, or with a flip too.
+- It's only tested that a key which a slip left in two slots is listed with the value that `get`
+  gives, that `get` finds an addition's total after a slip, and that all is well when a second flip
+  undoes the first.
+- It's only tested that an incomplete list means that some key is uncertain. That would be false if
+  every key that a loss could have taken were stored, which takes a table of over 65,000.
 
-**Over a table's whole life,** from `new` through any flips, lookups, stores, additions, removals,
-patrols, reports and `forget_losses`. Saving, loading and listing have their own rules below.
-- If no group of parameters is hit again before it's mended, `get` gives each key's last stored
-  value or total, says `:absent` of a key that was removed or never stored, and is never uncertain.
-- With any number of flips, so long as each leaves its slot failing its check:
-  - `get` never gives a wrong or stale value, and a removed key never comes back.
-  - Each total from `add` is the last value plus the amount, up to the largest `u64`, and a stored
-    key is never called absent. The one exception is a key that's lost and then forgotten: once a
-    report has shown a loss and you've called `forget_losses`, it's absent, and counts from 0.
-
-**Of each call,** until damage slips past the check, and however many slots fail it:
-- No key is held twice. `get` finds every key whose slot is intact or can be rebuilt.
-- `put` sets its key's value, and `remove` takes its key out. They change no other key's value, and
-  `get`, `patrol`, `take_report`, `forget_losses`, `save`, `list` and a `put` that fails change none
-  at all.
-- `add` gives its key's value, or 0 if it has none, plus the amount, up to the largest `u64`. A `get`
-  straight after finds that total. It changes no other key's value, and none at all if it fails. It
-  never fails for a key that has a value.
-- `list` gives each key's value.
-- A flip never changes a value. If it takes one away, there's a loss to report.
-
-**Whatever is in memory,** taking each slot that passes its check at its word:
-- A key is never called absent if it's marked, or if its lookup would come to it, or to a slot that
-  fails its check and can't be rebuilt. No call changes that, except a `remove` of that key, a
-  `forget_losses` that succeeds, or `flip_bit`.
-- `add` never starts such a key from 0. It adds to a value that a slot has for that key, or it fails
-  with `Uncertain`.
-- A value that `get` returns comes from a slot that has that key, and passed its check or was rebuilt.
-- While parity can repair every group, no more keys are marked.
-- After a `put` or an `add` succeeds, the key is in the table. They only fail with `Full` if every
-  slot holds another key.
-- `add` only fails with `Uncertain` if the key is marked. That a loss marks no key which it couldn't
-  have taken is only tested.
-- `forget_losses` fails just if there's a loss that hasn't been reported, even one that no call has
-  met yet, or one in the table's own group. If it succeeds, no key is uncertain, and every key that
-  could be found still can.
-- If no bit flips meanwhile, `patrol_steps()` calls of `patrol` mend every group, whatever lookups,
-  stores, additions, removals and reports come between them. No call but `flip_bit` adds damage.
-- Every repair and loss is counted once, whichever call meets it, and is in the next report. The
-  counts stop at the largest `u64`. If one is itself lost, that's a loss, and the report is partial.
-- Flip any one bit of an undamaged table, and a round of the patrol restores its groups of
-  parameters bit for bit, and adds just one repair to the report.
-- `list` has just the keys that `get` would then find, once each. It's complete just if the table has
-  no mark of a loss, and then no key is uncertain.
-- No call panics, whatever bytes it's given, unless you give `flip_bit` a bit that's out of range.
-  `get`, `put`, `add`, `remove`, `patrol`, `take_report`, `forget_losses`, `list`, `save`, `load`
-  and `load_newer` always end, and never allocate.
-
-**Of a flip during a call,** there's just one proof, and the rest is [tested](#whats-only-tested):
-- If any one bit of an undamaged group flips between a slot's check and a write over that slot, the
-  group ends up exactly as it would have, once it's mended, and nothing is lost.
-
-**Of images:**
-- `save` fails just if the buffer is too short, and then changes nothing. Otherwise it mends the
-  whole table, and leaves the bytes beyond the image alone.
-- An image loads with its number, every bit of its parameters and its unreported counts. That holds
-  with any one bit of it flipped, which adds just one repair.
-- Copy an image in order, and stop after any byte. The result is refused, or loads as exactly the old
-  save or the new one, with that save's number. Only repairs of the frames are added to its report.
-  That's proved for a copy over erased bytes, which are all 00 or all FF, and for one over an
-  undamaged image with the same capacity and another number.
-- Blank flash is refused.
-- With any damage to an image, so long as none has slipped past a check there or before the save, the
-  loaded table gives no value that the save didn't hold, and calls no key absent that was found or
-  uncertain. If a value is gone, its report has a loss.
-- `load` accepts just the bytes whose two frames can be mended, agree, and have its capacity. The
-  report then has the image's counts, and each repair and loss in it.
-- `load_newer` fails just if `load` would refuse both images. Otherwise it loads the one with the
-  higher number, or the first on a tie, and says which, and whether the other was refused.
-
-**Where the proofs stop:**
-- One flip is proved to make an intact slot fail its check. That more flips in it do is only tested.
-- Damage that [slips past the check](#damage-that-slips-past-the-check) is believed. It can change a
-  value, hide a key, or wipe a mark or the count of losses, and the report may show no loss.
-- Valid slots in the wrong place are a slip too. If a page in the middle of an image is left over from
-  an older save, the image can load as a mix of the two, with an empty report.
-- Apart from that one proof, they all assume that bits only flip between calls, and that none is
-  stuck. They assume that the stack is [large enough](#size-and-speed).
-- The probing, repair, counting, listing and image code is proved for every size, and the methods of
-  `ParamTable` that call it for only a few. The rules about several calls, such as a whole life, a
-  round of the patrol or a save and a load, are in proved.stet, and are proved for `ParamTable<100>`.
-
-## What's only tested
-- That the rules hold for a flip in the middle of a call, and for a stuck bit. test/radiation.sh
-  stops a call before each access to the table, and flips a bit of each of its words in turn. It
-  also sticks those bits, and tries some stuck bits with a flip beside them. That covers `get`, `put`,
-  `add`, `remove`, `patrol`, `take_report`, `forget_losses`, `list` and `save`, in a table for 21
-  with no damage, with repairs due and with a loss, and some examples in one for 200.
-  - It depends on the compiler reading each word once, and is only tested in releases for x86-64,
-    with and without `--min`.
-  - `load` mends its table with the same code, but isn't tested like this. Nor are two stuck bits.
-- That a separate program can be released with every call, at six sizes, with or without
-  `must not panic`. test/release.sh does that.
-- That the check catches two to five flipped bits, an unbroken run of them, a 16-bit pattern of them
-  that repeats across words, and a wiped slot. The tests cover every such case. They also wipe just
-  the value, for values from -100,000 to 100,000.
-- That a loss makes no more keys uncertain than it has to.
-- That a lookup writes its repairs back to the slots that it passes, and doesn't leave them to the
-  patrol.
-- That `add` leaves the table just as a `get` and then a `put` would, repairs and all, and that a `get`
-  finds its total even after damage has slipped past the check. Its speed is only measured.
-- That each call, and a round of the patrol, stays fast after a wide loss.
-- That all is well after a second flip undoes the first.
-- What happens to damage that slips past the check, with one example for each case above.
-- That `ParamTable<n>` has room for n keys.
-- That an image's bytes are laid out as this page says, and which of the two refusals is given.
-- That saving, loading and listing stay fast in a crowded or badly damaged table.
-- That an incomplete list means that some key is uncertain. That would only be false if every marked
-  key were stored, which takes a table of over 65,000.
-- That a key which is held in two slots is listed with the value that `get` gives.
-- A copy that's cut short over an image with another capacity, cut short twice, or has a flip too.
-- `first_bit_of`, and that `flip_bit` numbers the bits as this page says.
-
-The table is also compared with a Map, at four sizes and with keys from the whole range, both
-undamaged and under storms of flips. Some runs damage the table's own group, check the exact report,
-and go on to `forget_losses`. Others list, save and load it, and check that flips in an image have the
-same effect as in memory.
+test/radiation.sh tests damage during a call. It stops each call before every access to the table,
+and flips or sticks a bit of each word, in a table for 21. That depends on the compiler reading each
+word once, and is only tested in releases for x86-64, with and without `--min`. Neither `load` nor
+two stuck bits are tested like this.
